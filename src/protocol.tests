@@ -1,0 +1,17 @@
+test "a registration has a name, two lengths, a zone and a schedule" {
+  expect parse_request("REGISTER db.backup 10m 1h30m Europe/Berlin 30 2 * * mon-fri")
+      is :register("db.backup", schedule, timing)
+    and "{schedule.zone_name} {schedule.cron}" == "Europe/Berlin 30 2 * * 1-5"
+    and timing == Timing { grace: 10m, usual: 90m }
+}
+
+expect parse_request("") fails :command
+expect parse_request([0xff]) fails :command
+expect parse_request("REGISTER a 1m 1m UTC") fails :args
+expect parse_request("REGISTER a/b 1m 1m UTC @daily") fails :name
+expect parse_request("REGISTER {"a".repeat(65)} 1m 1m UTC @daily") fails :name
+expect parse_request("REGISTER a 0s 1m UTC @daily") fails :duration
+expect parse_request("REGISTER a 1m 367d UTC @daily") fails :duration
+expect parse_request("REGISTER a soon 1m UTC @daily") fails :duration
+expect parse_request("REGISTER a 1m 1m ../UTC @daily") fails :zone
+expect parse_request("REGISTER a 1m 1m UTC 0 2 * *") fails :schedule

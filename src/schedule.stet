@@ -1,0 +1,31 @@
+// When a job is due, and how long it may take to start and to finish.
+import tzdata
+import zone
+import server/store
+import ./rejection { Rejection }
+
+const max_length = 366 * 24h
+
+pub type Length = Duration where 1s <= it <= max_length
+
+pub data Timing { grace: Length, usual: Length }
+
+// A run that hasn't finished after this long has been abandoned.
+pub fn Timing.longest_run(self) -> Duration { @usual * 2 + @grace }
+
+// A cron schedule in a time zone. Only the zone's name is saved, since its rules can change.
+pub type Schedule { pub readonly cron: zone.Cron, pub readonly zone_name: Text }
+
+pub Schedule is store.Row
+
+pub fn Schedule.parse(zone_name: Str, cron_text: Str) -> Schedule fails Rejection {
+  if tzdata.load(zone_name) is none { fail :zone }
+  cron = zone.parse_cron(cron_text) catch _ { fail Rejection.schedule }
+  Schedule { cron, zone_name }
+}
+
+// Returns none if the job is never due again, as on 30 February.
+pub fn Schedule.next_after(self, moment: Moment) -> Moment? {
+  rules = tzdata.load(@zone_name) else panic("the tz database never drops a zone's name")
+  @cron.next(rules, moment)
+}

@@ -1,0 +1,17 @@
+// The stored data, and the rules that every change to it has to follow.
+import server/saved_state
+import server/store
+import ./names { JobName }
+import ./schedule { Schedule, Timing }
+
+pub data Job { schedule: Schedule, timing: Timing, next_due: Moment }
+
+pub type State { pub jobs: store.Table<JobName, Job> = store.Table() }
+
+pub State is store.Tables
+
+pub const database = saved_state.Database<State>.new()
+
+pub State is saved_state.Stored {
+  fn rules(_before: State, _after: State, edit _tx: saved_state.Tx) {}
+}

@@ -1,0 +1,57 @@
+// Handles one TCP connection. A write gets its reply only once it's on disk.
+import error
+import net
+import server/listener
+import server/rules
+import ./jobs
+import ./protocol
+import ./rejection { Rejection }
+import ./reports
+import ./state { database }
+
+const max_line_size = 1_024
+
+pub const options: listener.Options = listener.Options {
+  request_read_timeout: 30s,
+  shutdown_timeout: 4s,
+}
+
+pub fn handle_connection(edit connection: listener.Connection) {
+  loop {
+    connection.mark_idle()
+    line = connection.read_line(max_line_size)
+    reply = respond(line) catch e {
+      match e {
+        // The client may be speaking another protocol, so its later lines mustn't run as commands.
+        Rejection(:command) => return connection.send("ERR command\n")
+        Rejection(reason) => "ERR {reason.name}"
+        error.Error(failure) => {
+          Log.line("the store failed: {failure}")
+          "ERR storage"
+        }
+      }
+    }
+
+    connection.send("{reply}\n")
+  }
+}
+
+fn respond(line: [u8]) -> Text {
+  match protocol.parse_request(line) {
+    :register(name, schedule, timing) => {
+      next_due = database.change(
+        rules.no_caller(),
+        (state, tx) => jobs.register(edit state, name, schedule, timing, tx.now),
+      )
+      "OK next={reports.show_time(next_due)}"
+    }
+  }
+}
+
+pub fn send_goodbye(socket: net.Conn, reason: listener.EndReason) {
+  match reason {
+    :full => _ = Net.write(socket, "ERR busy\n")
+    :too_long => _ = Net.write(socket, "ERR command\n")
+    :draining | :idle | :stopped(_) | :closed | :aborted => {}
+  }
+}
