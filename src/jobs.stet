@@ -15,7 +15,18 @@ pub fn register(
   now: Moment,
 ) -> Moment fails Rejection {
   if state.jobs.size() >= max_jobs and not state.jobs.has(name) { fail :full }
-  next_due = schedule.next_after(now) else fail :schedule
+  check_caught_up(state, name, now)
+
+  // An occurrence opens a little before it's due, and mustn't be opened again.
+  latest_due = state.latest_occurrence(name)?.due else now
+  next_due = schedule.next_after(max(now, latest_due)) else fail :schedule
   state.jobs.put(name, Job { schedule, timing, next_due })
   next_due
+}
+
+// After downtime, a job's past occurrences have to be opened before its schedule can be replaced.
+fn check_caught_up(state: State, name: JobName, now: Moment) {
+  if state.jobs.get(name) is some(job) and job.next_due is some(due) and due <= now {
+    fail Rejection.busy
+  }
 }

@@ -20,6 +20,13 @@ pub type Stage =
   | unsure   // The same, but we were down for some of it.
   | judged(Verdict)
 
+pub table Stage.label(self) -> Str {
+  :waiting         => "waiting"
+  :overdue         => "overdue"
+  :unsure          => "unsure"
+  :judged(verdict) => verdict.name
+}
+
 // It keeps its own timing, so that changing the job doesn't change what was expected in the past.
 pub type Occurrence {
   pub readonly due: Moment,

@@ -7,3 +7,4 @@ pub type Rejection =
   | zone      // There's no such time zone.
   | schedule  // The schedule is malformed, or is never due.
   | full      // A quota is used up.
+  | busy      // The collector is catching up after downtime, so try again shortly.

@@ -1,0 +1,54 @@
+// Helpers for tests that drive a State directly, with no server.
+import ./jobs
+import ./schedule { Length, Schedule, Timing }
+import ./state { State }
+import ./timeline { Event }
+
+// Tests give times as offsets from this one, which is on the hour.
+pub const origin = Moment.from_seconds(1_800_000_000)
+
+pub type Bench { pub state: State = State {}, pub now: Duration = 1s }
+
+// Starts with one job, named "job", that was registered just after `origin`.
+pub fn Bench.new(cron: Str, grace: Length, usual: Length) -> Bench {
+  var bench = Bench {}
+  bench.tick()
+  bench.register(cron, grace, usual)
+  bench
+}
+
+pub fn Bench.register(edit self, cron: Str, grace: Length, usual: Length) {
+  schedule = Schedule.parse("UTC", cron)
+  _ = jobs.register(edit @state, "job", schedule, Timing { grace, usual }, origin + @now)
+}
+
+// The budget is tiny, so that tests also cover an event that takes several changes.
+fn Bench.tick(edit self, lost_events: Int = 0) {
+  event = Event { number: @state.next_event + lost_events, at: origin + @now }
+  loop {
+    var budget: Size = 2
+    if timeline.advance(edit @state, event, edit budget) { return }
+  }
+}
+
+pub fn Bench.listen_until(edit self, end: Duration) {
+  while @now < end {
+    @now = min(@now + 10s, end)
+    @tick()
+  }
+}
+
+pub fn Bench.restart_at(edit self, end: Duration) {
+  @now = end
+  @tick(lost_events: 1)
+}
+
+pub fn Bench.set_clock(edit self, to: Duration) {
+  @now = to
+  @tick()
+}
+
+// Returns the stage of each occurrence, oldest first.
+pub fn Bench.stages(self) -> Text {
+  @state.occurrences.all().values().map(it => Text(it.stage.label())).join(" ")
+}

@@ -1,0 +1,30 @@
+// These tests break each rule in `State.rules` on purpose, which the program never does.
+import ./bench { Bench, origin }
+
+const key: OccurrenceKey = ("job", origin + 10m)
+
+// Returns whether the rules allow this edit.
+fn is_allowed(before: State, make_edit: fn(edit State)) -> Bool {
+  var after = copy before, tx = saved_state.fake_tx("", Moment.epoch())
+  make_edit(edit after)
+  saved_state.run_rules(before, after, edit tx)
+  tx.broken_rule is none
+}
+
+fn blank() -> Occurrence {
+  Occurrence(origin + 10m, origin + 20m, Timing { grace: 1m, usual: 1m })
+}
+
+test "a verdict can be given, but not replaced or removed" {
+  var bench = Bench("*/10 * * * *", grace: 1m, usual: 1m)
+  var unobserved = blank()
+  unobserved.pass_time(origin + 1h, down_until: origin + 1h)
+
+  bench.listen_until(10m)
+  expect is_allowed(bench.state, state => state.occurrences.put(key, unobserved))
+  expect not is_allowed(bench.state, state => state.occurrences.remove(key))
+
+  bench.listen_until(25m)
+  expect not is_allowed(bench.state, state => state.occurrences.put(key, unobserved))
+  expect not is_allowed(bench.state, state => state.occurrences.put(key, blank()))
+}

@@ -1,0 +1,56 @@
+// Moves the saved state through time, one event after another. That opens occurrences as they fall
+// due, acts on their deadlines, and notices when the collector wasn't listening.
+import ./names { JobName }
+import ./occurrence { Occurrence, early_allowance, opening_time }
+import ./state { State }
+
+// Events come at least once a second. A longer gap than this, in either direction, means that the
+// process was paused or that its clock was set.
+const max_gap = 10s
+
+// Evidence that the collector was listening. Events are numbered in order, so a number that's
+// skipped shows that one was lost, or that the collector was restarted.
+pub data Event { number: Int, at: Moment }
+
+// Brings the state up to the event's time, and takes one from `budget` for each row that it works
+// on. Returns false if the budget ran out first, and then it has to be called again.
+pub fn advance(edit state: State, event: Event, edit budget: Size) -> Bool {
+  if event.number != state.next_event or (event.at - state.recorded_until).abs() > max_gap {
+    state.down_until = event.at
+  }
+
+  horizon = event.at + early_allowance
+  while state.jobs.all_by(it => it.next_due).through(horizon).limit(1).keys() is [name] {
+    if budget == 0 { return false }
+    budget -= 1
+    open_next(edit state, name, event.at)
+  }
+
+  expired = state.occurrences.all_by(it => it.deadline).before(event.at).limit(budget + 1).to_list()
+  for (key, found) in take expired {
+    if budget == 0 { return false }
+    budget -= 1
+    save_as_of(edit state, key.0, found, event.at)
+  }
+
+  state.recorded_until = event.at
+  state.next_event = event.number + 1
+  true
+}
+
+fn open_next(edit state: State, name: JobName, now: Moment) {
+  var job = state.jobs.get(name) else panic("the job was found by its index")
+  due = job.next_due else panic("only a job that's due is in that index")
+  job.next_due = job.schedule.next_after(due)
+
+  // A schedule only runs out in the year 9999. Its last occurrence then closes after its grace.
+  next_due = job.next_due else (due + job.timing.grace + early_allowance)
+  opened = Occurrence(due, next_due, job.timing)
+  state.jobs.put(name, job)
+  save_as_of(edit state, name, opened, now)
+}
+
+fn save_as_of(edit state: State, name: JobName, take occurrence: Occurrence, now: Moment) {
+  occurrence.pass_time(now, state.down_until)
+  state.occurrences.put((name, occurrence.due), occurrence)
+}

@@ -1,0 +1,51 @@
+import ./bench { Bench, origin }
+
+test "each time that a silent job is due is missed in turn" {
+  var bench = Bench("*/10 * * * *", grace: 1m, usual: 1m)
+  bench.listen_until(9m + 49s)
+  expect bench.stages() == ""
+  bench.listen_until(9m + 50s)
+  expect bench.stages() == "waiting"
+  bench.listen_until(40m)
+  expect bench.stages() == "missed missed overdue waiting"
+}
+
+test "only the occurrences in a downtime are unobserved" {
+  var bench = Bench("*/10 * * * *", grace: 1m, usual: 1m)
+  bench.listen_until(15m)
+  bench.restart_at(45m)
+  bench.listen_until(63m)
+  expect bench.stages() == "missed unobserved unobserved unobserved missed overdue"
+}
+
+test "the shortest restart in a grace period is downtime" {
+  var bench = Bench("*/10 * * * *", grace: 1m, usual: 1m)
+  bench.listen_until(10m)
+  bench.restart_at(10m)
+  bench.listen_until(15m)
+  expect bench.stages() == "unobserved"
+}
+
+test "time that the clock skips is downtime, and time that it repeats opens nothing twice" {
+  var bench = Bench("*/10 * * * *", grace: 1m, usual: 1m)
+  bench.set_clock(25m)
+  bench.set_clock(1m)
+  bench.listen_until(43m)
+  expect bench.stages() == "unobserved unobserved missed overdue"
+}
+
+test "registering again, just as an occurrence opens, neither repeats nor changes it" {
+  var bench = Bench("*/10 * * * *", grace: 1m, usual: 1m)
+  bench.listen_until(9m + 55s)
+  bench.register("*/10 * * * *", grace: 5m, usual: 1m)
+  bench.listen_until(12m)
+  expect bench.stages() == "overdue"
+  bench.listen_until(23m)
+  expect bench.stages() == "missed waiting"
+}
+
+test "a schedule can't be replaced while its past occurrences are still to be opened" {
+  var bench = Bench("*/10 * * * *", grace: 1m, usual: 1m)
+  bench.now = 1h
+  expect bench.register("@daily", grace: 1m, usual: 1m) fails :busy
+}
