@@ -2,9 +2,12 @@
 import time
 import ./names { JobName }
 import ./rejection { Rejection }
+import ./reports { PageSize, Query }
 import ./schedule { Length, Schedule, Timing }
 
-pub type Request = register(name: JobName, schedule: Schedule, timing: Timing)
+const default_page_size = 20
+
+pub type Request = register(name: JobName, schedule: Schedule, timing: Timing) | query(Query)
 
 pub fn parse_request(line: [u8]) -> Request fails Rejection {
   text = line.utf8() else fail :command
@@ -15,7 +18,11 @@ pub fn parse_request(line: [u8]) -> Request fails Rejection {
       Schedule.parse(zone_name, words[5..].join(" ")),
       Timing { grace: parse_length(grace), usual: parse_length(usual) },
     )
-    ["REGISTER", ..] => fail :args
+    ["HISTORY", name] => :query(:history(parse_name(name), default_page_size, none))
+    ["HISTORY", name, count] => :query(:history(parse_name(name), parse_count(count), none))
+    ["HISTORY", name, count, before] =>
+      :query(:history(parse_name(name), parse_count(count), parse_time(before)))
+    ["REGISTER" | "HISTORY", ..] => fail :args
     else => fail :command
   }
 }
@@ -26,3 +33,10 @@ fn parse_length(word: Str) -> Length {
   duration = time.parse_duration(word) else fail Rejection.duration
   Length.of(duration) else fail Rejection.duration
 }
+
+fn parse_count(word: Str) -> PageSize {
+  number = word.parse_digits(10) else fail Rejection.count
+  PageSize.of(number) else fail Rejection.count
+}
+
+fn parse_time(word: Str) -> Moment { time.parse(word) else fail Rejection.time }

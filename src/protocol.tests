@@ -15,3 +15,7 @@ expect parse_request("REGISTER a 1m 367d UTC @daily") fails :duration
 expect parse_request("REGISTER a soon 1m UTC @daily") fails :duration
 expect parse_request("REGISTER a 1m 1m ../UTC @daily") fails :zone
 expect parse_request("REGISTER a 1m 1m UTC 0 2 * *") fails :schedule
+expect parse_request("HISTORY") fails :args
+expect parse_request("HISTORY a 0") fails :count
+expect parse_request("HISTORY a 1001") fails :count
+expect parse_request("HISTORY a 5 yesterday") fails :time

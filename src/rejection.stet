@@ -6,5 +6,8 @@ pub type Rejection =
   | duration  // The grace period or the usual length is malformed or out of range.
   | zone      // There's no such time zone.
   | schedule  // The schedule is malformed, or is never due.
+  | count     // The number of lines is malformed or out of range.
+  | time      // The time is malformed.
+  | job       // There's no such job.
   | full      // A quota is used up.
   | busy      // The collector is catching up after downtime, so try again shortly.

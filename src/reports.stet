@@ -1,5 +1,37 @@
 // What a reader is told.
 import time
+import ./names { JobName }
+import ./occurrence { Occurrence }
+import ./rejection { Rejection }
+import ./state { State }
+
+pub const max_page_size = 1_000
+
+pub type PageSize = Int where 1 <= it <= max_page_size
+
+pub type Query = history(name: JobName, count: PageSize, before: Moment?)
+
+pub fn answer(state: State, query: Query) -> Text {
+  lines = match query {
+    :history(name, count, before) => history(state, name, count, before)
+  }
+
+  // The time tells a reader when the collector has fallen behind, as it does if it can't save.
+  var reply = "OK {lines.size} as_of={show_time(state.recorded_until)}"
+  for line in lines { reply.add("\n{line}") }
+  reply
+}
 
 // Times are shown in UTC, to the second.
 pub fn show_time(moment: Moment) -> Text { time.Timestamp.of(moment).format_fixed(0) }
+
+fn history(state: State, name: JobName, count: PageSize, before: Moment?) -> List<Text> {
+  if not state.jobs.has(name) { fail Rejection.job }
+  var walk = state.occurrences.all().under(name)
+  if before is some(due) { walk = walk.before((name, due)) }
+  walk.reversed().limit(count).values().map(history_line)
+}
+
+fn history_line(occurrence: Occurrence) -> Text {
+  "{show_time(occurrence.due)} {occurrence.stage.label()}"
+}

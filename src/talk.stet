@@ -3,6 +3,7 @@ import error
 import net
 import server/listener
 import server/rules
+import server/store
 import ./jobs
 import ./protocol
 import ./rejection { Rejection }
@@ -45,6 +46,7 @@ fn respond(line: [u8]) -> Text {
       )
       "OK next={reports.show_time(next_due)}"
     }
+    :query(query) => store.read_state(database.state(), state => reports.answer(state, query))
   }
 }
 
