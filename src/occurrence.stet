@@ -5,27 +5,38 @@
 //     |  start is on time |    start is late    |                |
 //     |         a finish whose start was lost still counts       |
 import server/store
+import ./names { RunId }
 import ./schedule { Timing }
 
 // A job's clock may be a little ahead of ours, so its start may come this much before it's due.
 pub const early_allowance = 10s
 
 pub type Verdict =
-  | missed      // No run was heard, though we were listening when it should have started.
-  | unobserved  // We were down when the ping that would have decided it could have come.
+  | on_time      // It started in its grace period, and finished.
+  | late         // It started after its grace period, and finished.
+  | ran          // It finished, but its start wasn't heard, so it may have been on time or late.
+  | overlapping  // It finished, and another run of the job was heard while it was going.
+  | abandoned    // It started, and hadn't finished by the end of its longest run.
+  | missed       // No run was heard, though we were listening when it should have started.
+  | unobserved   // We were down when the ping that would have decided it could have come.
 
 pub type Stage =
   | waiting  // Nothing has been heard, and the grace period isn't over.
   | overdue  // Nothing was heard in the grace period.
   | unsure   // The same, but we were down for some of it.
+  | running  // It has started.
   | judged(Verdict)
 
 pub table Stage.label(self) -> Str {
   :waiting         => "waiting"
   :overdue         => "overdue"
   :unsure          => "unsure"
+  :running         => "running"
   :judged(verdict) => verdict.name
 }
+
+// The times are when we heard its pings.
+pub data Run { id: RunId, started: Moment? = none, finished: Moment? = none }
 
 // It keeps its own timing, so that changing the job doesn't change what was expected in the past.
 pub type Occurrence {
@@ -33,10 +44,24 @@ pub type Occurrence {
   pub readonly closes: Moment,  // From then on, a start belongs to the next occurrence.
   pub readonly timing: Timing,
   pub readonly stage: Stage = :waiting,
+  pub readonly run: Run? = none,
 }
-  // **One verdict.** Once it's given, it never changes.
+  // **Evidence.** A job that was heard isn't missed, and one that wasn't gets no credit.
+  claim match @stage {
+    :waiting | :overdue | :unsure | :judged(:missed) => @run is none
+    :running => @run is some(run) and run.started is not none and run.finished is none
+    :judged(:abandoned) => @run?.started is not none
+    :judged(:on_time) => @run?.started is not none and @run?.finished is not none
+    :judged(:late | :ran | :overlapping) => @run?.finished is not none
+    :judged(:unobserved) => @run is none or @run?.started is not none
+  }
+
+  // **One verdict, one run.** Once it has either, it keeps it.
   claim every method {
     if old @stage is :judged(verdict) { @stage == :judged(verdict) }
+  }
+  claim every method {
+    if old @run is some(run) { @run?.id == run.id }
   }
 
 pub Occurrence is store.Row
@@ -52,7 +77,14 @@ pub fn Occurrence.verdict(self) -> Verdict? {
   if @stage is :judged(verdict) { verdict } else { none }
 }
 
+// Returns whether it still needs a run.
+pub fn Occurrence.is_vacant(self) -> Bool { @stage is :waiting | :overdue | :unsure }
+
 fn Occurrence.grace_end(self) -> Moment { min(@due + @timing.grace, @closes) }
+
+fn Occurrence.start_time(self) -> Moment { @run?.started else panic("a running job has started") }
+
+// ## Deadlines
 
 // Returns the last moment of this stage if no ping comes, or none if there's a verdict.
 pub fn Occurrence.deadline(self) -> Moment? {
@@ -60,6 +92,7 @@ pub fn Occurrence.deadline(self) -> Moment? {
     :waiting => @grace_end()
     :overdue => @closes + @timing.longest_run()
     :unsure => @grace_end() + @timing.longest_run()
+    :running => @start_time() + @timing.longest_run()
     :judged(_) => none
   }
 }
@@ -68,15 +101,14 @@ pub fn Occurrence.deadline(self) -> Moment? {
 // downtime. Earlier ones don't matter, provided that this was also called when that one began.
 pub fn Occurrence.pass_time(edit self, now: Moment, down_until: Moment) {
   spec was_watched = down_until < old @due - 10s
+  spec longest = old @timing.usual * 2 + old @timing.grace
 
   // Nothing happens before the deadline, and no deadline is left behind.
   claim if not (old @deadline() is some(deadline) and deadline < now) { self == old self }
   claim if @deadline() is some(deadline) { now <= deadline }
 
   // **No occurrence waits forever.**
-  claim if old @stage is not :judged(_) and now > @closes + @timing.usual * 2 + @timing.grace {
-    @stage is :judged(_)
-  }
+  claim if old @is_vacant() and now > @closes + longest { @stage is :judged(_) }
 
   // **Downtime is never blamed on the job,** and is never an excuse when there was none.
   claim if old @stage is :unsure or (old @stage is :waiting and not was_watched) {
@@ -87,6 +119,12 @@ pub fn Occurrence.pass_time(edit self, now: Moment, down_until: Moment) {
     @stage is :waiting | :overdue | :judged(:missed)
   }
 
+  claim if old @stage is :running and old @run?.started is some(started) {
+    (@stage is :running) == (now <= started + longest)
+      and (@stage is :running or (@stage is :judged(:abandoned)) == (down_until < started))
+      and @stage is :running | :judged(:abandoned | :unobserved)
+  }
+
   if @stage is :waiting and @is_past_deadline(now) {
     @stage = if down_until >= opening_time(@due) { :unsure } else { :overdue }
   }
@@ -95,10 +133,81 @@ pub fn Occurrence.pass_time(edit self, now: Moment, down_until: Moment) {
   match @stage {
     :overdue => @stage = :judged(:missed)
     :unsure => @stage = :judged(:unobserved)
+    :running => @stage = :judged(if down_until >= @start_time() { :unobserved } else { :abandoned })
     :waiting | :judged(_) => {}
   }
 }
 
 fn Occurrence.is_past_deadline(self, now: Moment) -> Bool {
   @deadline() is some(deadline) and deadline < now
+}
+
+// ## Pings
+// Call `pass_time` before any of these. `rival` is when another run of the job was last heard, if
+// that was after anything that has been heard from this run.
+
+// Returns false if this occurrence can't take the run. One that's `:unsure` takes no start, since
+// it would be called late when an earlier run may have been on time.
+pub fn Occurrence.start(edit self, id: RunId, now: Moment) -> Bool {
+  claim result == (old @stage is :waiting | :overdue and @due - 10s <= now < @closes)
+  claim if result { @stage is :running and @run == Run { id, started: now } }
+  claim if not result { self == old self }
+
+  if @stage is not :waiting | :overdue or not (opening_time(@due) <= now < @closes) { return false }
+  @run = Run { id, started: now }
+  @stage = :running
+  true
+}
+
+// Records the finish of the run that started here. If that comes too late, the verdict stands.
+pub fn Occurrence.finish(edit self, now: Moment, rival: Moment?) {
+  require @run is some(run) and run.started is not none and run.finished is none
+
+  claim @run?.finished == now and @run?.started == old @run?.started
+  claim if old @stage is :running and @run?.started is some(started) {
+    if rival is not none {
+      @stage is :judged(:overlapping)
+    } else if started <= @due + @timing.grace {
+      @stage is :judged(:on_time)
+    } else {
+      @stage is :judged(:late)
+    }
+  }
+
+  was_late = @start_time() > @due + @timing.grace
+  if edit @run is some(run) { run.finished = now }
+  if @stage is not :running { return }
+  @stage =
+    :judged(if rival is not none { :overlapping } else if was_late { :late } else { :on_time })
+}
+
+// Returns whether a run that finished now, and whose start wasn't heard, could be this one's.
+pub fn Occurrence.can_take_lone_finish(self, now: Moment) -> Bool {
+  @is_vacant() and opening_time(@due) <= now
+}
+
+// We don't know when this run began, so it's only called late or overlapping if that's so for every
+// start that could belong here.
+pub fn Occurrence.finish_alone(edit self, id: RunId, now: Moment, rival: Moment?) {
+  require @can_take_lone_finish(now)
+
+  // **A finish without a start proves that the job ran.**
+  claim @stage is :judged(:ran | :late | :overlapping) and @run == Run { id, finished: now }
+  claim if @stage is :judged(:late) {
+    now - (@timing.usual * 2 + @timing.grace) > @due + @timing.grace
+  }
+
+  claim (@stage is :judged(:overlapping)) == (rival is some(heard) and heard >= @closes)
+
+  earliest_start = now - @timing.longest_run()
+  verdict: Verdict = if rival is some(heard) and heard >= @closes {
+    :overlapping
+  } else if earliest_start > @due + @timing.grace {
+    :late
+  } else {
+    :ran
+  }
+
+  @run = Run { id, finished: now }
+  @stage = :judged(verdict)
 }

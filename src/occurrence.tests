@@ -33,3 +33,49 @@ test "a grace period ends when the next occurrence opens" {
   var occurrence = Occurrence(at(0s), at(1m), Timing { grace: 1h, usual: 1s })
   expect occurrence.stage_at(51s) == :overdue
 }
+
+fn started(now: Duration) -> Occurrence {
+  var occurrence = hourly()
+  _ = occurrence.stage_at(now)
+  expect occurrence.start("a", at(now))
+  occurrence
+}
+
+fn after_run(start: Duration, finish: Duration, rival: Moment? = none) -> Stage {
+  var occurrence = started(start)
+  _ = occurrence.stage_at(finish)
+  occurrence.finish(at(finish), rival)
+  occurrence.stage
+}
+
+expect after_run(-10s, 1m) == :judged(:on_time)
+expect after_run(5m, 30m) == :judged(:on_time)
+expect after_run(5m + 1ms, 6m) == :judged(:late)
+expect after_run(6m, 7m, rival: at(6m)) == :judged(:overlapping)
+expect after_run(5m, 30m + 1ms) == :judged(:abandoned)
+
+test "a start is only taken between opening and closing, and only once" {
+  var occurrence = hourly()
+  expect not occurrence.start("a", at(-10s - 1ms))
+  expect not occurrence.start("a", at(1h - 10s))
+  expect occurrence.start("a", at(0s))
+  expect not occurrence.start("b", at(1s))
+}
+
+test "a run whose finish could have come during downtime isn't abandoned" {
+  var occurrence = started(0s)
+  expect occurrence.stage_at(25m, down_until: 10m) == :running
+  expect occurrence.stage_at(26m, down_until: 10m) == :judged(:unobserved)
+}
+
+fn after_lone_finish(finish: Duration, rival: Moment? = none) -> Stage {
+  var occurrence = hourly()
+  _ = occurrence.stage_at(finish)
+  occurrence.finish_alone("a", at(finish), rival)
+  occurrence.stage
+}
+
+expect after_lone_finish(30m) == :judged(:ran)
+expect after_lone_finish(30m + 1ms) == :judged(:late)
+expect after_lone_finish(10m, rival: at(1m)) == :judged(:ran)
+expect after_lone_finish(65m, rival: at(1h)) == :judged(:overlapping)
