@@ -1,5 +1,7 @@
 // Helpers for tests that drive a State directly, with no server.
 import ./jobs
+import ./matching { Ping, PingKind, Receipt }
+import ./names { RunId }
 import ./schedule { Length, Schedule, Timing }
 import ./state { State }
 import ./timeline { Event }
@@ -48,7 +50,27 @@ pub fn Bench.set_clock(edit self, to: Duration) {
   @tick()
 }
 
-// Returns the stage of each occurrence, oldest first.
+// Listens until `at`, and then hears a ping.
+pub fn Bench.ping(edit self, at: Duration, kind: PingKind, run: RunId) -> Receipt {
+  @listen_until(at)
+  matching.record(edit @state, Ping { kind, job: "job", run }, origin + @now)
+}
+
+pub fn Bench.start(edit self, at: Duration, run: RunId) {
+  expect @ping(at, :start, run) == :recorded
+}
+
+pub fn Bench.finish(edit self, at: Duration, run: RunId) {
+  expect @ping(at, :finish, run) == :recorded
+}
+
+// Returns the stage of each occurrence, and its run if it has one, oldest first.
 pub fn Bench.stages(self) -> Text {
-  @state.occurrences.all().values().map(it => Text(it.stage.label())).join(" ")
+  @state.occurrences.all()
+    .values()
+    .map(it => match it.run {
+      some(run) => "{it.stage.label()}:{run.id}"
+      none => "{it.stage.label()}"
+    })
+    .join(" ")
 }

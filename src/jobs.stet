@@ -20,7 +20,12 @@ pub fn register(
   // An occurrence opens a little before it's due, and mustn't be opened again.
   latest_due = state.latest_occurrence(name)?.due else now
   next_due = schedule.next_after(max(now, latest_due)) else fail :schedule
-  state.jobs.put(name, Job { schedule, timing, next_due })
+  job = match state.jobs.get(name) {
+    some(existing) => Job { ..existing, schedule, timing, next_due }
+    none => Job { schedule, timing, next_due }
+  }
+
+  state.jobs.put(name, job)
   next_due
 }
 

@@ -80,6 +80,8 @@ pub fn Occurrence.verdict(self) -> Verdict? {
 // Returns whether it still needs a run.
 pub fn Occurrence.is_vacant(self) -> Bool { @stage is :waiting | :overdue | :unsure }
 
+pub fn Occurrence.expected_finish(self) -> Moment { @due + @timing.usual }
+
 fn Occurrence.grace_end(self) -> Moment { min(@due + @timing.grace, @closes) }
 
 fn Occurrence.start_time(self) -> Moment { @run?.started else panic("a running job has started") }

@@ -1,14 +1,18 @@
 // The stored data, and the rules that every change to it has to follow.
 import server/saved_state
 import server/store
-import ./names { JobName }
-import ./occurrence { Occurrence }
+import ./names { JobName, RunId }
+import ./occurrence { Occurrence, Run }
 import ./schedule { Schedule, Timing }
+
+pub data LastPing { run: RunId, at: Moment }
 
 pub data Job {
   schedule: Schedule,
   timing: Timing,
-  next_due: Moment?,  // when its first occurrence that hasn't opened yet is due
+  next_due: Moment?,            // when its first occurrence that hasn't opened yet is due
+  last_ping: LastPing? = none,  // not counting repeats
+  recent_extra_runs: Size = 0,  // since its latest occurrence opened
 }
 
 pub data JobIndexes { next_due: store.Index<Moment> }
@@ -21,11 +25,21 @@ pub JobIndexes is store.Indexes<JobName, Job> {
 
 pub type OccurrenceKey = (JobName, Moment)  // The time is when it was due.
 
-pub data OccurrenceIndexes { deadline: store.Index<Moment> }
+pub type RunKey = (JobName, RunId)
+
+pub data OccurrenceIndexes {
+  deadline: store.Index<Moment>,
+  run: store.Index<RunKey>,
+  vacant: store.Index<(JobName, Moment)>,  // by when it's expected to finish
+}
 
 pub OccurrenceIndexes is store.Indexes<OccurrenceKey, Occurrence> {
-  fn add_keys(edit self, _key: OccurrenceKey, occurrence: Occurrence) {
+  fn add_keys(edit self, key: OccurrenceKey, occurrence: Occurrence) {
     if occurrence.deadline() is some(deadline) { @deadline.add(deadline) }
+    if occurrence.is_vacant() { @vacant.add((key.0, occurrence.expected_finish())) }
+
+    // The store refuses any change that would let one run satisfy two occurrences.
+    if occurrence.run is some(run) { @run.add_unique((key.0, run.id)) }
   }
 }
 
@@ -33,6 +47,8 @@ pub type State {
   pub jobs: store.Table<JobName, Job, store.InMemory, JobIndexes> = store.Table(),
   pub occurrences: store.Table<OccurrenceKey, Occurrence, store.OnDisk, OccurrenceIndexes> =
     store.Table(),
+  // those with no occurrence
+  pub extra_runs: store.Table<RunKey, Run, store.OnDisk> = store.Table(),
   pub recorded_until: Moment = Moment.epoch(),  // the time of the latest event that was recorded
   pub next_event: Int = 0,                      // the number of the event that follows that one
   pub down_until: Moment = Moment.epoch(),      // when the collector's latest downtime ended
@@ -54,9 +70,19 @@ pub State is saved_state.Stored {
       },
     )
     tx.guard_rule("no occurrence is removed, and no verdict changes", verdicts_are_final)
+
+    runs_stay = after.occurrences.all_changes(
+      before.occurrences,
+      (_, earlier, later) => earlier?.run is none or later?.run?.id == earlier?.run?.id,
+    )
+    tx.guard_rule("a run never leaves its occurrence", runs_stay)
   }
 }
 
 pub fn State.latest_occurrence(self, name: JobName) -> Occurrence? {
   @occurrences.all().under(name).reversed().limit(1).values().pop()
+}
+
+pub fn State.save_occurrence(edit self, name: JobName, take occurrence: Occurrence) {
+  @occurrences.put((name, occurrence.due), occurrence)
 }

@@ -28,3 +28,20 @@ test "a verdict can be given, but not replaced or removed" {
   expect not is_allowed(bench.state, state => state.occurrences.put(key, unobserved))
   expect not is_allowed(bench.state, state => state.occurrences.put(key, blank()))
 }
+
+test "a run can't be taken from its occurrence" {
+  var bench = Bench("*/10 * * * *", grace: 1m, usual: 1m)
+  bench.start(10m, "a")
+  var other = blank()
+  expect other.start("b", origin + 10m)
+  expect not is_allowed(bench.state, state => state.occurrences.put(key, other))
+  expect not is_allowed(bench.state, state => state.occurrences.put(key, blank()))
+}
+
+test "a run that has one occurrence conflicts with any other" {
+  var bench = Bench("*/10 * * * *", grace: 1m, usual: 1m)
+  bench.start(10m, "a")
+  var next = Occurrence(origin + 20m, origin + 30m, Timing { grace: 1m, usual: 1m })
+  expect next.start("a", origin + 20m)
+  expect bench.state.occurrences.has_conflict(("job", next.due), next)
+}

@@ -42,6 +42,7 @@ fn open_next(edit state: State, name: JobName, now: Moment) {
   var job = state.jobs.get(name) else panic("the job was found by its index")
   due = job.next_due else panic("only a job that's due is in that index")
   job.next_due = job.schedule.next_after(due)
+  job.recent_extra_runs = 0
 
   // A schedule only runs out in the year 9999. Its last occurrence then closes after its grace.
   next_due = job.next_due else (due + job.timing.grace + early_allowance)
@@ -52,5 +53,5 @@ fn open_next(edit state: State, name: JobName, now: Moment) {
 
 fn save_as_of(edit state: State, name: JobName, take occurrence: Occurrence, now: Moment) {
   occurrence.pass_time(now, state.down_until)
-  state.occurrences.put((name, occurrence.due), occurrence)
+  state.save_occurrence(name, occurrence)
 }

@@ -1,0 +1,100 @@
+// Works out which occurrence a ping belongs to.
+import ./names { JobName, RunId }
+import ./occurrence { Occurrence, Run, early_allowance }
+import ./rejection { Rejection }
+import ./state { Job, LastPing, State }
+
+// How many runs that match no occurrence a job may have before it's next due.
+const max_extra_runs = 1_000
+
+pub type PingKind = start | finish
+pub data Ping { kind: PingKind, job: JobName, run: RunId }
+
+pub type Receipt =
+  | recorded
+  | repeated  // It told us nothing new.
+
+// The state has to have been advanced to `now`. A ping that's rejected changes nothing.
+pub fn record(edit state: State, ping: Ping, now: Moment) -> Receipt fails Rejection {
+  var job = state.jobs.get(ping.job) else fail :job
+  rival = if job.last_ping is some(last) and last.run != ping.run { some(last.at) } else { none }
+
+  if state.occurrences.find(it => it.run, (ping.job, ping.run)) is some((_, found)) {
+    if not is_news(ping, found.run else panic("it was found by its run")) { return :repeated }
+    var occurrence = found
+    occurrence.finish(now, rival)
+    state.save_occurrence(ping.job, occurrence)
+  } else if state.extra_runs.get((ping.job, ping.run)) is some(run) {
+    if not is_news(ping, run) { return :repeated }
+    state.extra_runs.put((ping.job, ping.run), Run { ..run, finished: now })
+  } else if match_new_run(state, ping, now, rival) is some(occurrence) {
+    state.save_occurrence(ping.job, occurrence)
+  } else {
+    add_extra_run(edit state, edit job, ping, now)
+  }
+
+  job.last_ping = LastPing { run: ping.run, at: now }
+  state.jobs.put(ping.job, job)
+  :recorded
+}
+
+// A start that arrives after its run's finish was held up, so its time means nothing.
+fn is_news(ping: Ping, known: Run) -> Bool { ping.kind is :finish and known.finished is none }
+
+// Returns the occurrence that takes this run, with the run in it.
+fn match_new_run(state: State, ping: Ping, now: Moment, rival: Moment?) -> Occurrence? {
+  match ping.kind {
+    :start => {
+      opened = state.occurrences.all().under(ping.job).through((ping.job, now + early_allowance))
+      var latest = try opened.reversed().limit(1).values().pop()
+      if latest.start(ping.run, now) { latest } else { none }
+    }
+    :finish => {
+      var chosen = try likeliest_owner(nearest_vacancies(state, ping.job, now), now)
+      chosen.finish_alone(ping.run, now, rival)
+      chosen
+    }
+  }
+}
+
+// Returns the vacant occurrences that were expected to finish just before and just after `now`.
+fn nearest_vacancies(state: State, name: JobName, now: Moment) -> List<Occurrence> {
+  earlier = state.occurrences.all_by(it => it.vacant).under(name).through((name, now))
+  later = state.occurrences.all_by(it => it.vacant).under(name).after((name, now))
+  earlier.reversed().limit(1).values() + later.limit(1).values()
+}
+
+// Chooses the occurrence for a finish whose start wasn't heard.
+fn likeliest_owner(candidates: [Occurrence], now: Moment) -> Occurrence? {
+  // The finish isn't wasted if any of them could use it, and it never goes to one that has a run.
+  claim (result is not none) == candidates.any(it => it.can_take_lone_finish(now))
+  claim if result is some(chosen) {
+    candidates.has(chosen) and chosen.run is none and chosen.due - 10s <= now
+  }
+
+  // No other was expected to finish nearer to this time.
+  claim if result is some(chosen) {
+    every other in candidates {
+      if other.can_take_lone_finish(now) {
+        (chosen.due + chosen.timing.usual - now).abs()
+          <= (other.due + other.timing.usual - now).abs()
+      }
+    }
+  }
+
+  candidates
+    .filter(it => it.can_take_lone_finish(now))
+    .min_by(it => (it.expected_finish() - now).abs())
+}
+
+// An extra run is remembered, so that its other ping can't satisfy a later occurrence.
+fn add_extra_run(edit state: State, edit job: Job, ping: Ping, now: Moment) {
+  if job.recent_extra_runs >= max_extra_runs { fail Rejection.full }
+  job.recent_extra_runs += 1
+  run = match ping.kind {
+    :start => Run { id: ping.run, started: now }
+    :finish => Run { id: ping.run, finished: now }
+  }
+
+  state.extra_runs.insert((ping.job, ping.run), run)
+}

@@ -1,0 +1,112 @@
+import ./bench { Bench, origin }
+
+// It's first due at 10m, and its longest run is 5 minutes.
+fn short_job() -> Bench { Bench("*/10 * * * *", grace: 1m, usual: 2m) }
+
+// It's first due at 10m, its longest run is 31 minutes, and it usually runs into its next turn.
+fn long_job() -> Bench { Bench("*/10 * * * *", grace: 1m, usual: 15m) }
+
+test "on-time, late, abandoned and missed runs are told apart" {
+  var bench = short_job()
+  bench.start(10m, "a")
+  bench.finish(12m, "a")
+  bench.start(24m, "b")
+  bench.finish(26m, "b")
+  bench.start(30m, "c")
+  bench.listen_until(55m)
+  expect bench.stages() == "on_time:a late:b abandoned:c missed overdue"
+}
+
+test "runs that are going at once overlap" {
+  var bench = long_job()
+  bench.start(10m, "a")
+  bench.start(20m, "b")
+  bench.finish(25m, "a")
+  bench.finish(27m, "b")
+  expect bench.stages() == "overlapping:a overlapping:b"
+}
+
+test "a run that died doesn't overlap the next one" {
+  var bench = long_job()
+  bench.start(10m, "a")
+  bench.start(20m, "b")
+  bench.finish(29m, "b")
+  bench.listen_until(42m)
+  expect bench.stages() == "abandoned:a on_time:b overdue overdue"
+}
+
+test "a second run that starts in the same instant is extra, and overlaps the first" {
+  var bench = short_job()
+  for run in ["a", "b"] { bench.start(10m, run) }
+  for run in ["a", "b"] { bench.finish(12m, run) }
+  expect bench.stages() == "overlapping:a"
+}
+
+test "a lone finish goes to the occurrence that its usual length points to" {
+  var short = short_job(), long = long_job()
+  short.finish(22m, "a")
+  expect short.stages() == "overdue ran:a"
+  long.finish(25m, "a")
+  expect long.stages() == "ran:a overdue"
+}
+
+test "a lone finish doesn't end another run, and goes to the occurrence that's left" {
+  var bench = short_job()
+  bench.start(20m, "b")
+  bench.finish(22m, "a")
+  expect bench.stages() == "overlapping:a running:b"
+}
+
+test "a finish that's heard after downtime proves the run that began in it" {
+  var bench = short_job()
+  bench.restart_at(21m + 30s)
+  bench.finish(22m, "a")
+  expect bench.stages() == "unobserved ran:a"
+}
+
+test "a run that starts after an unwatched grace period isn't called late" {
+  var bench = short_job()
+  bench.restart_at(12m)
+  bench.start(13m, "a")
+  bench.finish(15m, "a")
+  bench.listen_until(17m)
+  expect bench.stages() == "unobserved"
+}
+
+test "repeated and reordered pings satisfy nothing more" {
+  var bench = short_job()
+  bench.finish(11m, "a")
+  expect bench.ping(11m, :start, "a") == :repeated
+  expect bench.ping(20m, :start, "a") == :repeated
+  expect bench.ping(22m, :finish, "a") == :repeated
+  expect bench.stages() == "ran:a overdue"
+}
+
+test "a finish that comes after its run was abandoned satisfies nothing more" {
+  var bench = short_job()
+  bench.start(10m, "a")
+  bench.finish(22m, "a")
+  expect bench.stages() == "abandoned:a overdue"
+}
+
+test "the finish of an extra run doesn't satisfy the next occurrence" {
+  var bench = short_job()
+  bench.start(9m, "by-hand")
+  bench.finish(12m, "by-hand")
+  expect bench.ping(12m, :finish, "by-hand") == :repeated
+  expect bench.stages() == "overdue"
+}
+
+test "a flood of extra runs is refused until the job is next due" {
+  var bench = short_job()
+  for i in 0..max_extra_runs { bench.start(1m, "x{i}") }
+  expect bench.ping(1m, :start, "more") fails :full
+  bench.start(10m, "a")
+  bench.start(10m, "more")
+  expect bench.stages() == "running:a"
+}
+
+test "a ping for an unknown job is refused" {
+  var state = State {}
+  expect record(edit state, Ping { kind: :start, job: "job", run: "a" }, origin) fails :job
+}
