@@ -1,35 +1,121 @@
-// Records that the collector is listening, once a second, which also moves every job along.
+// Receives pings over UDP, and saves them. One task stamps each ping with the time and queues it,
+// and another saves the queue in order, so a slow disk doesn't make a ping look late.
+import net
+import queue
 import tasks
 import server/rules
-import ./state { database }
+import ./matching { Ping, Receipt }
+import ./protocol
+import ./rejection { Rejection }
+import ./state { database, State }
 import ./timeline { Event }
 
 const heartbeat = 1s
+const max_datagram_size = 512
+const max_queued = 200_000
 
 // The most rows that one change works on, so that nobody has to wait long for it.
 const rows_per_change = 200
 
-// Runs until it's canceled.
-pub fn run() {
-  // A number is skipped, so that the time since the last run counts as downtime.
-  var number = database.state().next_event + 1
-  loop {
-    record(Event { number, at: Clock.now() }) catch e {
-      Log.line("can't save, so this is downtime: {e}")
-    }
+// An arrival without a ping is a heartbeat, which only shows that we were listening.
+data Arrival { event: Event, ping: Ping? = none, sender: net.Peer? = none }
 
-    number += 1
-    if tasks.sleep(heartbeat) is not :woke { return }
+type Outcome = heartbeat | accepted(Receipt) | rejected(Rejection)
+
+shared port Inbox = queue.Queue<Arrival> { handle }
+
+fn inbox(take request: queue.Request<Arrival>) -> queue.Response<Arrival> { Inbox.handle(request) }
+
+// Runs until it's canceled.
+pub fn run(socket: net.Socket) {
+  with Inbox = queue.Queue<Arrival>.new(max_queued) {
+    tasks.cancel_when(() => receive_all(socket), () => save_all(socket))
   }
 }
 
-fn record(event: Event) {
+fn receive_all(socket: net.Socket) {
+  // A number is skipped, so that the time since the last run counts as downtime.
+  var number = database.state().next_event + 1
+  _ = queue.try_put(inbox, Arrival { event: Event { number, at: Clock.now() } })
   loop {
-    is_done = database.change(rules.no_caller(), (state, _) => {
-      var budget: Size = rows_per_change
-      timeline.advance(edit state, event, edit budget)
-    })
+    var bytes = List<u8>()
+    received =
+      tasks.limit_waits(heartbeat, () => Udp.receive(socket, edit bytes, max_datagram_size))
+    if tasks.is_canceled() { return }
 
-    if is_done { return }
+    number += 1
+    event = Event { number, at: Clock.now() }
+    arrival = match received {
+      :ok(_, sender) => Arrival { event, ping: protocol.parse_ping(bytes), sender }
+      :timed_out | :canceled | :refused => Arrival { event }
+      :closed | :malformed => {
+        Log.line("the socket for pings failed")
+        tasks.quit(1)
+      }
+    }
+
+    // If the queue is full, this event's number is never recorded, which makes it downtime.
+    _ = queue.try_put(inbox, arrival)
+  }
+}
+
+fn save_all(socket: net.Socket) {
+  var is_failing = false
+  while queue.pop_many(inbox, rows_per_change) is :ok(batch) {
+    save_batch(socket, batch) catch e {
+      if tasks.is_canceled() { return }
+      if not is_failing { Log.line("can't save, which counts as downtime: {e}") }
+      is_failing = true
+      continue
+    }
+
+    if is_failing { Log.line("saving again") }
+    is_failing = false
+  }
+}
+
+// A ping is only answered once it's on disk.
+fn save_batch(socket: net.Socket, batch: [Arrival]) {
+  var done = 0
+  while done < batch.size {
+    outcomes = database.change(rules.no_caller(), (state, _) => record(edit state, batch[done..]))
+    for outcome in outcomes {
+      if batch[done].sender is some(sender) and answer(outcome) is some(text) {
+        _ = Udp.reply(socket, sender, text)
+      }
+
+      done += 1
+    }
+  }
+}
+
+// Records as many arrivals as fit in one change, which may be none after a long downtime.
+fn record(edit state: State, arrivals: [Arrival]) -> List<Outcome> {
+  var outcomes = List<Outcome>(), budget: Size = rows_per_change
+  for arrival in arrivals {
+    if not timeline.advance(edit state, arrival.event, edit budget) { break }
+    outcomes.push(record_ping(edit state, arrival))
+  }
+
+  outcomes
+}
+
+fn record_ping(edit state: State, arrival: Arrival) -> Outcome {
+  ping = arrival.ping else return :heartbeat
+  receipt = matching.record(edit state, ping, arrival.event.at) catch reason {
+    return :rejected(reason)
+  }
+
+  :accepted(receipt)
+}
+
+// A sender's address can be forged. So no answer is longer than the shortest ping, and what isn't a
+// ping gets none, which also stops two servers from answering each other forever.
+fn answer(outcome: Outcome) -> Text? {
+  match outcome {
+    :heartbeat => none
+    :accepted(:recorded) => "OK\n"
+    :accepted(:repeated) => "OK again\n"
+    :rejected(reason) => "ERR {reason.name}\n"
   }
 }

@@ -1,8 +1,9 @@
-// witness --listen HOST:PORT [--data DIR]
+// witness --listen HOST:PORT --pings HOST:PORT [--data DIR]
 //
 // Watches scheduled jobs. README.md describes the protocol.
 import cli
 import net
+import serving
 import system
 import tasks
 import server/listener
@@ -14,10 +15,13 @@ import ./talk
 
 data Options is cli.Cli {
   listen: net.Address,  // where commands arrive, over TCP
+  pings: net.Address,   // where pings arrive, over UDP
   data: cli.File?,      // the folder that holds the history (data by default)
 }
 
-fn serve(address: net.Address) {
+fn serve(address: net.Address, pings: net.Address) {
+  _serving = serving.begin()
+  socket = net.listen_udp(pings.host, pings.port)
   has_listened = listener.serve(
     address.host,
     address.port,
@@ -25,7 +29,7 @@ fn serve(address: net.Address) {
     port => Console.line("listening on {address.line_with_port(port)}"),
     connection => talk.handle_connection(edit connection),
     talk.send_goodbye,
-    background: collector.run,
+    background: () => collector.run(socket),
   )
   if not has_listened { tasks.quit(1) }
 }
@@ -37,6 +41,6 @@ fn main() {
   options = cli.read<Options>("witness")
   data: Path = options.data?.path() else "data"
   with saved_state.Store = saved_state_disk.open_in(database, data) {
-    database.upkeep().run(() => serve(options.listen))
+    database.upkeep().run(() => serve(options.listen, options.pings))
   }
 }

@@ -1,14 +1,16 @@
 // These tests run the real main on a simulated network, disk and clock. Each begins on 2027-03-01,
 // just after 09:00 UTC.
+import tasks
 import time
 import server/scenarios {
-  checkpoint, close, kill, power_loss, send_sigterm, set_disk_fault, start, wait, write_bytes,
+  checkpoint, close, kill, power_loss, send_sigterm, set_disk_fault, start, udp_connect_to, wait,
+  write_bytes,
 }
 
 with scenarios
 
 fn with_server(scene: fn()) {
-  scenarios.run(main, settings: ["--listen", "127.0.0.1:8090"], scene)
+  scenarios.run(main, settings: ["--listen", "127.0.0.1:8090", "--pings", "127.0.0.1:8091"], scene)
 }
 
 // Sends a request on a new connection, and returns the reply, which is empty if there's none.
@@ -16,6 +18,12 @@ fn send(client: Str, request: Str) -> Text {
   reply = write_bytes(client, "{request}\n", 2s)
   close(client)
   reply.bytes().utf8_lossy().trim_end()
+}
+
+// Sends a datagram, and returns the answer, which is empty if there's none.
+fn ping(text: Str, from: Str = "host") -> Text {
+  udp_connect_to(from, 8091)
+  write_bytes(from, text, 2s).bytes().utf8_lossy().trim_end()
 }
 
 fn wait_until(time_of_day: Str) {
@@ -113,5 +121,98 @@ test "a few seconds in which nothing can be saved are downtime" {
     set_disk_fault(:ok)
     wait_until("09:01:40")
     expect list("HISTORY sync") == ["09:01:00 unobserved"]
+  })
+}
+
+test "pings give each occurrence its verdict" {
+  with_server(() => {
+    register_minutely("sync")
+    for (time_of_day, text) in [
+      ("09:01:01", "START sync a"),
+      ("09:01:09", "FINISH sync a"),
+      ("09:02:20", "START sync b"),
+      ("09:02:30", "FINISH sync b"),
+      ("09:03:00", "START sync c"),
+      ("09:04:10", "FINISH sync d"),
+      ("09:06:45", "START sync e"),
+      ("09:07:00", "START sync f"),
+      ("09:07:05", "FINISH sync e"),
+    ] {
+      wait_until(time_of_day)
+      expect ping(text) == "OK"
+    }
+
+    expect list("HISTORY sync") == [
+      "09:07:00 running run=f start=09:07:00 finish=-",
+      "09:06:00 overlapping run=e start=09:06:45 finish=09:07:05",
+      "09:05:00 missed",
+      "09:04:00 ran run=d start=- finish=09:04:10",
+      "09:03:00 abandoned run=c start=09:03:00 finish=-",
+      "09:02:00 late run=b start=09:02:20 finish=09:02:30",
+      "09:01:00 on_time run=a start=09:01:01 finish=09:01:09",
+    ]
+  })
+}
+
+test "only a ping is answered" {
+  with_server(() => {
+    register_minutely("a")
+    expect ping("START a 1") == "OK"
+    expect ping("START a 1") == "OK again"
+    expect ping("START b 1") == "ERR job"
+    expect ping("ERR job\n") == ""
+    expect ping("START a {"1".repeat(600)}") == ""
+  })
+}
+
+test "a slow disk doesn't make a ping late" {
+  with_server(() => {
+    register_minutely("sync")
+    wait_until("09:00:58")
+    set_disk_fault(:slow(4s))
+    wait_until("09:01:04")
+    expect ping("START sync a") == ""
+    set_disk_fault(:ok)
+    wait_until("09:01:15")
+    _ = ping("FINISH sync a")
+    expect list("HISTORY sync") == ["09:01:00 on_time run=a start=09:01:04 finish=09:01:15"]
+  })
+}
+
+test "of several runs that start at once, exactly one gets the occurrence" {
+  with_server(() => {
+    register_minutely("sync")
+    wait_until("09:01:00")
+    answers =
+      simulate(only: [], () => tasks.map_index(4, i => ping("START sync r{i / 2}", "host{i}")))
+    expect answers.sorted() == ["OK", "OK", "OK again", "OK again"]
+    expect list("HISTORY sync") is [line] and line.starts_with("09:01:00 running run=r")
+  })
+}
+
+test "whatever fails, an acknowledged registration is kept" {
+  with_server(() => {
+    reply = simulate(() => send("team", "REGISTER sync 5s 10s UTC @daily"))
+    power_loss()
+    start([])
+    if reply.starts_with("OK") { expect list("HISTORY sync").is_empty() }
+  })
+}
+
+test "whatever fails, an acknowledged ping is kept, and a job that ran isn't blamed" {
+  with_server(() => {
+    expect send("team", "REGISTER sync 20s 10s UTC * * * * *") == "OK next=2027-03-01T09:01:00Z"
+    wait_until("09:01:00")
+    (started, finished) =
+      simulate(() => (ping("START sync a", "first"), ping("FINISH sync a", "second")))
+    wait(3m)
+    power_loss()
+    start([])
+
+    lines = list("HISTORY sync 1 2027-03-01T09:02:00Z")
+    words = lines[0].words().list()
+    expect words[1] is "on_time" | "ran" | "unobserved"
+    if started == "OK" { expect words[3] != "start=-" }
+    if finished == "OK" { expect words[1] != "unobserved" and words[4] != "finish=-" }
   })
 }

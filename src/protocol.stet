@@ -1,6 +1,7 @@
 // Parses what clients send. README.md describes the protocol.
 import time
-import ./names { JobName }
+import ./matching { Ping, PingKind }
+import ./names { JobName, RunId }
 import ./rejection { Rejection }
 import ./reports { PageSize, Query }
 import ./schedule { Length, Schedule, Timing }
@@ -8,6 +9,17 @@ import ./schedule { Length, Schedule, Timing }
 const default_page_size = 20
 
 pub type Request = register(name: JobName, schedule: Schedule, timing: Timing) | query(Query)
+
+pub fn parse_ping(datagram: [u8]) -> Ping? {
+  [verb, job, run] = (try datagram.utf8()).words().list()[..] else return none
+  kind: PingKind = match verb {
+    "START" => :start
+    "FINISH" => :finish
+    else => return none
+  }
+
+  Ping { kind, job: try JobName.of(job), run: try RunId.of(run) }
+}
 
 pub fn parse_request(line: [u8]) -> Request fails Rejection {
   text = line.utf8() else fail :command

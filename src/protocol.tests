@@ -19,3 +19,13 @@ expect parse_request("HISTORY") fails :args
 expect parse_request("HISTORY a 0") fails :count
 expect parse_request("HISTORY a 1001") fails :count
 expect parse_request("HISTORY a 5 yesterday") fails :time
+
+test "a ping reads back, with or without a line ending" (ping: Ping) {
+  text = "{ping.kind.name.upper_ascii()} {ping.job} {ping.run}{each("", "\n", "\r\n")}"
+  expect parse_ping(text) == ping
+}
+
+expect parse_ping("START backup") is none
+expect parse_ping("START backup 1 2") is none
+expect parse_ping("START backup a=b") is none
+expect parse_ping("OK again\n") is none

@@ -1,7 +1,7 @@
 // What a reader is told.
 import time
 import ./names { JobName }
-import ./occurrence { Occurrence }
+import ./occurrence { Occurrence, Run }
 import ./rejection { Rejection }
 import ./state { State }
 
@@ -33,5 +33,12 @@ fn history(state: State, name: JobName, count: PageSize, before: Moment?) -> Lis
 }
 
 fn history_line(occurrence: Occurrence) -> Text {
-  "{show_time(occurrence.due)} {occurrence.stage.label()}"
+  line = "{show_time(occurrence.due)} {occurrence.stage.label()}"
+  if occurrence.run is some(run) { "{line} {show_run(run)}" } else { line }
 }
+
+fn show_run(run: Run) -> Text {
+  "run={run.id} start={show_known(run.started)} finish={show_known(run.finished)}"
+}
+
+fn show_known(moment: Moment?) -> Text { moment.map(show_time) else "-" }
