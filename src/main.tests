@@ -216,3 +216,19 @@ test "whatever fails, an acknowledged ping is kept, and a job that ran isn't bla
     if finished == "OK" { expect words[1] != "unobserved" and words[4] != "finish=-" }
   })
 }
+
+test "the list of jobs says when each is next due, and how it has been doing" {
+  with_server(() => {
+    expect list("JOBS").is_empty()
+    register_minutely("sync")
+    expect send("team", "REGISTER backup 10m 1h Asia/Tokyo 30 2 * * mon-fri").starts_with("OK")
+    wait_until("09:02:20")
+    expect list("JOBS") == [
+      "backup next=17:30:00 latest=- verdict=- grace=10m0s usual=1h0m0s zone=Asia/Tokyo schedule=30 2 * * 1-5",
+      "sync next=09:03:00 latest=overdue verdict=missed grace=5s usual=10s zone=UTC schedule=* * * * *",
+    ]
+
+    wait_until("09:02:55")
+    expect list("JOBS backup") is [line] and line.starts_with("sync next=09:03:00 latest=waiting")
+  })
+}

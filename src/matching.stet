@@ -2,7 +2,7 @@
 import ./names { JobName, RunId }
 import ./occurrence { Occurrence, Run, early_allowance }
 import ./rejection { Rejection }
-import ./state { Job, LastPing, State }
+import ./state { LastPing, State }
 
 // How many runs that match no occurrence a job may have before it's next due.
 const max_extra_runs = 1_000
@@ -16,7 +16,7 @@ pub type Receipt =
 
 // The state has to have been advanced to `now`. A ping that's rejected changes nothing.
 pub fn record(edit state: State, ping: Ping, now: Moment) -> Receipt fails Rejection {
-  var job = state.jobs.get(ping.job) else fail :job
+  job = state.job(ping.job)
   rival = if job.last_ping is some(last) and last.run != ping.run { some(last.at) } else { none }
 
   if state.occurrences.find(it => it.run, (ping.job, ping.run)) is some((_, found)) {
@@ -30,11 +30,11 @@ pub fn record(edit state: State, ping: Ping, now: Moment) -> Receipt fails Rejec
   } else if match_new_run(state, ping, now, rival) is some(occurrence) {
     state.save_occurrence(ping.job, occurrence)
   } else {
-    add_extra_run(edit state, edit job, ping, now)
+    if job.recent_extra_runs >= max_extra_runs { fail :full }
+    add_extra_run(edit state, ping, now)
   }
 
-  job.last_ping = LastPing { run: ping.run, at: now }
-  state.jobs.put(ping.job, job)
+  state.update_job(ping.job, it => { it.last_ping = LastPing { run: ping.run, at: now } })
   :recorded
 }
 
@@ -88,9 +88,8 @@ fn likeliest_owner(candidates: [Occurrence], now: Moment) -> Occurrence? {
 }
 
 // An extra run is remembered, so that its other ping can't satisfy a later occurrence.
-fn add_extra_run(edit state: State, edit job: Job, ping: Ping, now: Moment) {
-  if job.recent_extra_runs >= max_extra_runs { fail Rejection.full }
-  job.recent_extra_runs += 1
+fn add_extra_run(edit state: State, ping: Ping, now: Moment) {
+  state.update_job(ping.job, job => { job.recent_extra_runs += 1 })
   run = match ping.kind {
     :start => Run { id: ping.run, started: now }
     :finish => Run { id: ping.run, finished: now }

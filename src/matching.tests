@@ -110,3 +110,12 @@ test "a ping for an unknown job is refused" {
   var state = State {}
   expect record(edit state, Ping { kind: :start, job: "job", run: "a" }, origin) fails :job
 }
+
+test "a job's last verdict is its latest occurrence's, even if an earlier one is judged after it" {
+  var bench = short_job()
+  bench.start(20m, "a")
+  bench.finish(22m, "a")
+  bench.listen_until(26m)
+  expect bench.stages() == "missed on_time:a"
+  expect bench.state.job("job").last_verdict?.verdict == :on_time
+}

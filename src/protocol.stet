@@ -30,11 +30,13 @@ pub fn parse_request(line: [u8]) -> Request fails Rejection {
       Schedule.parse(zone_name, words[5..].join(" ")),
       Timing { grace: parse_length(grace), usual: parse_length(usual) },
     )
+    ["JOBS"] => :query(:jobs(none))
+    ["JOBS", after] => :query(:jobs(parse_name(after)))
     ["HISTORY", name] => :query(:history(parse_name(name), default_page_size, none))
     ["HISTORY", name, count] => :query(:history(parse_name(name), parse_count(count), none))
     ["HISTORY", name, count, before] =>
       :query(:history(parse_name(name), parse_count(count), parse_time(before)))
-    ["REGISTER" | "HISTORY", ..] => fail :args
+    ["REGISTER" | "JOBS" | "HISTORY", ..] => fail :args
     else => fail :command
   }
 }

@@ -3,16 +3,17 @@ import time
 import ./names { JobName }
 import ./occurrence { Occurrence, Run }
 import ./rejection { Rejection }
-import ./state { State }
+import ./state { Job, State }
 
 pub const max_page_size = 1_000
 
 pub type PageSize = Int where 1 <= it <= max_page_size
 
-pub type Query = history(name: JobName, count: PageSize, before: Moment?)
+pub type Query = jobs(after: JobName?) | history(name: JobName, count: PageSize, before: Moment?)
 
 pub fn answer(state: State, query: Query) -> Text {
   lines = match query {
+    :jobs(after) => jobs(state, after)
     :history(name, count, before) => history(state, name, count, before)
   }
 
@@ -24,6 +25,35 @@ pub fn answer(state: State, query: Query) -> Text {
 
 // Times are shown in UTC, to the second.
 pub fn show_time(moment: Moment) -> Text { time.Timestamp.of(moment).format_fixed(0) }
+
+fn jobs(state: State, after: JobName?) -> List<Text> {
+  var walk = state.jobs.all()
+  if after is some(name) { walk = walk.after(name) }
+  walk.limit(max_page_size).to_list().map(((name, job)) => job_line(state, name, job))
+}
+
+fn job_line(state: State, name: JobName, job: Job) -> Text {
+  latest = state.latest_occurrence(name)
+
+  // An occurrence opens a little before it's due, and until then it's still the next one.
+  next = if latest?.due is some(due) and due > state.recorded_until {
+    some(due)
+  } else {
+    job.next_due
+  }
+
+  fields: List<Text> = [
+    name,
+    "next={show_known(next)}",
+    "latest={latest?.stage.label() else "-"}",
+    "verdict={job.last_verdict?.verdict.name else "-"}",
+    "grace={time.format_duration(job.timing.grace)}",
+    "usual={time.format_duration(job.timing.usual)}",
+    "zone={job.schedule.zone_name}",
+    "schedule={job.schedule.cron}",
+  ]
+  fields.join(" ")
+}
 
 fn history(state: State, name: JobName, count: PageSize, before: Moment?) -> List<Text> {
   if not state.jobs.has(name) { fail Rejection.job }

@@ -2,17 +2,21 @@
 import server/saved_state
 import server/store
 import ./names { JobName, RunId }
-import ./occurrence { Occurrence, Run }
+import ./occurrence { Occurrence, Run, Verdict }
+import ./rejection { Rejection }
 import ./schedule { Schedule, Timing }
 
 pub data LastPing { run: RunId, at: Moment }
 
+pub data LastVerdict { due: Moment, verdict: Verdict }
+
 pub data Job {
   schedule: Schedule,
   timing: Timing,
-  next_due: Moment?,            // when its first occurrence that hasn't opened yet is due
-  last_ping: LastPing? = none,  // not counting repeats
-  recent_extra_runs: Size = 0,  // since its latest occurrence opened
+  next_due: Moment?,                  // when its first occurrence that hasn't opened yet is due
+  last_ping: LastPing? = none,        // not counting repeats
+  last_verdict: LastVerdict? = none,  // of the latest occurrence that has one
+  recent_extra_runs: Size = 0,        // since its latest occurrence opened
 }
 
 pub data JobIndexes { next_due: store.Index<Moment> }
@@ -79,10 +83,23 @@ pub State is saved_state.Stored {
   }
 }
 
+pub fn State.job(self, name: JobName) -> Job { @jobs.get(name) else fail Rejection.job }
+
+pub fn State.update_job(edit self, name: JobName, make_edit: fn(edit Job)) {
+  if not @jobs.update(name, make_edit) { panic("a job is never removed") }
+}
+
 pub fn State.latest_occurrence(self, name: JobName) -> Occurrence? {
   @occurrences.all().under(name).reversed().limit(1).values().pop()
 }
 
 pub fn State.save_occurrence(edit self, name: JobName, take occurrence: Occurrence) {
+  if occurrence.verdict() is some(verdict) {
+    @update_job(name, job => {
+      if job.last_verdict is some(last) and last.due > occurrence.due { return }
+      job.last_verdict = LastVerdict { due: occurrence.due, verdict }
+    })
+  }
+
   @occurrences.put((name, occurrence.due), occurrence)
 }
