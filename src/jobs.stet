@@ -29,7 +29,14 @@ pub fn register(
   next_due
 }
 
-// After downtime, a job's past occurrences have to be opened before its schedule can be replaced.
+// Stops a job from falling due. Its history stays, and what has opened still gets a verdict.
+pub fn retire(edit state: State, name: JobName, now: Moment) fails Rejection {
+  if not state.jobs.has(name) { fail :job }
+  check_caught_up(state, name, now)
+  state.update_job(name, job => { job.next_due = none })
+}
+
+// After downtime, a job's past occurrences have to be opened before its schedule can change.
 fn check_caught_up(state: State, name: JobName, now: Moment) {
   if state.jobs.get(name) is some(job) and job.next_due is some(due) and due <= now {
     fail Rejection.busy

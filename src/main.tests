@@ -232,3 +232,33 @@ test "the list of jobs says when each is next due, and how it has been doing" {
     expect list("JOBS backup") is [line] and line.starts_with("sync next=09:03:00 latest=waiting")
   })
 }
+
+test "a retired job finishes its run, keeps its history, and can come back" {
+  with_server(() => {
+    expect send("team", "RETIRE sync") == "ERR job"
+    register_minutely("sync")
+    wait_until("09:01:00")
+    expect ping("START sync a") == "OK"
+    expect send("team", "RETIRE sync") == "OK"
+    expect ping("FINISH sync a") == "OK"
+    expect list("JOBS").is_empty()
+
+    wait_until("09:03:30")
+    expect send("team", "REGISTER sync 5s 10s UTC * * * * *") == "OK next=2027-03-01T09:04:00Z"
+    wait_until("09:04:10")
+    expect list("HISTORY sync")
+      == ["09:04:00 overdue", "09:01:00 on_time run=a start=09:01:00 finish=09:01:00"]
+  })
+}
+
+test "teams that register one job at once leave it with one schedule" {
+  with_server(() => {
+    replies = simulate(
+      only: [],
+      () => tasks.map_index(3, i => send("team{i}", "REGISTER sync 5s 10s UTC * * * * *")),
+    )
+    expect replies.all(reply => reply == "OK next=2027-03-01T09:01:00Z")
+    wait_until("09:01:10")
+    expect list("HISTORY sync") == ["09:01:00 overdue"]
+  })
+}

@@ -8,7 +8,10 @@ import ./schedule { Length, Schedule, Timing }
 
 const default_page_size = 20
 
-pub type Request = register(name: JobName, schedule: Schedule, timing: Timing) | query(Query)
+pub type Request =
+  | register(name: JobName, schedule: Schedule, timing: Timing)
+  | retire(name: JobName)
+  | query(Query)
 
 pub fn parse_ping(datagram: [u8]) -> Ping? {
   [verb, job, run] = (try datagram.utf8()).words().list()[..] else return none
@@ -30,13 +33,14 @@ pub fn parse_request(line: [u8]) -> Request fails Rejection {
       Schedule.parse(zone_name, words[5..].join(" ")),
       Timing { grace: parse_length(grace), usual: parse_length(usual) },
     )
+    ["RETIRE", name] => :retire(parse_name(name))
     ["JOBS"] => :query(:jobs(none))
     ["JOBS", after] => :query(:jobs(parse_name(after)))
     ["HISTORY", name] => :query(:history(parse_name(name), default_page_size, none))
     ["HISTORY", name, count] => :query(:history(parse_name(name), parse_count(count), none))
     ["HISTORY", name, count, before] =>
       :query(:history(parse_name(name), parse_count(count), parse_time(before)))
-    ["REGISTER" | "JOBS" | "HISTORY", ..] => fail :args
+    ["REGISTER" | "RETIRE" | "JOBS" | "HISTORY", ..] => fail :args
     else => fail :command
   }
 }

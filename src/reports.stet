@@ -27,7 +27,7 @@ pub fn answer(state: State, query: Query) -> Text {
 pub fn show_time(moment: Moment) -> Text { time.Timestamp.of(moment).format_fixed(0) }
 
 fn jobs(state: State, after: JobName?) -> List<Text> {
-  var walk = state.jobs.all()
+  var walk = state.jobs.all_by(it => it.active)
   if after is some(name) { walk = walk.after(name) }
   walk.limit(max_page_size).to_list().map(((name, job)) => job_line(state, name, job))
 }

@@ -13,17 +13,19 @@ pub data LastVerdict { due: Moment, verdict: Verdict }
 pub data Job {
   schedule: Schedule,
   timing: Timing,
-  next_due: Moment?,                  // when its first occurrence that hasn't opened yet is due
+  next_due: Moment?,                  // of its next occurrence to open, or none if retired
   last_ping: LastPing? = none,        // not counting repeats
   last_verdict: LastVerdict? = none,  // of the latest occurrence that has one
   recent_extra_runs: Size = 0,        // since its latest occurrence opened
 }
 
-pub data JobIndexes { next_due: store.Index<Moment> }
+pub data JobIndexes { next_due: store.Index<Moment>, active: store.Index<JobName> }
 
 pub JobIndexes is store.Indexes<JobName, Job> {
-  fn add_keys(edit self, _name: JobName, job: Job) {
-    if job.next_due is some(due) { @next_due.add(due) }
+  fn add_keys(edit self, name: JobName, job: Job) {
+    due = job.next_due else return
+    @next_due.add(due)
+    @active.add(name)
   }
 }
 

@@ -46,6 +46,10 @@ fn respond(line: [u8]) -> Text {
       )
       "OK next={reports.show_time(next_due)}"
     }
+    :retire(name) => {
+      database.change(rules.no_caller(), (state, tx) => jobs.retire(edit state, name, tx.now))
+      "OK"
+    }
     :query(query) => store.read_state(database.state(), state => reports.answer(state, query))
   }
 }

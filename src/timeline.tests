@@ -1,4 +1,5 @@
 import ./bench { Bench, origin }
+import ./jobs
 
 test "each time that a silent job is due is missed in turn" {
   var bench = Bench("*/10 * * * *", grace: 1m, usual: 1m)
@@ -48,4 +49,5 @@ test "a schedule can't be replaced while its past occurrences are still to be op
   var bench = Bench("*/10 * * * *", grace: 1m, usual: 1m)
   bench.now = 1h
   expect bench.register("@daily", grace: 1m, usual: 1m) fails :busy
+  expect jobs.retire(edit bench.state, "job", origin + 1h) fails :busy
 }
