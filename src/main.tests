@@ -262,3 +262,17 @@ test "teams that register one job at once leave it with one schedule" {
     expect list("HISTORY sync") == ["09:01:00 overdue"]
   })
 }
+
+test "runs that match no occurrence are listed apart, newest first" {
+  with_server(() => {
+    expect send("reader", "EXTRAS sync") == "ERR job"
+    register_minutely("sync")
+    wait_until("09:00:10")
+    expect ping("START sync z") == "OK"
+    wait_until("09:00:20")
+    for run in ["a", "z"] { expect ping("FINISH sync {run}") == "OK" }
+    expect list("EXTRAS sync")
+      == ["run=a start=- finish=09:00:20", "run=z start=09:00:10 finish=09:00:20"]
+    expect list("EXTRAS sync 1").size == 1 and list("HISTORY sync").is_empty()
+  })
+}

@@ -40,7 +40,9 @@ pub fn parse_request(line: [u8]) -> Request fails Rejection {
     ["HISTORY", name, count] => :query(:history(parse_name(name), parse_count(count), none))
     ["HISTORY", name, count, before] =>
       :query(:history(parse_name(name), parse_count(count), parse_time(before)))
-    ["REGISTER" | "RETIRE" | "JOBS" | "HISTORY", ..] => fail :args
+    ["EXTRAS", name] => :query(:extras(parse_name(name), default_page_size))
+    ["EXTRAS", name, count] => :query(:extras(parse_name(name), parse_count(count)))
+    ["REGISTER" | "RETIRE" | "JOBS" | "HISTORY" | "EXTRAS", ..] => fail :args
     else => fail :command
   }
 }

@@ -9,12 +9,16 @@ pub const max_page_size = 1_000
 
 pub type PageSize = Int where 1 <= it <= max_page_size
 
-pub type Query = jobs(after: JobName?) | history(name: JobName, count: PageSize, before: Moment?)
+pub type Query =
+  | jobs(after: JobName?)
+  | history(name: JobName, count: PageSize, before: Moment?)
+  | extras(name: JobName, count: PageSize)
 
 pub fn answer(state: State, query: Query) -> Text {
   lines = match query {
     :jobs(after) => jobs(state, after)
     :history(name, count, before) => history(state, name, count, before)
+    :extras(name, count) => extras(state, name, count)
   }
 
   // The time tells a reader when the collector has fallen behind, as it does if it can't save.
@@ -65,6 +69,12 @@ fn history(state: State, name: JobName, count: PageSize, before: Moment?) -> Lis
 fn history_line(occurrence: Occurrence) -> Text {
   line = "{show_time(occurrence.due)} {occurrence.stage.label()}"
   if occurrence.run is some(run) { "{line} {show_run(run)}" } else { line }
+}
+
+fn extras(state: State, name: JobName, count: PageSize) -> List<Text> {
+  if not state.jobs.has(name) { fail Rejection.job }
+  runs = state.extra_runs.all_by(it => it.first_heard).under(name)
+  runs.reversed().limit(count).values().map(show_run)
 }
 
 fn show_run(run: Run) -> Text {

@@ -49,12 +49,20 @@ pub OccurrenceIndexes is store.Indexes<OccurrenceKey, Occurrence> {
   }
 }
 
+pub data ExtraRunIndexes { first_heard: store.Index<(JobName, Moment)> }
+
+pub ExtraRunIndexes is store.Indexes<RunKey, Run> {
+  fn add_keys(edit self, key: RunKey, run: Run) {
+    if (run.started else run.finished) is some(heard) { @first_heard.add((key.0, heard)) }
+  }
+}
+
 pub type State {
   pub jobs: store.Table<JobName, Job, store.InMemory, JobIndexes> = store.Table(),
   pub occurrences: store.Table<OccurrenceKey, Occurrence, store.OnDisk, OccurrenceIndexes> =
     store.Table(),
   // those with no occurrence
-  pub extra_runs: store.Table<RunKey, Run, store.OnDisk> = store.Table(),
+  pub extra_runs: store.Table<RunKey, Run, store.OnDisk, ExtraRunIndexes> = store.Table(),
   pub recorded_until: Moment = Moment.epoch(),  // the time of the latest event that was recorded
   pub next_event: Int = 0,                      // the number of the event that follows that one
   pub down_until: Moment = Moment.epoch(),      // when the collector's latest downtime ended
