@@ -2,6 +2,7 @@
 // and another saves the queue in order, so a slow disk doesn't make a ping look late.
 import net
 import queue
+import sockets { Datagrams }
 import tasks
 import server/rules
 import ./matching { Ping, Receipt }
@@ -36,6 +37,7 @@ pub fn run(socket: net.Socket) {
 fn receive_all(socket: net.Socket) {
   // A number is skipped, so that the time since the last run counts as downtime.
   var number = database.state().next_event + 1
+  var drops = count_drops(socket)
   _ = queue.try_put(inbox, Arrival { event: Event { number, at: Clock.now() } })
   loop {
     var bytes = List<u8>()
@@ -43,7 +45,11 @@ fn receive_all(socket: net.Socket) {
       tasks.limit_waits(heartbeat, () => Udp.receive(socket, edit bytes, max_datagram_size))
     if tasks.is_canceled() { return }
 
-    number += 1
+    // A datagram that the system had no room for may have been a ping, so that skips a number too.
+    drops_now = count_drops(socket)
+    number += if drops_now == drops { 1 } else { 2 }
+    drops = drops_now
+
     event = Event { number, at: Clock.now() }
     arrival = match received {
       :ok(_, sender) => Arrival { event, ping: protocol.parse_ping(bytes), sender }
@@ -57,6 +63,11 @@ fn receive_all(socket: net.Socket) {
     // If the queue is full, this event's number is never recorded, which makes it downtime.
     _ = queue.try_put(inbox, arrival)
   }
+}
+
+// Returns none on a system that doesn't count them.
+fn count_drops(socket: net.Socket) -> Int? {
+  if Datagrams.get_option(socket, :dropped) is :ok(:number(count)) { count } else { none }
 }
 
 fn save_all(socket: net.Socket) {
