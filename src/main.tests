@@ -3,8 +3,8 @@
 import tasks
 import time
 import server/scenarios {
-  checkpoint, close, kill, power_loss, send_sigterm, set_disk_fault, start, udp_connect_to, wait,
-  write_bytes,
+  checkpoint, close, kill, move_clock, power_loss, send_sigterm, set_disk_fault, start,
+  udp_connect_to, wait, write_bytes,
 }
 
 with scenarios
@@ -274,5 +274,20 @@ test "runs that match no occurrence are listed apart, newest first" {
     expect list("EXTRAS sync")
       == ["run=a start=- finish=09:00:20", "run=z start=09:00:10 finish=09:00:20"]
     expect list("EXTRAS sync 1").size == 1 and list("HISTORY sync").is_empty()
+  })
+}
+
+test "after a day's downtime, a ping waits for the backlog and the longest history can be read" {
+  with_server(() => {
+    register_minutely("sync")
+    kill()
+    wait_until("09:00:52")
+    move_clock(24h)
+    start([])
+    wait(3s)
+    expect ping("START sync a") == "OK"
+    lines = list("HISTORY sync 1000")
+    expect lines.size == 1000 and lines[0].starts_with("2027-03-02T09:01:00 running run=a")
+    expect lines[1..].all(line => line.ends_with(" unobserved"))
   })
 }

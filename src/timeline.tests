@@ -1,3 +1,4 @@
+import time
 import ./bench { Bench, origin }
 import ./jobs
 
@@ -50,4 +51,13 @@ test "a schedule can't be replaced while its past occurrences are still to be op
   bench.now = 1h
   expect bench.register("@daily", grace: 1m, usual: 1m) fails :busy
   expect jobs.retire(edit bench.state, "job", origin + 1h) fails :busy
+}
+
+test "the last occurrence before the year 10000 gets a verdict too" {
+  last_night = (time.parse("9999-12-30T23:59:00Z") else panic("that's a time")) - origin
+  var bench = Bench {}
+  bench.set_clock(last_night)
+  bench.register("@daily", grace: 1m, usual: 1m)
+  bench.listen_until(last_night + 10m)
+  expect bench.stages() == "missed"
 }
