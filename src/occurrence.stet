@@ -109,6 +109,13 @@ pub fn Occurrence.pass_time(edit self, now: Moment, down_until: Moment) {
   claim if not (old @deadline() is some(deadline) and deadline < now) { self == old self }
   claim if @deadline() is some(deadline) { now <= deadline }
 
+  // A job gets its whole grace period, and isn't missed while its finish could still come.
+  claim if old @stage is :waiting {
+    (@stage is :waiting) == (now <= @due + @timing.grace and now <= @closes)
+  }
+
+  claim if old @is_vacant() and @stage is :judged(:missed) { now > @closes + longest }
+
   // **No occurrence waits forever.**
   claim if old @is_vacant() and now > @closes + longest { @stage is :judged(_) }
 
@@ -185,6 +192,8 @@ pub fn Occurrence.finish(edit self, now: Moment, rival: Moment?) {
 
 // Returns whether a run that finished now, and whose start wasn't heard, could be this one's.
 pub fn Occurrence.can_take_lone_finish(self, now: Moment) -> Bool {
+  claim result == (@run is none and @stage is not :judged(_) and @due - 10s <= now)
+
   @is_vacant() and opening_time(@due) <= now
 }
 
