@@ -17,3 +17,28 @@
 4. My job is never called missed or abandoned because the collector was down.
 5. A job that didn't run is never made to look as if it had.
 6. A registration or a ping that was acknowledged survives a crash.
+
+## Other rules
+- Downtime is any time in which a ping could have been lost here: a restart, however short; a failed
+  save; a datagram that the system or our queue had no room for; and a pause or a clock step of over
+  10 seconds. After a crash it counts from the last heartbeat that was saved, which is once a second.
+- A ping's time is when the collector received it.
+- A grace period ends early if its occurrence closes first.
+- A finish without a start is `late` only if even the longest run would have begun after the grace
+  period, and `overlapping` only if another run was heard after its occurrence closed.
+- An `unsure` occurrence takes a lone finish for one longest run after its grace period. It takes no
+  start, since an earlier run may have been on time, so a run that starts then is extra.
+- A finish that comes after its run has a verdict is shown in the history, and the verdict stands.
+- A start that arrives after its own finish is ignored.
+- A job's run ids are remembered forever, so a run that reuses one isn't counted.
+- A second try at an occurrence that already has a run is an extra run.
+- A job may have 1,000 extra runs before it's next due. More get `ERR full`.
+- An occurrence keeps the terms that it opened with, even if the job is changed or retired.
+- While a job's occurrences from a downtime are still being filled in, changing it gets `ERR busy`.
+- A time that the clocks skip is due at the jump, and one that they repeat is due once, unless the
+  schedule's minute or hour begins with `*`. Time zone rules are built into the program.
+- If the machine's clock runs ahead and is then put back, the verdicts for that time stand, and the
+  real runs in it are extra. After a very large jump, restore a backup or use new job names.
+- There may be 100,000 jobs, counting retired ones, which JOBS leaves out. History is never removed.
+- A datagram that isn't a ping gets no answer. A line that isn't a command, a line of over 1,024
+  bytes, or a minute of silence closes the connection.

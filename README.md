@@ -1,5 +1,97 @@
 # Scheduled Job Witness
 
-A server that watches scheduled jobs. So far it only takes registrations, over TCP:
+A server that notices when a scheduled job didn't run. You register each job's schedule over TCP,
+the job sends a UDP ping when it starts and when it finishes, and each time that it was due (an
+*occurrence*) gets one verdict.
 
-    REGISTER job grace usual zone schedule
+## Running it
+
+    stet build
+    tmp/main --listen 127.0.0.1:7000 --pings 127.0.0.1:7001 --data data
+
+Then, in bash, register a job that's due at 02:30 in Berlin, may start 10 minutes late, and usually
+takes 30:
+
+    exec 3<> /dev/tcp/127.0.0.1/7000
+    echo 'REGISTER backup 10m 30m Europe/Berlin 30 2 * * *' >&3; head -1 <&3
+
+Have the job ping around its work, with an id that it has never used before:
+
+    run=$(date +%s)-$$
+    echo "START backup $run" > /dev/udp/127.0.0.1/7001
+    sleep 1 && echo "FINISH backup $run" > /dev/udp/127.0.0.1/7001
+
+And ask how things stand. Unless it's about 02:30, that run is an extra one:
+
+    echo 'JOBS' >&3; head -2 <&3
+    echo 'EXTRAS backup' >&3; head -2 <&3
+
+There's no sign-in, so keep both addresses on a network that you trust.
+
+## Verdicts
+An occurrence *opens* 10 seconds before it's due, in case the job's clock is ahead, and *closes*
+when the next one opens. A job's *longest run* is twice its usual length plus its grace period.
+
+| Verdict | Meaning |
+|-|-|
+| `on_time` | It started by the end of its grace period, and finished. |
+| `late` | It started after that, but before the occurrence closed, and finished. |
+| `overlapping` | It finished, and another run of the job started or finished while it was going. This outranks `on_time`, `late` and `ran`. |
+| `ran` | It finished, but its start wasn't heard. |
+| `abandoned` | It started, and hadn't finished within the longest run. |
+| `missed` | No run was heard by one longest run after the occurrence closed. |
+| `unobserved` | It would be missed, but the collector was down between its opening and the end of its grace period. Or it would be abandoned, but the collector was down during the longest run. |
+
+A verdict is final, so it waits until no ping could change it. Until then the occurrence is
+`waiting`, `running`, `overdue` (its grace period passed in silence) or `unsure` (the same, but the
+collector was down for some of it). **To hear of a silent job promptly, alert on `overdue`.**
+
+A start goes to the occurrence that's open, if that's `waiting` or `overdue`. A finish goes to the
+run with its id. If there's none, it goes to an occurrence that has no run or verdict yet, choosing
+the one whose due time plus usual length is nearest. Any other run is *extra*, and satisfies nothing.
+
+## The protocol
+A ping is one datagram, `START job run` or `FINISH job run`. Once it's on disk, the answer is `OK`,
+`OK again` if it was nothing new, `ERR job` or `ERR full`. It's safe to send a ping again if no
+answer comes. Job names and run ids have 1 to 64 letters, digits and `-_.:`.
+
+A command is one line over TCP:
+
+| Command | Reply |
+|-|-|
+| `REGISTER job grace usual zone schedule` | `OK next=TIME`. It adds the job or replaces its terms. The lengths are from `1s` to `366d`, the zone is an IANA name, and the schedule is cron's five fields or a word such as `@daily`. |
+| `RETIRE job` | `OK`. The job stops falling due, and keeps its history. |
+| `JOBS [after]` | Up to 1,000 jobs by name, each with when it's `next` due, its `latest` occurrence's stage, its last `verdict` and its terms. |
+| `HISTORY job [count [before]]` | Its occurrences, newest first: 20, or up to 1,000. For more, pass the oldest time that you got. |
+| `EXTRAS job [count]` | Its latest extra runs. |
+
+A listing begins with its number of lines, and the time that it's true of. Times are in UTC.
+
+    OK 3 as_of=2027-03-04T09:00:00Z
+    2027-03-04T01:30:00Z overdue
+    2027-03-03T01:30:00Z ran run=b start=- finish=2027-03-03T02:01:12Z
+    2027-03-02T01:30:00Z on_time run=a start=2027-03-02T01:30:01Z finish=2027-03-02T01:58:40Z
+
+A refusal is `ERR` and a word from src/rejection.stet. After `ERR storage`, a write may or may not
+have happened, and it's safe to repeat.
+
+## What's proved, and what's tested
+**Proved,** of one occurrence (src/occurrence.stet), given the time and the collector's downtime:
+- Once it has a verdict or a run, it keeps it.
+- It's never `missed` if it has a run, and never `on_time`, `late`, `ran` or `overlapping` without a
+  finish.
+- It isn't `overdue` before its grace period ends, or `missed` while a finish could still come, and
+  it has a verdict once its last deadline has passed.
+- Silence makes it `missed` or `abandoned` only if the collector was up, as the table says, and
+  `unobserved` only if it was down.
+- A run with both pings that doesn't overlap is `on_time` exactly when it started in time.
+- A finish without a start counts as a run. Among the candidates that were found, it goes to the
+  nearest one that's free. Finding them is only tested.
+
+**Checked on every save,** which is refused otherwise: no occurrence is removed, no verdict changes,
+no run leaves its occurrence, and no run belongs to two.
+
+**Only tested:** that every due time opens an occurrence, including when the clocks change; matching
+pings and spotting overlaps, against a slow model; noticing downtime; the protocol; and that what's
+acknowledged survives a crash, a power loss or a bad disk. slow/overload.py has 100,000 jobs ping at
+once, and checks that none is blamed for the pings that are lost.
