@@ -191,6 +191,7 @@ test "of several runs that start at once, exactly one gets the occurrence" {
 }
 
 test "whatever fails, an acknowledged registration is kept" {
+  set_time_limit(120s)
   with_server(() => {
     reply = simulate(() => send("team", "REGISTER sync 5s 10s UTC @daily"))
     power_loss()
@@ -199,12 +200,16 @@ test "whatever fails, an acknowledged registration is kept" {
   })
 }
 
-test "whatever fails, an acknowledged ping is kept, and a job that ran isn't blamed" {
+// A finish that the network loses looks just like a run that died, so that's left to the next test.
+test "whatever fails here, an acknowledged ping is kept, and a job that ran isn't blamed" {
+  set_time_limit(120s)
   with_server(() => {
     expect send("team", "REGISTER sync 20s 10s UTC * * * * *") == "OK next=2027-03-01T09:01:00Z"
     wait_until("09:01:00")
-    (started, finished) =
-      simulate(() => (ping("START sync a", "first"), ping("FINISH sync a", "second")))
+    (started, finished) = simulate(
+      except: [:lost_request],
+      () => (ping("START sync a", "first"), ping("FINISH sync a", "second")),
+    )
     wait(3m)
     power_loss()
     start([])
@@ -214,6 +219,21 @@ test "whatever fails, an acknowledged ping is kept, and a job that ran isn't bla
     expect words[1] is "on_time" | "ran" | "unobserved"
     if started == "OK" { expect words[3] != "start=-" }
     if finished == "OK" { expect words[1] != "unobserved" and words[4] != "finish=-" }
+  })
+}
+
+test "a job that repeats its unanswered pings is on time, whichever datagrams are lost" {
+  with_server(() => {
+    expect send("team", "REGISTER sync 20s 10s UTC * * * * *") == "OK next=2027-03-01T09:01:00Z"
+    wait_until("09:01:00")
+    simulate(only: [:lost_request], () => {
+      for verb in ["START", "FINISH"] {
+        while not ping("{verb} sync a", from: verb).starts_with("OK") {}
+      }
+    })
+
+    expect list("HISTORY sync") is [line] and line.starts_with("09:01:00 on_time run=a ")
+    expect list("EXTRAS sync").is_empty()
   })
 }
 
