@@ -182,7 +182,8 @@ test "a slow disk doesn't make a ping late" {
 test "of several runs that start at once, exactly one gets the occurrence" {
   with_server(() => {
     register_minutely("sync")
-    wait_until("09:01:00")
+    move_clock(48s)  // Skipping heartbeats makes each run short, so that more orders are tried.
+    wait_until("09:00:51")
     answers =
       simulate(only: [], () => tasks.map_index(4, i => ping("START sync r{i / 2}", "host{i}")))
     expect answers.sorted() == ["OK", "OK", "OK again", "OK again"]
@@ -278,7 +279,8 @@ test "teams that register one job at once leave it with one schedule" {
       () => tasks.map_index(3, i => send("team{i}", "REGISTER sync 5s 10s UTC * * * * *")),
     )
     expect replies.all(reply => reply == "OK next=2027-03-01T09:01:00Z")
-    wait_until("09:01:10")
+    move_clock(48s)
+    wait_until("09:01:07")
     expect list("HISTORY sync") == ["09:01:00 overdue"]
   })
 }
