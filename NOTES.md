@@ -24,8 +24,8 @@
   10 seconds. After a crash it counts from the last heartbeat that was saved, which is once a second.
 - A ping's time is when the collector received it.
 - A grace period ends early if its occurrence closes first.
-- A finish without a start is `late` only if even the longest run would have begun after the grace
-  period, and `overlapping` only if another run was heard after its occurrence closed.
+- A finish without a start is `overlapping` if another run was heard after its occurrence closed.
+  Otherwise it's `late` if even the longest run would have begun after the grace period, or else `ran`.
 - An `unsure` occurrence takes a lone finish for one longest run after its grace period. It takes no
   start, since an earlier run may have been on time, so a run that starts then is extra.
 - A finish that comes after its run has a verdict is shown in the history, and the verdict stands.

@@ -204,11 +204,10 @@ pub fn Occurrence.finish_alone(edit self, id: RunId, now: Moment, rival: Moment?
 
   // **A finish without a start proves that the job ran.**
   claim @stage is :judged(:ran | :late | :overlapping) and @run == Run { id, finished: now }
-  claim if @stage is :judged(:late) {
-    now - (@timing.usual * 2 + @timing.grace) > @due + @timing.grace
-  }
-
   claim (@stage is :judged(:overlapping)) == (rival is some(heard) and heard >= @closes)
+  claim if @stage is not :judged(:overlapping) {
+    (@stage is :judged(:late)) == (now - (@timing.usual * 2 + @timing.grace) > @due + @timing.grace)
+  }
 
   earliest_start = now - @timing.longest_run()
   verdict: Verdict = if rival is some(heard) and heard >= @closes {
