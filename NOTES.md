@@ -14,7 +14,11 @@
 1. Every time that my job is due gets exactly one verdict, and that verdict never changes.
 2. One run never satisfies two occurrences, however its pings are lost, repeated or reordered.
 3. If my job's finish was matched to an occurrence, that occurrence isn't called missed.
-4. My job is never called missed or abandoned because the collector was down.
+4. My job is never called missed if the collector was down at any time from its occurrence's opening
+   to the end of its grace period, or abandoned if it was down at any time from the run's start to
+   the end of its longest run. No other downtime is an excuse. So a job that's silent through a
+   watched grace period is missed, even if it then runs late wholly inside an outage. Otherwise any
+   restart in the day would hide a nightly miss.
 5. A job that didn't run is never made to look as if it had.
 6. A registration or a ping that was acknowledged survives a crash.
 

@@ -28,6 +28,21 @@ test "the shortest restart in a grace period is downtime" {
   expect bench.stages() == "unobserved"
 }
 
+test "a job that's silent through a watched grace period is missed, whatever an outage then hides" {
+  var bench = Bench("*/10 * * * *", grace: 1m, usual: 1m)
+  bench.listen_until(11m + 1ms)
+  bench.restart_at(19m)  // The job may have run late in this time.
+  bench.listen_until(23m)
+  expect bench.stages() == "missed overdue"
+}
+
+test "an outage that begins as the grace period ends is an excuse" {
+  var bench = Bench("*/10 * * * *", grace: 1m, usual: 1m)
+  bench.listen_until(11m)
+  bench.restart_at(19m)
+  expect bench.stages() == "unobserved"
+}
+
 test "time that the clock skips is downtime, and time that it repeats opens nothing twice" {
   var bench = Bench("*/10 * * * *", grace: 1m, usual: 1m)
   bench.set_clock(25m)
