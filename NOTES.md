@@ -26,6 +26,9 @@
 - Downtime is any time in which a ping could have been lost here: a restart, however short; a failed
   save; a datagram that the system or our queue had no room for; and a pause or a clock step of over
   10 seconds. After a crash it counts from the last heartbeat that was saved, which is once a second.
+- A pause or a clock step of 2 to 10 seconds only holds pings up. So it counts as downtime just for
+  a grace period or a longest run that ends during it, or in the 2 seconds after. A shorter one isn't
+  noticed, and can make a ping that much later, as the network can.
 - A ping's time is when the collector received it.
 - A grace period ends early if its occurrence closes first.
 - A finish without a start is `overlapping` if another run was heard after its occurrence closed.

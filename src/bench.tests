@@ -35,7 +35,7 @@ fn Bench.tick(edit self, lost_events: Int = 0) {
 
 pub fn Bench.listen_until(edit self, end: Duration) {
   while @now < end {
-    @now = min(@now + 10s, end)
+    @now = min(@now + 2s, end)
     @tick()
   }
 }
@@ -45,6 +45,7 @@ pub fn Bench.restart_at(edit self, end: Duration) {
   @tick(lost_events: 1)
 }
 
+// To the state, this is also what a pause looks like.
 pub fn Bench.set_clock(edit self, to: Duration) {
   @now = to
   @tick()

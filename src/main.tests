@@ -3,7 +3,7 @@
 import tasks
 import time
 import server/scenarios {
-  checkpoint, close, kill, move_clock, power_loss, send_sigterm, set_disk_fault, start,
+  checkpoint, close, kill, main_host, move_clock, power_loss, send_sigterm, set_disk_fault, start,
   udp_connect_to, wait, write_bytes,
 }
 
@@ -121,6 +121,29 @@ test "a few seconds in which nothing can be saved are downtime" {
     set_disk_fault(:ok)
     wait_until("09:01:40")
     expect list("HISTORY sync") == ["09:01:00 unobserved"]
+  })
+}
+
+test "a finish that's sent in time, while the collector is paused, isn't called abandoned" {
+  with_server(() => {
+    expect send("team", "REGISTER sync 1s 1s UTC * * * * *") == "OK next=2027-03-01T09:01:00Z"
+    wait_until("09:01:00")
+    expect ping("START sync a") == "OK"
+    main_host().pause(each(4s, 7s, 12s))
+    expect ping("FINISH sync a") == ""
+    wait_until("09:01:20")
+    expect list("HISTORY sync") is [line] and line.starts_with("09:01:00 unobserved run=a ")
+  })
+}
+
+test "a start that's sent in time, and held up until the occurrence closes, isn't called missed" {
+  with_server(() => {
+    expect send("team", "REGISTER sync 1m 1s UTC * * * * *") == "OK next=2027-03-01T09:01:00Z"
+    wait_until("09:01:47")
+    main_host().pause(7s)
+    expect ping("START sync a") == ""
+    wait_until("09:03:00")
+    expect list("HISTORY sync 1 2027-03-01T09:02:00Z") == ["09:01:00 unobserved"]
   })
 }
 

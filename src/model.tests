@@ -5,11 +5,13 @@ import ./bench { Bench }
 import ./matching { PingKind }
 
 type Seconds = Int where 1 <= it <= 100
+type ShortSeconds = Int where 1 <= it <= 13
 type RunNumber = Int where 0 <= it <= 7
 
 type Step =
   | listen(Seconds)
   | restart(after: Seconds)
+  | pause(ShortSeconds)
   | ping(after: Seconds, kind: PingKind, run: RunNumber)
   | ping_at_once(kind: PingKind, run: RunNumber)
 
@@ -20,6 +22,7 @@ data Model {
   usual: Int,
   now: Int = 1,
   downtimes: List<(Int, Int)> = [],
+  pauses: List<(Int, Int)> = [],
   heard: List<Heard> = [],
   runs_by_due: Map<Int, Int> = Map(),
 }
@@ -31,6 +34,7 @@ fn Model.longest(self) -> Int { 2 * @usual + @grace }
 
 fn Model.was_down(self, from: Int, to: Int) -> Bool {
   @downtimes.any(((began, ended)) => began <= to and ended >= from)
+    or @pauses.any(((began, ended)) => began <= to <= ended + 2)
 }
 
 fn Model.find(self, kind: PingKind, run: Int) -> Int? {
@@ -107,6 +111,12 @@ test "every stage agrees with the model" (grace: Seconds, usual: Seconds, steps:
         model.now += after
         bench.restart_at(1s * model.now)
       }
+      :pause(seconds) => {
+        if seconds > 2 { model.pauses.push((model.now, model.now + seconds)) }
+        if seconds > 10 { model.downtimes.push((model.now, model.now + seconds)) }
+        model.now += seconds
+        bench.set_clock(1s * model.now)
+      }
       :ping(after, kind, run) => {
         model.now += after
         ping_both(edit model, edit bench, kind, run)
@@ -139,4 +149,28 @@ test "a punctual job is missed exactly when it doesn't run, whichever starts are
 
   bench.listen_until(1m * (turns.size + 2))
   expect bench.stages().starts_with(expected.join(" "))
+}
+
+type Tenths = Int where 0 <= it <= 150
+
+test "no pause makes a job that keeps to its usual length missed or abandoned" (
+  pause_start: Tenths,
+  pause_length: Tenths,
+) {
+  var bench = Bench("* * * * *", grace: 1s, usual: 1s)
+  (began, ended) = (55s + 100ms * pause_start, 55s + 100ms * (pause_start + pause_length))
+  var has_paused = false
+  for (sent, kind) in [(60s, PingKind.start), (61s, PingKind.finish)] {
+    if began <= sent and not has_paused {
+      bench.listen_until(began)
+      bench.set_clock(ended)
+      has_paused = true
+    }
+
+    _ = bench.ping(sent, kind, "a")  // It's heard at the end of the pause, if that's later.
+  }
+
+  bench.listen_until(2m)
+  expect bench.stages().words().first()
+    is some("on_time:a" | "late:a" | "unobserved" | "unobserved:a")
 }

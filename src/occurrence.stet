@@ -11,6 +11,10 @@ import ./schedule { Timing }
 // A job's clock may be a little ahead of ours, so its start may come this much before it's due.
 pub const early_allowance = 10s
 
+// The collector is paused if it does nothing for longer than this. It also gets this long after a
+// pause to read the pings that were held up.
+pub const max_delay = 2s
+
 pub type Verdict =
   | on_time      // It started in its grace period, and finished.
   | late         // It started after its grace period, and finished.
@@ -37,6 +41,10 @@ pub table Stage.label(self) -> Str {
 
 // The times are when we heard its pings.
 pub data Run { id: RunId, started: Moment? = none, finished: Moment? = none }
+
+// When the collector's latest downtime and its latest pause ended. A ping may be lost in downtime,
+// but a pause only holds it up, which matters if that takes it past a deadline.
+pub data Outages { down_until: Moment, paused_until: Moment }
 
 // It keeps its own timing, so that changing the job doesn't change what was expected in the past.
 pub type Occurrence {
@@ -99,10 +107,11 @@ pub fn Occurrence.deadline(self) -> Moment? {
   }
 }
 
-// Acts on each deadline that's before `now`. `down_until` is the end of the collector's latest
-// downtime. Earlier ones don't matter, provided that this was also called when that one began.
-pub fn Occurrence.pass_time(edit self, now: Moment, down_until: Moment) {
-  spec was_watched = down_until < old @due - 10s
+// Acts on each deadline that's before `now`. Outages before the latest ones don't matter, provided
+// that no deadline was left behind when those began.
+pub fn Occurrence.pass_time(edit self, now: Moment, outages: Outages) {
+  spec was_watched = outages.down_until < old @due - 10s
+    and outages.paused_until + 2s < min(old @due + old @timing.grace, old @closes)
   spec longest = old @timing.usual * 2 + old @timing.grace
 
   // Nothing happens before the deadline, and no deadline is left behind.
@@ -129,22 +138,39 @@ pub fn Occurrence.pass_time(edit self, now: Moment, down_until: Moment) {
   }
 
   claim if old @stage is :running and old @run?.started is some(started) {
-    (@stage is :running) == (now <= started + longest)
-      and (@stage is :running or (@stage is :judged(:abandoned)) == (down_until < started))
-      and @stage is :running | :judged(:abandoned | :unobserved)
+    if now <= started + longest {
+      @stage is :running
+    } else if outages.down_until < started and outages.paused_until + 2s < started + longest {
+      @stage is :judged(:abandoned)
+    } else {
+      @stage is :judged(:unobserved)
+    }
   }
 
   if @stage is :waiting and @is_past_deadline(now) {
-    @stage = if down_until >= opening_time(@due) { :unsure } else { :overdue }
+    @stage = if outages.could_hide_ping(opening_time(@due), @grace_end()) {
+      :unsure
+    } else {
+      :overdue
+    }
   }
 
   if not @is_past_deadline(now) { return }
   match @stage {
     :overdue => @stage = :judged(:missed)
     :unsure => @stage = :judged(:unobserved)
-    :running => @stage = :judged(if down_until >= @start_time() { :unobserved } else { :abandoned })
+    :running => {
+      started = @start_time()
+      is_excused = outages.could_hide_ping(started, started + @timing.longest_run())
+      @stage = :judged(if is_excused { :unobserved } else { :abandoned })
+    }
     :waiting | :judged(_) => {}
   }
+}
+
+// Returns whether a ping that was sent in this period may not have been heard by its end.
+fn Outages.could_hide_ping(self, since: Moment, deadline: Moment) -> Bool {
+  @down_until >= since or @paused_until + max_delay >= deadline
 }
 
 fn Occurrence.is_past_deadline(self, now: Moment) -> Bool {

@@ -3,8 +3,13 @@ fn at(offset: Duration) -> Moment { Moment.from_seconds(1_800_000_000) + offset 
 // It's due at `at(0s)` and again an hour later, and its longest run is 25 minutes.
 fn hourly() -> Occurrence { Occurrence(at(0s), at(1h), Timing { grace: 5m, usual: 10m }) }
 
-fn Occurrence.stage_at(edit self, now: Duration, down_until: Duration = -24h) -> Stage {
-  @pass_time(at(now), at(down_until))
+fn Occurrence.stage_at(
+  edit self,
+  now: Duration,
+  down_until: Duration = -24h,
+  paused_until: Duration = -24h,
+) -> Stage {
+  @pass_time(at(now), Outages { down_until: at(down_until), paused_until: at(paused_until) })
   @stage
 }
 
@@ -66,6 +71,16 @@ test "a run whose finish could have come during downtime isn't abandoned" {
   var occurrence = started(0s)
   expect occurrence.stage_at(25m, down_until: 10m) == :running
   expect occurrence.stage_at(26m, down_until: 10m) == :judged(:unobserved)
+}
+
+test "a pause is only an excuse if it could have held a ping up past the deadline" {
+  (pause_end, silent_stage, run_stage) = each(
+    (-2s - 1ms, Stage.overdue, Stage.judged(:abandoned)),
+    (-2s, Stage.unsure, Stage.judged(:unobserved)),
+  )
+  var silent = hourly(), running = started(0s)
+  expect silent.stage_at(6m, paused_until: 5m + pause_end) == silent_stage
+  expect running.stage_at(26m, paused_until: 25m + pause_end) == run_stage
 }
 
 fn after_lone_finish(finish: Duration, rival: Moment? = none) -> Stage {

@@ -2,7 +2,7 @@
 import server/saved_state
 import server/store
 import ./names { JobName, RunId }
-import ./occurrence { Occurrence, Run, Verdict }
+import ./occurrence { Occurrence, Outages, Run, Verdict }
 import ./rejection { Rejection }
 import ./schedule { Schedule, Timing }
 
@@ -66,6 +66,7 @@ pub type State {
   pub recorded_until: Moment = Moment.epoch(),  // the time of the latest event that was recorded
   pub next_event: Int = 0,                      // the number of the event that follows that one
   pub down_until: Moment = Moment.epoch(),      // when the collector's latest downtime ended
+  pub paused_until: Moment = Moment.epoch(),    // when its latest pause ended
 }
 
 pub State is store.Tables
@@ -91,6 +92,10 @@ pub State is saved_state.Stored {
     )
     tx.guard_rule("a run never leaves its occurrence", runs_stay)
   }
+}
+
+pub fn State.outages(self) -> Outages {
+  Outages { down_until: @down_until, paused_until: @paused_until }
 }
 
 pub fn State.job(self, name: JobName) -> Job { @jobs.get(name) else fail Rejection.job }

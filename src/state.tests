@@ -18,7 +18,7 @@ fn blank() -> Occurrence {
 test "a verdict can be given, but not replaced or removed" {
   var bench = Bench("*/10 * * * *", grace: 1m, usual: 1m)
   var unobserved = blank()
-  unobserved.pass_time(origin + 1h, down_until: origin + 1h)
+  unobserved.pass_time(origin + 1h, Outages { down_until: origin + 1h, paused_until: origin })
 
   bench.listen_until(10m)
   expect is_allowed(bench.state, state => state.occurrences.put(key, unobserved))

@@ -1,11 +1,11 @@
 // Moves the saved state through time, one event after another. That opens occurrences as they fall
 // due, acts on their deadlines, and notices when the collector wasn't listening.
 import ./names { JobName }
-import ./occurrence { Occurrence, early_allowance, opening_time }
+import ./occurrence { Occurrence, early_allowance, max_delay }
 import ./state { State }
 
-// Events come at least once a second. A longer gap than this, in either direction, means that the
-// process was paused or that its clock was set.
+// Events come at least once a second. A gap of over `max_delay`, in either direction, means that
+// the process was paused or that its clock was set. One that's longer than this is downtime too.
 const max_gap = 10s
 
 // Evidence that the collector was listening. Events are numbered in order, so a number that's
@@ -15,9 +15,9 @@ pub data Event { number: Int, at: Moment }
 // Brings the state up to the event's time, and takes one from `budget` for each row that it works
 // on. Returns false if the budget ran out first, and then it has to be called again.
 pub fn advance(edit state: State, event: Event, edit budget: Size) -> Bool {
-  if event.number != state.next_event or (event.at - state.recorded_until).abs() > max_gap {
-    state.down_until = event.at
-  }
+  gap = (event.at - state.recorded_until).abs()
+  if gap > max_delay { state.paused_until = event.at }
+  if event.number != state.next_event or gap > max_gap { state.down_until = event.at }
 
   horizon = event.at + early_allowance
   while state.jobs.all_by(it => it.next_due).through(horizon).limit(1).keys() is [name] {
@@ -52,6 +52,6 @@ fn open_next(edit state: State, name: JobName, now: Moment) {
 }
 
 fn save_as_of(edit state: State, name: JobName, take occurrence: Occurrence, now: Moment) {
-  occurrence.pass_time(now, state.down_until)
+  occurrence.pass_time(now, state.outages())
   state.save_occurrence(name, occurrence)
 }
