@@ -47,7 +47,7 @@ fn match_new_run(state: State, ping: Ping, now: Moment, rival: Moment?) -> Occur
     :start => {
       opened = state.occurrences.all().under(ping.job).through((ping.job, now + early_allowance))
       var latest = try opened.reversed().limit(1).values().pop()
-      if latest.start(ping.run, now) { latest } else { none }
+      if latest.start(ping.run, now, state.downtime_count) { latest } else { none }
     }
     :finish => {
       var chosen = try likeliest_owner(nearest_vacancies(state, ping.job, now), now)

@@ -44,7 +44,11 @@ pub data Run { id: RunId, started: Moment? = none, finished: Moment? = none }
 
 // When the collector's latest downtime and its latest pause ended. A ping may be lost in downtime,
 // but a pause only holds it up, which matters if that takes it past a deadline.
-pub data Outages { down_until: Moment, paused_until: Moment }
+pub data Outages {
+  down_until: Moment,
+  paused_until: Moment,
+  downtime_count: Int,  // This shows that there has been another, even if the clock was set back.
+}
 
 // It keeps its own timing, so that changing the job doesn't change what was expected in the past.
 pub type Occurrence {
@@ -53,6 +57,7 @@ pub type Occurrence {
   pub readonly timing: Timing,
   pub readonly stage: Stage = :waiting,
   pub readonly run: Run? = none,
+  pub readonly earlier_downtimes: Int = 0,  // the count when it opened, or when its run started
 }
   // **Evidence.** A job that was heard isn't missed, and one that wasn't gets no credit.
   claim match @stage {
@@ -77,8 +82,13 @@ pub Occurrence is store.Row
 // Returns the first moment at which a start can belong to the occurrence that's due then.
 pub fn opening_time(due: Moment) -> Moment { due - early_allowance }
 
-pub fn Occurrence.new(due: Moment, next_due: Moment, timing: Timing) -> Occurrence {
-  Occurrence { due, closes: opening_time(next_due), timing }
+pub fn Occurrence.new(
+  due: Moment,
+  next_due: Moment,
+  timing: Timing,
+  downtime_count: Int,
+) -> Occurrence {
+  Occurrence { due, closes: opening_time(next_due), timing, earlier_downtimes: downtime_count }
 }
 
 pub fn Occurrence.verdict(self) -> Verdict? {
@@ -110,7 +120,9 @@ pub fn Occurrence.deadline(self) -> Moment? {
 // Acts on each deadline that's before `now`. Outages before the latest ones don't matter, provided
 // that no deadline was left behind when those began.
 pub fn Occurrence.pass_time(edit self, now: Moment, outages: Outages) {
-  spec was_watched = outages.down_until < old @due - 10s
+  spec stayed_up = outages.downtime_count == old @earlier_downtimes
+  spec was_watched = stayed_up
+    and outages.down_until < old @due - 10s
     and outages.paused_until + 2s < min(old @due + old @timing.grace, old @closes)
   spec longest = old @timing.usual * 2 + old @timing.grace
 
@@ -140,7 +152,9 @@ pub fn Occurrence.pass_time(edit self, now: Moment, outages: Outages) {
   claim if old @stage is :running and old @run?.started is some(started) {
     if now <= started + longest {
       @stage is :running
-    } else if outages.down_until < started and outages.paused_until + 2s < started + longest {
+    } else if stayed_up
+        and outages.down_until < started
+        and outages.paused_until + 2s < started + longest {
       @stage is :judged(:abandoned)
     } else {
       @stage is :judged(:unobserved)
@@ -148,11 +162,7 @@ pub fn Occurrence.pass_time(edit self, now: Moment, outages: Outages) {
   }
 
   if @stage is :waiting and @is_past_deadline(now) {
-    @stage = if outages.could_hide_ping(opening_time(@due), @grace_end()) {
-      :unsure
-    } else {
-      :overdue
-    }
+    @stage = if @is_excused(outages, opening_time(@due), @grace_end()) { :unsure } else { :overdue }
   }
 
   if not @is_past_deadline(now) { return }
@@ -161,7 +171,7 @@ pub fn Occurrence.pass_time(edit self, now: Moment, outages: Outages) {
     :unsure => @stage = :judged(:unobserved)
     :running => {
       started = @start_time()
-      is_excused = outages.could_hide_ping(started, started + @timing.longest_run())
+      is_excused = @is_excused(outages, started, started + @timing.longest_run())
       @stage = :judged(if is_excused { :unobserved } else { :abandoned })
     }
     :waiting | :judged(_) => {}
@@ -169,8 +179,10 @@ pub fn Occurrence.pass_time(edit self, now: Moment, outages: Outages) {
 }
 
 // Returns whether a ping that was sent in this period may not have been heard by its end.
-fn Outages.could_hide_ping(self, since: Moment, deadline: Moment) -> Bool {
-  @down_until >= since or @paused_until + max_delay >= deadline
+fn Occurrence.is_excused(self, outages: Outages, since: Moment, deadline: Moment) -> Bool {
+  outages.downtime_count != @earlier_downtimes
+    or outages.down_until >= since
+    or outages.paused_until + max_delay >= deadline
 }
 
 fn Occurrence.is_past_deadline(self, now: Moment) -> Bool {
@@ -183,14 +195,16 @@ fn Occurrence.is_past_deadline(self, now: Moment) -> Bool {
 
 // Returns false if this occurrence can't take the run. One that's `:unsure` takes no start, since
 // it would be called late when an earlier run may have been on time.
-pub fn Occurrence.start(edit self, id: RunId, now: Moment) -> Bool {
+pub fn Occurrence.start(edit self, id: RunId, now: Moment, downtime_count: Int) -> Bool {
   claim result == (old @stage is :waiting | :overdue and @due - 10s <= now < @closes)
   claim if result { @stage is :running and @run == Run { id, started: now } }
+  claim if result { @earlier_downtimes == downtime_count }
   claim if not result { self == old self }
 
   if @stage is not :waiting | :overdue or not (opening_time(@due) <= now < @closes) { return false }
   @run = Run { id, started: now }
   @stage = :running
+  @earlier_downtimes = downtime_count
   true
 }
 

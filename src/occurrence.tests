@@ -1,7 +1,9 @@
 fn at(offset: Duration) -> Moment { Moment.from_seconds(1_800_000_000) + offset }
 
 // It's due at `at(0s)` and again an hour later, and its longest run is 25 minutes.
-fn hourly() -> Occurrence { Occurrence(at(0s), at(1h), Timing { grace: 5m, usual: 10m }) }
+fn hourly() -> Occurrence {
+  Occurrence(at(0s), at(1h), Timing { grace: 5m, usual: 10m }, downtime_count: 0)
+}
 
 fn Occurrence.stage_at(
   edit self,
@@ -9,7 +11,12 @@ fn Occurrence.stage_at(
   down_until: Duration = -24h,
   paused_until: Duration = -24h,
 ) -> Stage {
-  @pass_time(at(now), Outages { down_until: at(down_until), paused_until: at(paused_until) })
+  @pass_time(at(now), Outages {
+    down_until: at(down_until),
+    paused_until: at(paused_until),
+    downtime_count: 0,
+  })
+
   @stage
 }
 
@@ -35,14 +42,14 @@ test "downtime before or after the grace period doesn't hide a miss" {
 }
 
 test "a grace period ends when the next occurrence opens" {
-  var occurrence = Occurrence(at(0s), at(1m), Timing { grace: 1h, usual: 1s })
+  var occurrence = Occurrence(at(0s), at(1m), Timing { grace: 1h, usual: 1s }, downtime_count: 0)
   expect occurrence.stage_at(51s) == :overdue
 }
 
 fn started(now: Duration) -> Occurrence {
   var occurrence = hourly()
   _ = occurrence.stage_at(now)
-  expect occurrence.start("a", at(now))
+  expect occurrence.start("a", at(now), downtime_count: 0)
   occurrence
 }
 
@@ -61,10 +68,10 @@ expect after_run(5m, 30m + 1ms) == :judged(:abandoned)
 
 test "a start is only taken between opening and closing, and only once" {
   var occurrence = hourly()
-  expect not occurrence.start("a", at(-10s - 1ms))
-  expect not occurrence.start("a", at(1h - 10s))
-  expect occurrence.start("a", at(0s))
-  expect not occurrence.start("b", at(1s))
+  expect not occurrence.start("a", at(-10s - 1ms), downtime_count: 0)
+  expect not occurrence.start("a", at(1h - 10s), downtime_count: 0)
+  expect occurrence.start("a", at(0s), downtime_count: 0)
+  expect not occurrence.start("b", at(1s), downtime_count: 0)
 }
 
 test "a run whose finish could have come during downtime isn't abandoned" {

@@ -67,6 +67,7 @@ pub type State {
   pub next_event: Int = 0,                      // the number of the event that follows that one
   pub down_until: Moment = Moment.epoch(),      // when the collector's latest downtime ended
   pub paused_until: Moment = Moment.epoch(),    // when its latest pause ended
+  pub downtime_count: Int = 0,
 }
 
 pub State is store.Tables
@@ -95,7 +96,7 @@ pub State is saved_state.Stored {
 }
 
 pub fn State.outages(self) -> Outages {
-  Outages { down_until: @down_until, paused_until: @paused_until }
+  Outages { down_until: @down_until, paused_until: @paused_until, downtime_count: @downtime_count }
 }
 
 pub fn State.job(self, name: JobName) -> Job { @jobs.get(name) else fail Rejection.job }

@@ -12,13 +12,17 @@ fn is_allowed(before: State, make_edit: fn(edit State)) -> Bool {
 }
 
 fn blank() -> Occurrence {
-  Occurrence(origin + 10m, origin + 20m, Timing { grace: 1m, usual: 1m })
+  Occurrence(origin + 10m, origin + 20m, Timing { grace: 1m, usual: 1m }, downtime_count: 0)
 }
 
 test "a verdict can be given, but not replaced or removed" {
   var bench = Bench("*/10 * * * *", grace: 1m, usual: 1m)
   var unobserved = blank()
-  unobserved.pass_time(origin + 1h, Outages { down_until: origin + 1h, paused_until: origin })
+  unobserved.pass_time(origin + 1h, Outages {
+    down_until: origin + 1h,
+    paused_until: origin,
+    downtime_count: 0,
+  })
 
   bench.listen_until(10m)
   expect is_allowed(bench.state, state => state.occurrences.put(key, unobserved))
@@ -33,7 +37,7 @@ test "a run can't be taken from its occurrence" {
   var bench = Bench("*/10 * * * *", grace: 1m, usual: 1m)
   bench.start(10m, "a")
   var other = blank()
-  expect other.start("b", origin + 10m)
+  expect other.start("b", origin + 10m, downtime_count: 0)
   expect not is_allowed(bench.state, state => state.occurrences.put(key, other))
   expect not is_allowed(bench.state, state => state.occurrences.put(key, blank()))
 }
@@ -41,7 +45,8 @@ test "a run can't be taken from its occurrence" {
 test "a run that has one occurrence conflicts with any other" {
   var bench = Bench("*/10 * * * *", grace: 1m, usual: 1m)
   bench.start(10m, "a")
-  var next = Occurrence(origin + 20m, origin + 30m, Timing { grace: 1m, usual: 1m })
-  expect next.start("a", origin + 20m)
+  var next =
+    Occurrence(origin + 20m, origin + 30m, Timing { grace: 1m, usual: 1m }, downtime_count: 0)
+  expect next.start("a", origin + 20m, downtime_count: 0)
   expect bench.state.occurrences.has_conflict(("job", next.due), next)
 }

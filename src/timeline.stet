@@ -17,7 +17,10 @@ pub data Event { number: Int, at: Moment }
 pub fn advance(edit state: State, event: Event, edit budget: Size) -> Bool {
   gap = (event.at - state.recorded_until).abs()
   if gap > max_delay { state.paused_until = event.at }
-  if event.number != state.next_event or gap > max_gap { state.down_until = event.at }
+  if event.number != state.next_event or gap > max_gap {
+    state.down_until = event.at
+    state.downtime_count += 1
+  }
 
   horizon = event.at + early_allowance
   while state.jobs.all_by(it => it.next_due).through(horizon).limit(1).keys() is [name] {
@@ -46,7 +49,7 @@ fn open_next(edit state: State, name: JobName, now: Moment) {
 
   // A schedule only runs out in the year 9999. Its last occurrence then closes after its grace.
   next_due = job.next_due else (due + job.timing.grace + early_allowance)
-  opened = Occurrence(due, next_due, job.timing)
+  opened = Occurrence(due, next_due, job.timing, state.downtime_count)
   state.jobs.put(name, job)
   save_as_of(edit state, name, opened, now)
 }

@@ -51,6 +51,26 @@ test "time that the clock skips is downtime, and time that it repeats opens noth
   expect bench.stages() == "unobserved unobserved missed overdue"
 }
 
+test "downtime is an excuse even if the clock then reads a time before it began" {
+  (has_started, expected) = each((true, "unobserved:a"), (false, "unobserved"))
+  var bench = Bench("*/10 * * * *", grace: 1m, usual: 1m)
+  bench.listen_until(10m)
+  if has_started { bench.start(10m, "a") }
+  bench.restart_at(8m)
+  bench.listen_until(15m)
+  expect bench.stages() == expected
+}
+
+test "after the clock was far ahead, a new job's silence isn't excused" {
+  var bench = Bench {}
+  bench.set_clock(1000 * 24h)
+  bench.set_clock(1s)
+  bench.register("*/10 * * * *", grace: 1m, usual: 1m)
+  bench.start(10m, "a")
+  bench.listen_until(33m)
+  expect bench.stages() == "abandoned:a missed overdue"
+}
+
 test "registering again, just as an occurrence opens, neither repeats nor changes it" {
   var bench = Bench("*/10 * * * *", grace: 1m, usual: 1m)
   bench.listen_until(9m + 55s)
