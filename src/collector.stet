@@ -13,7 +13,7 @@ import ./timeline { Event }
 
 const heartbeat = 1s
 const max_datagram_size = 512
-const max_queued = 200_000
+pub const max_queued = 200_000
 
 // The most rows that one change works on, so that nobody has to wait long for it.
 const rows_per_change = 200
@@ -28,8 +28,8 @@ shared port Inbox = queue.Queue<Arrival> { handle }
 fn inbox(take request: queue.Request<Arrival>) -> queue.Response<Arrival> { Inbox.handle(request) }
 
 // Runs until it's canceled.
-pub fn run(socket: net.Socket) {
-  with Inbox = queue.Queue<Arrival>.new(max_queued) {
+pub fn run(socket: net.Socket, queue_size: Size) {
+  with Inbox = queue.Queue<Arrival>.new(queue_size) {
     tasks.cancel_when(() => receive_all(socket), () => save_all(socket))
   }
 }

@@ -19,7 +19,7 @@ data Options is cli.Cli {
   data: cli.File?,      // the folder that holds the history (data by default)
 }
 
-fn serve(address: net.Address, pings: net.Address) {
+fn serve(address: net.Address, pings: net.Address, queue_size: Size) {
   _serving = serving.begin()
   socket = net.listen_udp(pings.host, pings.port)
   has_listened = listener.serve(
@@ -29,18 +29,20 @@ fn serve(address: net.Address, pings: net.Address) {
     port => Console.line("listening on {address.line_with_port(port)}"),
     connection => talk.handle_connection(edit connection),
     talk.send_goodbye,
-    background: () => collector.run(socket),
+    background: () => collector.run(socket, queue_size),
   )
   if not has_listened { tasks.quit(1) }
 }
 
-// The exit code is 2 for a bad option, 3 if the data is in use, 4 if it's damaged, and 1 for any
-// other failure.
-fn main() {
+fn run_server(queue_size: Size) {
   system.private_file_modes()
   options = cli.read<Options>("witness")
   data: Path = options.data?.path() else "data"
   with saved_state.Store = saved_state_disk.open_in(database, data) {
-    database.upkeep().run(() => serve(options.listen, options.pings))
+    database.upkeep().run(() => serve(options.listen, options.pings, queue_size))
   }
 }
+
+// The exit code is 2 for a bad option, 3 if the data is in use, 4 if it's damaged, and 1 for any
+// other failure.
+fn main() { run_server(collector.max_queued) }

@@ -1,5 +1,6 @@
 // These tests run the real main on a simulated network, disk and clock. Each begins on 2027-03-01,
 // just after 09:00 UTC.
+import sockets { Datagrams }
 import tasks
 import time
 import server/scenarios {
@@ -9,9 +10,9 @@ import server/scenarios {
 
 with scenarios
 
-fn with_server(scene: fn()) {
-  scenarios.run(main, settings: ["--listen", "127.0.0.1:8090", "--pings", "127.0.0.1:8091"], scene)
-}
+const settings: [Str] = ["--listen", "127.0.0.1:8090", "--pings", "127.0.0.1:8091"]
+
+fn with_server(scene: fn()) { scenarios.run(main, settings: settings, scene) }
 
 // Sends a request on a new connection, and returns the reply, which is empty if there's none.
 fn send(client: Str, request: Str) -> Text {
@@ -121,6 +122,45 @@ test "a few seconds in which nothing can be saved are downtime" {
     set_disk_fault(:ok)
     wait_until("09:01:40")
     expect list("HISTORY sync") == ["09:01:00 unobserved"]
+  })
+}
+
+// Sends datagrams that aren't pings, without waiting.
+fn flood(count: Int) {
+  udp_connect_to("flood", 8091)
+  for _ in 0..count { _ = write_bytes("flood", "noise", 0s) }
+}
+
+fn main_with_short_queue() -> u8 {
+  run_server(queue_size: 20) catch _ { return 1 }
+  0
+}
+
+test "a queue that overflows is downtime, and one that only backs up isn't" {
+  (count, expected) = each((30, "09:01:00 unobserved"), (5, "09:01:00 overdue"))
+  scenarios.run(main_with_short_queue, settings: settings, () => {
+    register_minutely("sync")
+    wait_until("09:00:55")
+    set_disk_fault(:slow(3s))
+    wait(1500ms)  // A heartbeat is now being saved, so nothing leaves the queue.
+    flood(count)
+    set_disk_fault(:ok)
+    wait_until("09:01:40")
+    expect list("HISTORY sync") == [expected]
+  })
+}
+
+// The simulated system drops nothing, so this only says that it did. test/outages.py has real
+// drops.
+test "a datagram that the system dropped is downtime, but only for that moment" {
+  with_server(() => {
+    register_minutely("sync")
+    wait_until("09:00:55")
+
+    // The count stays at 1 from now on.
+    for _ in 0..90 { Datagrams.get_option.answer_next(:ok(:number(1))) }
+    wait_until("09:02:30")
+    expect list("HISTORY sync") == ["09:02:00 overdue", "09:01:00 unobserved"]
   })
 }
 

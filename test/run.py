@@ -1,7 +1,7 @@
 #!/usr/bin/env python3
 """Runs the built server on real sockets, with its largest requests and a kill.
 
-The test runner sets PROGRAM and PORT. Nothing here waits for an occurrence, as slow/ does.
+The test runner sets PROGRAM and PORT. Nothing here waits for an occurrence.
 """
 import os
 import socket
