@@ -40,7 +40,9 @@
 - A job's run ids are remembered forever, so a run that reuses one isn't counted.
 - A second try at an occurrence that already has a run is an extra run.
 - A job may have 1,000 extra runs before it's next due. More get `ERR full`.
-- An occurrence keeps the terms that it opened with, even if the job is changed or retired.
+- An occurrence keeps the terms that it opened with, even if the job is changed or retired. But a
+  start only ever goes to the job's newest occurrence.
+- If a finish without a start is as near to two expected finishes, the earlier one gets it.
 - While a job's occurrences from a downtime are still being filled in, changing it gets `ERR busy`.
 - A time that the clocks skip is due at the jump, and one that they repeat is due once, unless the
   schedule's minute or hour begins with `*`. Time zone rules are built into the program.

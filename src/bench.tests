@@ -1,7 +1,7 @@
 // Helpers for tests that drive a State directly, with no server.
 import ./jobs
 import ./matching { Ping, PingKind, Receipt }
-import ./names { RunId }
+import ./names { JobName, RunId }
 import ./schedule { Length, Schedule, Timing }
 import ./state { State }
 import ./timeline { Event }
@@ -19,10 +19,12 @@ pub fn Bench.new(cron: Str, grace: Length, usual: Length) -> Bench {
   bench
 }
 
-pub fn Bench.register(edit self, cron: Str, grace: Length, usual: Length) {
+pub fn Bench.register(edit self, cron: Str, grace: Length, usual: Length, job: JobName = "job") {
   schedule = Schedule.parse("UTC", cron)
-  _ = jobs.register(edit @state, "job", schedule, Timing { grace, usual }, origin + @now)
+  _ = jobs.register(edit @state, job, schedule, Timing { grace, usual }, origin + @now)
 }
+
+pub fn Bench.retire(edit self, job: JobName) { jobs.retire(edit @state, job, origin + @now) }
 
 // The budget is tiny, so that tests also cover an event that takes several changes.
 fn Bench.tick(edit self, lost_events: Int = 0) {
@@ -52,9 +54,9 @@ pub fn Bench.set_clock(edit self, to: Duration) {
 }
 
 // Listens until `at`, and then hears a ping.
-pub fn Bench.ping(edit self, at: Duration, kind: PingKind, run: RunId) -> Receipt {
+pub fn Bench.ping(edit self, at: Duration, kind: PingKind, run: RunId, job: JobName = "job") -> Receipt {
   @listen_until(at)
-  matching.record(edit @state, Ping { kind, job: "job", run }, origin + @now)
+  matching.record(edit @state, Ping { kind, job, run }, origin + @now)
 }
 
 pub fn Bench.start(edit self, at: Duration, run: RunId) {
@@ -66,8 +68,9 @@ pub fn Bench.finish(edit self, at: Duration, run: RunId) {
 }
 
 // Returns the stage of each occurrence, and its run if it has one, oldest first.
-pub fn Bench.stages(self) -> Text {
+pub fn Bench.stages(self, job: JobName = "job") -> Text {
   @state.occurrences.all()
+    .under(job)
     .values()
     .map(it => match it.run {
       some(run) => "{it.stage.label()}:{run.id}"

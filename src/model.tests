@@ -1,36 +1,61 @@
-// Compares the real state with a slow model that's written from README.md. The model keeps every
-// ping and every downtime, works out each stage afresh, and calls none of the program's code. Its
-// times are seconds after `origin`.
-import ./bench { Bench }
+// Compares the real state with a slow model that's written from README.md and NOTES.md. The model
+// keeps every ping and every outage, works out each stage afresh, and calls none of the program's
+// code. Its times are seconds after `origin`.
+import ./bench { Bench, origin }
 import ./matching { PingKind }
+import ./names { JobName }
 
 type Seconds = Int where 1 <= it <= 100
 type ShortSeconds = Int where 1 <= it <= 13
+type Minutes = Int where 1 <= it <= 3
 type RunNumber = Int where 0 <= it <= 7
+type JobNumber = Int where 0 <= it <= 1
+
+// One name begins with the other, and both jobs use the same run ids.
+const job_names: List<JobName> = ["job", "job2"]
+
+data Terms { period: Minutes, grace: Seconds, usual: Seconds }
 
 type Step =
   | listen(Seconds)
   | restart(after: Seconds)
   | pause(ShortSeconds)
-  | ping(after: Seconds, kind: PingKind, run: RunNumber)
-  | ping_at_once(kind: PingKind, run: RunNumber)
+  | register(job: JobNumber, terms: Terms)
+  | retire(job: JobNumber)
+  | ping(after: Seconds, job: JobNumber, kind: PingKind, run: RunNumber)
+  | ping_at_once(job: JobNumber, kind: PingKind, run: RunNumber)
 
 data Heard { at: Int, kind: PingKind, run: Int }
 
+// An occurrence.
+data Slot { due: Int, terms: Terms, run: Int? = none }
+
+fn Slot.closes(self) -> Int { @due + 60 * @terms.period - 10 }
+
+fn Slot.longest(self) -> Int { 2 * @terms.usual + @terms.grace }
+
+// The model of one job.
 data Model {
-  grace: Int,
-  usual: Int,
+  name: JobName,
+  terms: Terms? = none,  // or none if it's retired
+  registered: Int = 0,
   now: Int = 1,
   downtimes: List<(Int, Int)> = [],
   pauses: List<(Int, Int)> = [],
   heard: List<Heard> = [],
-  runs_by_due: Map<Int, Int> = Map(),
+  slots: List<Slot> = [],
 }
 
-// The job is due every minute.
-fn Model.dues(self) -> List<Int> { List.filled_by((@now + 10) / 60, i => 60 * (i + 1)) }
-
-fn Model.longest(self) -> Int { 2 * @usual + @grace }
+// Looks at every minute since the job was registered, and opens those that it's due in.
+fn Model.open_slots(edit self) {
+  terms = @terms else return
+  for minute in 1..=(@now + 10) / 60 {
+    due = 60 * minute
+    if minute % terms.period == 0 and due > @registered and not @slots.any(it => it.due == due) {
+      @slots.push(Slot { due, terms })
+    }
+  }
+}
 
 fn Model.was_down(self, from: Int, to: Int) -> Bool {
   @downtimes.any(((began, ended)) => began <= to and ended >= from)
@@ -41,91 +66,135 @@ fn Model.find(self, kind: PingKind, run: Int) -> Int? {
   @heard.find_where(it => it.kind == kind and it.run == run)
 }
 
-fn Model.stage_without_run(self, due: Int) -> Text {
-  grace_end = due + min(@grace, 50)
+fn Model.stage_without_run(self, slot: Slot) -> Text {
+  grace_end = min(slot.due + slot.terms.grace, slot.closes())
   if @now <= grace_end { return "waiting" }
-  if @was_down(due - 10, grace_end) {
-    return if @now <= grace_end + @longest() { "unsure" } else { "unobserved" }
+  if @was_down(slot.due - 10, grace_end) {
+    return if @now <= grace_end + slot.longest() { "unsure" } else { "unobserved" }
   }
 
-  if @now <= due + 50 + @longest() { "overdue" } else { "missed" }
+  if @now <= slot.closes() + slot.longest() { "overdue" } else { "missed" }
 }
 
-fn Model.stage_with_run(self, due: Int, run: Int) -> Text {
+fn Model.stage_with_run(self, slot: Slot, run: Int) -> Text {
+  latest_start = slot.due + slot.terms.grace
   finish = @find(:finish, run)
   start = @find(:start, run) else {
     last = finish else panic("a run has a ping")
-    if @heard[..last].any(it => it.at >= due + 50) { return "overlapping" }
-    return if @heard[last].at - @longest() > due + @grace { "late" } else { "ran" }
+    if @heard[..last].any(it => it.at >= slot.closes()) { return "overlapping" }
+    return if @heard[last].at - slot.longest() > latest_start { "late" } else { "ran" }
   }
 
   started = @heard[start].at
-  limit = started + @longest()
+  limit = started + slot.longest()
   if finish is some(last) and @heard[last].at <= limit {
     if last > start + 1 { return "overlapping" }
-    return if started > due + @grace { "late" } else { "on_time" }
+    return if started > latest_start { "late" } else { "on_time" }
   }
 
   if @now <= limit { return "running" }
   if @was_down(started, limit) { "unobserved" } else { "abandoned" }
 }
 
-fn Model.stage(self, due: Int) -> Text {
-  run = @runs_by_due.get(due) else return @stage_without_run(due)
-  "{@stage_with_run(due, run)}:r{run}"
+fn Model.stage(self, slot: Slot) -> Text {
+  run = slot.run else return @stage_without_run(slot)
+  "{@stage_with_run(slot, run)}:r{run}"
+}
+
+fn Model.owner(self, kind: PingKind) -> Slot? {
+  match kind {
+    :start => {
+      newest = try @slots.last()
+      if @now < newest.closes() and @stage(newest) is "waiting" | "overdue" { newest } else { none }
+    }
+    :finish => @slots.filter(it => @stage(it) is "waiting" | "overdue" | "unsure").min_by(it => {
+      early_by = it.due + it.terms.usual - @now
+      (early_by.abs(), early_by, if early_by > 0 { it.due } else { -it.due })
+    })
+  }
 }
 
 // Returns whether the ping was news.
 fn Model.hear(edit self, kind: PingKind, run: Int) -> Bool {
   if @find(kind, run) is not none or @find(:finish, run) is not none { return false }
-  if @find(:start, run) is none {
-    owner = match kind {
-      :start => @dues().last_where(due => @now < due + 50 and @stage(due) is "waiting" | "overdue")
-      :finish => @dues()
-        .filter(due => @stage(due) is "waiting" | "overdue" | "unsure")
-        .min_by(due => (due + @usual - @now).abs())
+  if @find(:start, run) is none and @owner(kind)?.due is some(due) {
+    for edit slot in @slots {
+      if slot.due == due { slot.run = run }
     }
-
-    if owner is some(due) { @runs_by_due[due] = run }
   }
 
   @heard.push(Heard { at: @now, kind, run })
   true
 }
 
-fn ping_both(edit model: Model, edit bench: Bench, kind: PingKind, run: Int) {
-  receipt = bench.ping(1s * model.now, kind, "r{run}")
-  expect (receipt is :recorded) == model.hear(kind, run)
+// The real state, and the model of each job.
+type Pair { bench: Bench = Bench {}, models: List<Model> }
+
+fn Pair.pass(edit self, seconds: Int, is_down: Bool = false, is_paused: Bool = false) -> Duration {
+  for edit model in @models {
+    if is_down { model.downtimes.push((model.now, model.now + seconds)) }
+    if is_paused { model.pauses.push((model.now, model.now + seconds)) }
+    model.now += seconds
+    model.open_slots()
+  }
+
+  1s * @models[0].now
 }
 
-test "every stage agrees with the model" (grace: Seconds, usual: Seconds, steps: List<Step>) {
-  var model = Model { grace, usual }, bench = Bench("* * * * *", 1s * grace, 1s * usual)
-  for step in steps + List.filled(4, Step.listen(100)) {
-    match step {
-      :listen(seconds) => {
-        model.now += seconds
-        bench.listen_until(1s * model.now)
-      }
-      :restart(after) => {
-        model.downtimes.push((model.now, model.now + after))
-        model.now += after
-        bench.restart_at(1s * model.now)
-      }
-      :pause(seconds) => {
-        if seconds > 2 { model.pauses.push((model.now, model.now + seconds)) }
-        if seconds > 10 { model.downtimes.push((model.now, model.now + seconds)) }
-        model.now += seconds
-        bench.set_clock(1s * model.now)
-      }
-      :ping(after, kind, run) => {
-        model.now += after
-        ping_both(edit model, edit bench, kind, run)
-      }
-      :ping_at_once(kind, run) => ping_both(edit model, edit bench, kind, run)
-    }
+fn Pair.ping(edit self, after: Int, job: JobNumber, kind: PingKind, run: Int) {
+  now = @pass(after)
+  receipt = @bench.ping(now, kind, "r{run}", job_names[job])
+  expect (receipt is :recorded) == @models[job].hear(kind, run)
+}
 
-    expect bench.stages() == model.dues().map(due => model.stage(due)).join(" ")
+fn Pair.play(edit self, step: Step) {
+  match step {
+    :listen(seconds) => @bench.listen_until(@pass(seconds))
+    :restart(after) => @bench.restart_at(@pass(after, is_down: true, is_paused: after > 2))
+    :pause(seconds) =>
+      @bench.set_clock(@pass(seconds, is_down: seconds > 10, is_paused: seconds > 2))
+    :register(job, terms) => {
+      cron = "*/{terms.period} * * * *"
+      @bench.register(cron, 1s * terms.grace, 1s * terms.usual, job_names[job])
+      @models[job].terms = terms
+      @models[job].registered = @models[job].now
+      @bench.set_clock(@pass(0))  // The next heartbeat opens whatever is about to be due.
+    }
+    :retire(job) => {
+      @bench.retire(job_names[job])
+      @models[job].terms = none
+    }
+    :ping(after, job, kind, run) => @ping(after, job, kind, run)
+    :ping_at_once(job, kind, run) => @ping(0, job, kind, run)
   }
+}
+
+fn expect_agreement(first: Terms, second: Terms, steps: [Step]) {
+  var pair = Pair { models: job_names.map(name => Model { name }) }
+  opening: List<Step> = [:restart(1), :register(0, first), :register(1, second)]
+  for step in opening + steps + List.filled(5, Step.listen(100)) {
+    pair.play(step)
+    for model in pair.models {
+      expect pair.bench.state.occurrences.all().under(model.name).keys()
+        == model.slots.map(slot => (model.name, origin + 1s * slot.due))
+      expect pair.bench.stages(model.name) == model.slots.map(slot => model.stage(slot)).join(" ")
+    }
+  }
+}
+
+test "every stage agrees with the model" (first: Terms, second: Terms, steps: List<Step>) {
+  expect_agreement(first, second, steps)
+}
+
+// Generated steps seldom land on the seconds in which an occurrence opens and falls due.
+test "a job that's changed around a due time agrees with the model" {
+  slow = Terms { period: 2, grace: 100, usual: 5 }
+  quick = Terms { period: 1, grace: 5, usual: 65 }
+  (before, after) = each((slow, quick), (quick, slow))
+  steps: List<Step> = [:listen(100), :listen(each(7, 8, 9, 17, 18, 19))]
+    + each([Step.retire(0), :listen(1)], [Step.retire(0), :listen(100)], [])
+    + [:register(0, after), :ping(1, 0, :start, 0), :ping(62, 0, :finish, 1)]
+  expect_agreement(before, quick, steps)
 }
 
 // This doesn't use the model, so it doesn't share a mistake in README.md's rules.
