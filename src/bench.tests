@@ -54,7 +54,13 @@ pub fn Bench.set_clock(edit self, to: Duration) {
 }
 
 // Listens until `at`, and then hears a ping.
-pub fn Bench.ping(edit self, at: Duration, kind: PingKind, run: RunId, job: JobName = "job") -> Receipt {
+pub fn Bench.ping(
+  edit self,
+  at: Duration,
+  kind: PingKind,
+  run: RunId,
+  job: JobName = "job",
+) -> Receipt {
   @listen_until(at)
   matching.record(edit @state, Ping { kind, job, run }, origin + @now)
 }

@@ -15,6 +15,24 @@ pub data Event { number: Int, at: Moment }
 // Brings the state up to the event's time, and takes one from `budget` for each row that it works
 // on. Returns false if the budget ran out first, and then it has to be called again.
 pub fn advance(edit state: State, event: Event, edit budget: Size) -> Bool {
+  spec silence = (event.at - old state.recorded_until).abs()
+
+  // **Every outage is noticed,** and none is made up. Downtime lasts until this event.
+  claim if event.number != old state.next_event or silence > 10s {
+    state.down_until == event.at and state.downtime_count > old state.downtime_count
+  } else {
+    state.down_until == old state.down_until and state.downtime_count == old state.downtime_count
+  }
+
+  claim state.paused_until == if silence > 2s { event.at } else { old state.paused_until }
+
+  // The event only counts as recorded once all of its work is done.
+  claim if result {
+    state.recorded_until == event.at and state.next_event == event.number + 1
+  } else {
+    state.recorded_until == old state.recorded_until and state.next_event == old state.next_event
+  }
+
   gap = (event.at - state.recorded_until).abs()
   if gap > max_delay { state.paused_until = event.at }
   if event.number != state.next_event or gap > max_gap {
