@@ -14,6 +14,8 @@ pub fn register(
   timing: Timing,
   now: Moment,
 ) -> Moment fails Rejection {
+  claim if old state.is_valid() { state.is_valid() and state.continues(old state) }
+
   if state.jobs.size() >= max_jobs and not state.jobs.has(name) { fail :full }
   check_caught_up(state, name, now)
 

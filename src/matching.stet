@@ -16,11 +16,15 @@ pub type Receipt =
 
 // The state has to have been advanced to `now`. A ping that's rejected changes nothing.
 pub fn record(edit state: State, ping: Ping, now: Moment) -> Receipt fails Rejection {
+  claim if old state.is_valid() { state.is_valid() and state.continues(old state) }
+
   job = state.job(ping.job)
   rival = if job.last_ping is some(last) and last.run != ping.run { some(last.at) } else { none }
 
-  if state.occurrences.find(it => it.run, (ping.job, ping.run)) is some((_, found)) {
-    if not is_news(ping, found.run else panic("it was found by its run")) { return :repeated }
+  if state.occurrences.find(it => it.run, (ping.job, ping.run)) is some((key, found)) {
+    run = found.run else panic("it was found by its run")
+    if key.0 != ping.job or run.id != ping.run { panic("it was found by its job and run") }
+    if not is_news(ping, run) { return :repeated }
     var occurrence = found
     occurrence.finish(now, rival)
     state.save_occurrence(ping.job, occurrence)
@@ -43,6 +47,10 @@ fn is_news(ping: Ping, known: Run) -> Bool { ping.kind is :finish and known.fini
 
 // Returns the occurrence that takes this run, with the run in it.
 fn match_new_run(state: State, ping: Ping, now: Moment, rival: Moment?) -> Occurrence? {
+  claim if state.is_valid() and result is some(taken) {
+    state.occurrences.row((ping.job, taken.due)) is some(was) and taken.continues(was)
+  }
+
   match ping.kind {
     :start => {
       opened = state.occurrences.all().under(ping.job).through((ping.job, now + early_allowance))
@@ -59,9 +67,15 @@ fn match_new_run(state: State, ping: Ping, now: Moment, rival: Moment?) -> Occur
 
 // Returns the vacant occurrences that were expected to finish just before and just after `now`.
 fn nearest_vacancies(state: State, name: JobName, now: Moment) -> List<Occurrence> {
+  claim if state.is_valid() {
+    every found in result { state.occurrences.row((name, found.due)) == found }
+  }
+
   earlier = state.occurrences.all_by(it => it.vacant).under(name).through((name, now))
   later = state.occurrences.all_by(it => it.vacant).under(name).after((name, now))
-  earlier.reversed().limit(1).values() + later.limit(1).values()
+  rows = earlier.reversed().limit(1).to_list() + later.limit(1).to_list()
+  if rows.any(((key, _)) => key.0 != name) { panic("they were found by their job") }
+  rows.map(((_, found)) => found)
 }
 
 // Chooses the occurrence for a finish whose start wasn't heard.

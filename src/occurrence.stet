@@ -95,6 +95,15 @@ pub fn Occurrence.verdict(self) -> Verdict? {
   if @stage is :judged(verdict) { verdict } else { none }
 }
 
+// Whether this is `earlier`, or a later stage of it: it has the same terms, and any verdict or run.
+pub spec fn Occurrence.continues(self, earlier: Occurrence) -> Bool {
+  @due == earlier.due
+    and @closes == earlier.closes
+    and @timing == earlier.timing
+    and (if earlier.stage is :judged(_) { @stage == earlier.stage })
+    and (if earlier.run is some(run) { @run?.id == run.id })
+}
+
 // Returns whether it still needs a run.
 pub fn Occurrence.is_vacant(self) -> Bool { @stage is :waiting | :overdue | :unsure }
 

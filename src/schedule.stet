@@ -26,6 +26,10 @@ pub fn Schedule.parse(zone_name: Str, cron_text: Str) -> Schedule fails Rejectio
 
 // Returns none if the job is never due again, as on 30 February.
 pub fn Schedule.next_after(self, moment: Moment) -> Moment? {
+  claim if result is some(next) { next > moment }
+
   rules = tzdata.load(@zone_name) else panic("the tz database never drops a zone's name")
-  @cron.next(rules, moment)
+  next = try @cron.next(rules, moment)
+  if next <= moment { panic("a schedule's next time is later") }
+  next
 }

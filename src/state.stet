@@ -92,6 +92,46 @@ pub State is saved_state.Stored {
       (_, earlier, later) => earlier?.run is none or later?.run?.id == earlier?.run?.id,
     )
     tx.guard_rule("a run never leaves its occurrence", runs_stay)
+
+    if not tx.skips_proof {
+      proved require if before.is_valid() { after.is_valid() and after.continues(before) }
+      proved require if before.is_valid() { verdicts_are_final and runs_stay }
+    }
+  }
+}
+
+// Each occurrence is filed under its due time, and its job won't be due at that time again.
+pub spec fn State.is_valid(self) -> Bool {
+  every key: OccurrenceKey {
+    if @occurrences.row(key) is some(occurrence) {
+      occurrence.due == key.1
+        and @jobs.row(key.0) is some(job)
+        and (if job.next_due is some(next) { key.1 < next })
+    }
+  }
+}
+
+pub proof fn new_state_is_valid() { claim State {}.is_valid() }
+
+// **History is never rewritten.** Every occurrence is still there, with all that was settled.
+pub spec fn State.continues(self, earlier: State) -> Bool {
+  every key: OccurrenceKey {
+    if earlier.occurrences.row(key) is some(was) {
+      @occurrences.row(key) is some(now) and now.continues(was)
+    }
+  }
+}
+
+// Whether it has the same jobs, with the same terms, and each is next due at the same time.
+pub spec fn State.has_same_plans(self, earlier: State) -> Bool {
+  every name: JobName {
+    match earlier.jobs.row(name) {
+      none => @jobs.row(name) is none
+      some(was) => @jobs.row(name) is some(now)
+        and now.next_due == was.next_due
+        and now.schedule == was.schedule
+        and now.timing == was.timing
+    }
   }
 }
 
@@ -106,10 +146,28 @@ pub fn State.update_job(edit self, name: JobName, make_edit: fn(edit Job)) {
 }
 
 pub fn State.latest_occurrence(self, name: JobName) -> Occurrence? {
-  @occurrences.all().under(name).reversed().limit(1).values().pop()
+  claim if @is_valid() and result is some(latest) { @occurrences.row((name, latest.due)) == latest }
+  claim if @is_valid() {
+    every due: Moment {
+      if @occurrences.row((name, due)) is not none { result is some(latest) and due <= latest.due }
+    }
+  }
+
+  [(key, latest)] =
+    @occurrences.all().under(name).reversed().limit(1).to_list()[..] else return none
+  prove key.0 == name
+  prove every due: Moment {
+    if @occurrences.row((name, due)) is not none { due <= key.1 }
+  }
+
+  latest
 }
 
 pub fn State.save_occurrence(edit self, name: JobName, take occurrence: Occurrence) {
+  claim @occurrences.row((name, occurrence.due)) == occurrence
+  claim @occurrences.differs_only_at(old @occurrences, (name, occurrence.due))
+  claim @has_same_plans(old self)
+
   if occurrence.verdict() is some(verdict) {
     @update_job(name, job => {
       if job.last_verdict is some(last) and last.due > occurrence.due { return }

@@ -2,7 +2,7 @@
 // due, acts on their deadlines, and notices when the collector wasn't listening.
 import ./names { JobName }
 import ./occurrence { Occurrence, early_allowance, max_delay }
-import ./state { State }
+import ./state { OccurrenceKey, State }
 
 // Events come at least once a second. A gap of over `max_delay`, in either direction, means that
 // the process was paused or that its clock was set. One that's longer than this is downtime too.
@@ -16,6 +16,8 @@ pub data Event { number: Int, at: Moment }
 // on. Returns false if the budget ran out first, and then it has to be called again.
 pub fn advance(edit state: State, event: Event, edit budget: Size) -> Bool {
   spec silence = (event.at - old state.recorded_until).abs()
+
+  claim if old state.is_valid() { state.is_valid() and state.continues(old state) }
 
   // **Every outage is noticed,** and none is made up. Downtime lasts until this event.
   claim if event.number != old state.next_event or silence > 10s {
@@ -42,17 +44,15 @@ pub fn advance(edit state: State, event: Event, edit budget: Size) -> Bool {
 
   horizon = event.at + early_allowance
   while state.jobs.all_by(it => it.next_due).through(horizon).limit(1).keys() is [name] {
+    invariant if old state.is_valid() { state.is_valid() and state.continues(old state) }
+
     if budget == 0 { return false }
     budget -= 1
     open_next(edit state, name, event.at)
   }
 
   expired = state.occurrences.all_by(it => it.deadline).before(event.at).limit(budget + 1).to_list()
-  for (key, found) in take expired {
-    if budget == 0 { return false }
-    budget -= 1
-    save_as_of(edit state, key.0, found, event.at)
-  }
+  if not pass_deadlines(edit state, expired, event.at, edit budget) { return false }
 
   state.recorded_until = event.at
   state.next_event = event.number + 1
@@ -60,6 +60,8 @@ pub fn advance(edit state: State, event: Event, edit budget: Size) -> Bool {
 }
 
 fn open_next(edit state: State, name: JobName, now: Moment) {
+  claim if old state.is_valid() { state.is_valid() and state.continues(old state) }
+
   var job = state.jobs.get(name) else panic("the job was found by its index")
   due = job.next_due else panic("only a job that's due is in that index")
   job.next_due = job.schedule.next_after(due)
@@ -72,7 +74,35 @@ fn open_next(edit state: State, name: JobName, now: Moment) {
   save_as_of(edit state, name, opened, now)
 }
 
+// Acts on the deadlines of the rows in `expired`. Returns false if the budget ran out first.
+fn pass_deadlines(
+  edit state: State,
+  expired: [(OccurrenceKey, Occurrence)],
+  now: Moment,
+  edit budget: Size,
+) -> Bool {
+  proved require every (key, found) in expired { state.occurrences.row(key) == found }
+
+  claim if old state.is_valid() { state.is_valid() and state.continues(old state) }
+
+  for (key, found) in expired {
+    invariant if old state.is_valid() { state.is_valid() and state.continues(old state) }
+    invariant state.has_same_plans(old state)
+
+    if budget == 0 { return false }
+    budget -= 1
+    save_as_of(edit state, key.0, found, now)
+  }
+
+  true
+}
+
 fn save_as_of(edit state: State, name: JobName, take occurrence: Occurrence, now: Moment) {
+  spec key = (name, old occurrence.due)
+  claim state.occurrences.row(key) is some(saved) and saved.continues(old occurrence)
+  claim state.occurrences.differs_only_at(old state.occurrences, key)
+  claim state.has_same_plans(old state)
+
   occurrence.pass_time(now, state.outages())
   state.save_occurrence(name, occurrence)
 }
