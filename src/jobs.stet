@@ -16,6 +16,24 @@ pub fn register(
 ) -> Moment fails Rejection {
   claim if old state.is_valid() { state.is_valid() and state.continues(old state) }
 
+  // **No due time is skipped.** The old schedule has none left that's past, and the new one goes on
+  // from now, or from an occurrence that has opened ahead of time.
+  claim if succeeds and old state.jobs.row(name)?.next_due is some(due) { due > now }
+  claim if succeeds {
+    state.jobs.row(name) is some(job)
+      and job.schedule == schedule
+      and job.timing == timing
+      and job.next_due == result
+  }
+
+  claim if succeeds and old state.is_valid() {
+    schedule.next_after(now) == result or any due: Moment {
+      due > now
+        and state.occurrences.row((name, due)) is not none
+        and schedule.next_after(due) == result
+    }
+  }
+
   if state.jobs.size() >= max_jobs and not state.jobs.has(name) { fail :full }
   check_caught_up(state, name, now)
 
@@ -33,6 +51,10 @@ pub fn register(
 
 // Stops a job from falling due. Its history stays, and what has opened still gets a verdict.
 pub fn retire(edit state: State, name: JobName, now: Moment) fails Rejection {
+  claim succeeds
+    == (old state.jobs.row(name) is some(job) and (if job.next_due is some(due) { due > now }))
+  claim if succeeds { state.jobs.row(name) is some(job) and job.next_due is none }
+
   if not state.jobs.has(name) { fail :job }
   check_caught_up(state, name, now)
   state.update_job(name, job => { job.next_due = none })

@@ -19,6 +19,10 @@ pub fn advance(edit state: State, event: Event, edit budget: Size) -> Bool {
 
   claim if old state.is_valid() { state.is_valid() and state.continues(old state) }
 
+  // **Each due time opens exactly one occurrence,** and does so once it's 10 seconds away.
+  claim if old state.is_valid() { follows_schedules(state, old state, event.at) }
+  claim if result { has_none_to_open(state, event.at) }
+
   // **Every outage is noticed,** and none is made up. Downtime lasts until this event.
   claim if event.number != old state.next_event or silence > 10s {
     state.down_until == event.at and state.downtime_count > old state.downtime_count
@@ -42,14 +46,7 @@ pub fn advance(edit state: State, event: Event, edit budget: Size) -> Bool {
     state.downtime_count += 1
   }
 
-  horizon = event.at + early_allowance
-  while state.jobs.all_by(it => it.next_due).through(horizon).limit(1).keys() is [name] {
-    invariant if old state.is_valid() { state.is_valid() and state.continues(old state) }
-
-    if budget == 0 { return false }
-    budget -= 1
-    open_next(edit state, name, event.at)
-  }
+  if not open_all_due(edit state, event.at, edit budget) { return false }
 
   expired = state.occurrences.all_by(it => it.deadline).before(event.at).limit(budget + 1).to_list()
   if not pass_deadlines(edit state, expired, event.at, edit budget) { return false }
@@ -59,7 +56,32 @@ pub fn advance(edit state: State, event: Event, edit budget: Size) -> Bool {
   true
 }
 
+// Returns false if the budget ran out first.
+fn open_all_due(edit state: State, now: Moment, edit budget: Size) -> Bool {
+  claim if old state.is_valid() { state.is_valid() and state.continues(old state) }
+  claim if old state.is_valid() { follows_schedules(state, old state, now) }
+  claim if result { has_none_to_open(state, now) }
+
+  horizon = now + early_allowance
+  while state.jobs.all_by(it => it.next_due).through(horizon).limit(1).keys() is [name] {
+    invariant if old state.is_valid() { state.is_valid() and state.continues(old state) }
+    invariant if old state.is_valid() { follows_schedules(state, old state, now) }
+
+    if budget == 0 { return false }
+    budget -= 1
+    spec before = state
+    prove state.jobs.row(name)?.next_due is some(due) and due <= horizon
+    open_next(edit state, name, now)
+    prove if old state.is_valid() { follows_schedules(state, old state, now) } by {
+      one_more_follows(old state, before, state, name, now)
+    }
+  }
+
+  true
+}
+
 fn open_next(edit state: State, name: JobName, now: Moment) {
+  claim has_opened_next(state, old state, name)
   claim if old state.is_valid() { state.is_valid() and state.continues(old state) }
 
   var job = state.jobs.get(name) else panic("the job was found by its index")
@@ -85,6 +107,13 @@ fn pass_deadlines(
 
   claim if old state.is_valid() { state.is_valid() and state.continues(old state) }
 
+  claim state.has_same_plans(old state)
+  claim if old state.is_valid() {
+    every key: OccurrenceKey {
+      if old state.occurrences.row(key) is none { state.occurrences.row(key) is none }
+    }
+  }
+
   for (key, found) in expired {
     invariant if old state.is_valid() { state.is_valid() and state.continues(old state) }
     invariant state.has_same_plans(old state)
@@ -102,7 +131,95 @@ fn save_as_of(edit state: State, name: JobName, take occurrence: Occurrence, now
   claim state.occurrences.row(key) is some(saved) and saved.continues(old occurrence)
   claim state.occurrences.differs_only_at(old state.occurrences, key)
   claim state.has_same_plans(old state)
+  claim every other: JobName {
+    other == name or state.jobs.row(other) == old state.jobs.row(other)
+  }
 
   occurrence.pass_time(now, state.outages())
   state.save_occurrence(name, occurrence)
+}
+
+// ## Terms for the claims
+
+spec fn has_none_to_open(state: State, now: Moment) -> Bool {
+  every name: JobName {
+    if state.jobs.row(name)?.next_due is some(due) { due > now + 10s }
+  }
+}
+
+// Whether each job's new occurrences are an unbroken series of its due times, from the one that was
+// next in `earlier` up to the one that's next in `state`.
+spec fn follows_schedules(state: State, earlier: State, now: Moment) -> Bool {
+  each_series_begins(state, earlier) and each_series_goes_on(state, earlier, now)
+}
+
+spec fn each_series_begins(state: State, earlier: State) -> Bool {
+  every name: JobName {
+    match earlier.jobs.row(name) {
+      none => state.jobs.row(name) is none
+      some(was) => state.jobs.row(name) is some(job)
+        and job.schedule == was.schedule
+        and job.timing == was.timing
+        and (if job.next_due is some(next) { was.next_due is some(first) and first <= next })
+        and is_opened_or_next(state, name, was.next_due)
+    }
+  }
+}
+
+spec fn each_series_goes_on(state: State, earlier: State, now: Moment) -> Bool {
+  every key: OccurrenceKey {
+    if earlier.occurrences.row(key) is none and state.occurrences.row(key) is some(opened) {
+      earlier.jobs.row(key.0) is some(job)
+        and job.next_due is some(first)
+        and first <= key.1 <= now + 10s
+        and opened.timing == job.timing
+        and is_followed_by(state, key, job.schedule.next_after(key.1))
+    }
+  }
+}
+
+// Whether the job goes on to `next`, with no occurrence in between, and this one closes as that
+// opens.
+spec fn is_followed_by(state: State, key: OccurrenceKey, next: Moment?) -> Bool {
+  is_opened_or_next(state, key.0, next)
+    and (if next is some(time) { state.occurrences.row(key)?.closes == time - 10s })
+    and (if state.jobs.row(key.0)?.next_due is some(coming) {
+      next is some(time) and time <= coming
+    })
+    and every other: Moment {
+      if other > key.1 and state.occurrences.row((key.0, other)) is not none {
+        next is some(time) and time <= other
+      }
+    }
+}
+
+spec fn is_opened_or_next(state: State, name: JobName, due: Moment?) -> Bool {
+  state.jobs.row(name)?.next_due == due
+    or (due is some(time) and state.occurrences.row((name, time)) is not none)
+}
+
+// Whether the only change since `earlier` is that this job's next occurrence has opened.
+spec fn has_opened_next(state: State, earlier: State, name: JobName) -> Bool {
+  earlier.jobs.row(name) is some(was)
+    and was.next_due is some(due)
+    and state.jobs.row(name) is some(job)
+    and job.schedule == was.schedule
+    and job.timing == was.timing
+    and job.next_due == was.schedule.next_after(due)
+    and state.occurrences.row((name, due)) is some(opened)
+    and opened.timing == was.timing
+    and (if job.next_due is some(next) { next > due and opened.closes == next - 10s })
+    and state.occurrences.differs_only_at(earlier.occurrences, (name, due))
+    and every other: JobName {
+      other == name or state.jobs.row(other) == earlier.jobs.row(other)
+    }
+}
+
+proof fn one_more_follows(first: State, before: State, after: State, name: JobName, now: Moment) {
+  require before.is_valid(), follows_schedules(before, first, now)
+  require has_opened_next(after, before, name)
+  require before.jobs.row(name)?.next_due is some(due) and due <= now + 10s
+
+  claim each_series_begins(after, first)
+  claim each_series_goes_on(after, first, now)
 }
