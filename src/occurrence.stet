@@ -187,6 +187,28 @@ pub fn Occurrence.pass_time(edit self, now: Moment, outages: Outages) {
   }
 }
 
+// Whether silence could fairly have brought it here from `earlier`, which is none if it has just
+// opened. Its run is as it was, and if it's newly blamed, no outage could have hidden the ping.
+pub spec fn Occurrence.is_fair(self, earlier: Occurrence?, outages: Outages) -> Bool {
+  stayed_up = outages.downtime_count == (earlier?.earlier_downtimes else outages.downtime_count)
+  is_blame_fair = match @stage {
+    :overdue | :judged(:missed) => earlier?.stage is some(:overdue | :judged(:missed))
+      or (stayed_up
+        and outages.down_until < @due - 10s
+        and outages.paused_until + 2s < min(@due + @timing.grace, @closes))
+    :judged(:abandoned) => earlier?.stage is some(:judged(:abandoned))
+      or (stayed_up
+        and @run?.started is some(started)
+        and outages.down_until < started
+        and outages.paused_until + 2s < started + @timing.usual * 2 + @timing.grace)
+    else => true
+  }
+
+  is_blame_fair
+    and @run == earlier?.run
+    and @earlier_downtimes == (earlier?.earlier_downtimes else outages.downtime_count)
+}
+
 // Returns whether a ping that was sent in this period may not have been heard by its end.
 fn Occurrence.is_excused(self, outages: Outages, since: Moment, deadline: Moment) -> Bool {
   outages.downtime_count != @earlier_downtimes
@@ -194,7 +216,7 @@ fn Occurrence.is_excused(self, outages: Outages, since: Moment, deadline: Moment
     or outages.paused_until + max_delay >= deadline
 }
 
-fn Occurrence.is_past_deadline(self, now: Moment) -> Bool {
+pub fn Occurrence.is_past_deadline(self, now: Moment) -> Bool {
   @deadline() is some(deadline) and deadline < now
 }
 

@@ -32,6 +32,17 @@ pub fn advance(edit state: State, event: Event, edit budget: Size) -> Bool {
 
   claim state.paused_until == if silence > 2s { event.at } else { old state.paused_until }
 
+  // **Time alone gives no job a run, and never blames one for an outage.**
+  claim if old state.is_valid() { is_fair(state, old state) }
+
+  // **No deadline is left behind.** `pass_deadlines` proves that, if the index misses no row, but a
+  // proof can't see into an index on disk.
+  tested claim if result {
+    every (_, occurrence) in state.occurrences.entries() {
+      not occurrence.is_past_deadline(event.at)
+    }
+  }
+
   // The event only counts as recorded once all of its work is done.
   claim if result {
     state.recorded_until == event.at and state.next_event == event.number + 1
@@ -61,11 +72,13 @@ fn open_all_due(edit state: State, now: Moment, edit budget: Size) -> Bool {
   claim if old state.is_valid() { state.is_valid() and state.continues(old state) }
   claim if old state.is_valid() { follows_schedules(state, old state, now) }
   claim if result { has_none_to_open(state, now) }
+  claim if old state.is_valid() { is_fair(state, old state) }
 
   horizon = now + early_allowance
   while state.jobs.all_by(it => it.next_due).through(horizon).limit(1).keys() is [name] {
     invariant if old state.is_valid() { state.is_valid() and state.continues(old state) }
     invariant if old state.is_valid() { follows_schedules(state, old state, now) }
+    invariant if old state.is_valid() { is_fair(state, old state) }
 
     if budget == 0 { return false }
     budget -= 1
@@ -82,6 +95,10 @@ fn open_all_due(edit state: State, now: Moment, edit budget: Size) -> Bool {
 
 fn open_next(edit state: State, name: JobName, now: Moment) {
   claim has_opened_next(state, old state, name)
+  claim if old state.jobs.row(name)?.next_due is some(due) {
+    state.occurrences.row((name, due)) is some(opened) and opened.is_fair(none, state.outages())
+  }
+
   claim if old state.is_valid() { state.is_valid() and state.continues(old state) }
 
   var job = state.jobs.get(name) else panic("the job was found by its index")
@@ -114,7 +131,29 @@ fn pass_deadlines(
     }
   }
 
-  for (key, found) in expired {
+  claim if old state.is_valid() { is_fair(state, old state) }
+
+  // If the rows were all that are past a deadline, then none is now.
+  claim result == (expired.size <= old budget)
+  claim if result and old state.is_valid() {
+    every key: OccurrenceKey {
+      if state.occurrences.row(key) is some(left) and left.is_past_deadline(now) {
+        old state.occurrences.row(key) == left and not expired.any(row => row.0 == key)
+      }
+    }
+  }
+
+  for done, (key, found) in expired {
+    invariant budget == old budget - done
+    invariant if old state.is_valid() { is_fair(state, old state) }
+    invariant if old state.is_valid() {
+      every other: OccurrenceKey {
+        if state.occurrences.row(other) is some(left) and left.is_past_deadline(now) {
+          old state.occurrences.row(other) == left and every i in 0..done { expired[i].0 != other }
+        }
+      }
+    }
+
     invariant if old state.is_valid() { state.is_valid() and state.continues(old state) }
     invariant state.has_same_plans(old state)
 
@@ -128,7 +167,10 @@ fn pass_deadlines(
 
 fn save_as_of(edit state: State, name: JobName, take occurrence: Occurrence, now: Moment) {
   spec key = (name, old occurrence.due)
-  claim state.occurrences.row(key) is some(saved) and saved.continues(old occurrence)
+  claim state.occurrences.row(key) is some(saved)
+    and saved.continues(old occurrence)
+    and saved.is_fair(old occurrence, state.outages())
+    and not saved.is_past_deadline(now)
   claim state.occurrences.differs_only_at(old state.occurrences, key)
   claim state.has_same_plans(old state)
   claim every other: JobName {
@@ -144,6 +186,14 @@ fn save_as_of(edit state: State, name: JobName, take occurrence: Occurrence, now
 spec fn has_none_to_open(state: State, now: Moment) -> Bool {
   every name: JobName {
     if state.jobs.row(name)?.next_due is some(due) { due > now + 10s }
+  }
+}
+
+spec fn is_fair(state: State, earlier: State) -> Bool {
+  every key: OccurrenceKey {
+    if state.occurrences.row(key) is some(occurrence) {
+      occurrence.is_fair(earlier.occurrences.row(key), state.outages())
+    }
   }
 }
 
