@@ -114,6 +114,8 @@ fn record(edit state: State, arrivals: [Arrival]) -> List<Outcome> {
 }
 
 fn record_ping(edit state: State, arrival: Arrival) -> Outcome {
+  proved require state.recorded_until == arrival.event.at
+
   ping = arrival.ping else return :heartbeat
   receipt = matching.record(edit state, ping, arrival.event.at) catch reason {
     return :rejected(reason)

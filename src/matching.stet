@@ -2,7 +2,7 @@
 import ./names { JobName, RunId }
 import ./occurrence { Occurrence, Run, early_allowance }
 import ./rejection { Rejection }
-import ./state { LastPing, State }
+import ./state { LastPing, OccurrenceKey, RunKey, State }
 
 // How many runs that match no occurrence a job may have before it's next due.
 const max_extra_runs = 1_000
@@ -16,7 +16,65 @@ pub type Receipt =
 
 // The state has to have been advanced to `now`. A ping that's rejected changes nothing.
 pub fn record(edit state: State, ping: Ping, now: Moment) -> Receipt fails Rejection {
+  proved require state.recorded_until == now
+
+  spec is_recorded = succeeds and result is :recorded
+  spec run_key = (ping.job, ping.run)
+
   claim if old state.is_valid() { state.is_valid() and state.continues(old state) }
+  claim if not is_recorded { identical(state, old state) }
+  claim state.has_same_plans(old state)
+
+  // **A ping changes one occurrence at most,** which is its own job's, and adds nothing to it but
+  // itself. So no other job or run gets the credit.
+  claim if old state.is_valid() {
+    every key: OccurrenceKey {
+      if state.occurrences.row(key) != old state.occurrences.row(key) {
+        key.0 == ping.job
+          and state.occurrences.differs_only_at(old state.occurrences, key)
+          and old state.occurrences.row(key) is some(was)
+          and state.occurrences.row(key) is some(taken)
+          and has_taken(taken, was, ping, now)
+      }
+    }
+  }
+
+  // **An extra run never satisfies an occurrence.**
+  claim if old state.is_valid() {
+    every key: OccurrenceKey {
+      if state.occurrences.row(key)?.run?.id != old state.occurrences.row(key)?.run?.id {
+        old state.extra_runs.row(run_key) is none and state.extra_runs.row(run_key) is none
+      }
+    }
+  }
+
+  claim every key: RunKey {
+    if old state.extra_runs.row(key) is not none { state.extra_runs.row(key) is not none }
+  }
+
+  // **No ping is lost.** If it's called recorded, it's in an occurrence or an extra run.
+  claim if old state.is_valid() and is_recorded {
+    shows(state.extra_runs.row(run_key), ping, now) or any due: Moment {
+      state.occurrences.row((ping.job, due))?.run is some(run)
+        and run.id == ping.run
+        and shows(run, ping, now)
+    }
+  }
+
+  // It's only called a repeat if the run was known, and only refused for these two reasons.
+  claim if old state.is_valid() and succeeds and result is :repeated { is_known(old state, ping) }
+  claim if fails {
+    if old state.jobs.row(ping.job) is some(job) { job.recent_extra_runs >= 1_000 }
+  }
+
+  // **A new run's start is taken** by the job's newest occurrence, if that's open and needs it.
+  claim if old state.is_valid() and ping.kind is :start and not is_known(old state, ping) {
+    every due: Moment {
+      if awaits_start(old state, (ping.job, due), now) {
+        state.occurrences.row((ping.job, due))?.run == Run { id: ping.run, started: now }
+      }
+    }
+  }
 
   job = state.job(ping.job)
   rival = if job.last_ping is some(last) and last.run != ping.run { some(last.at) } else { none }
@@ -48,13 +106,27 @@ fn is_news(ping: Ping, known: Run) -> Bool { ping.kind is :finish and known.fini
 // Returns the occurrence that takes this run, with the run in it.
 fn match_new_run(state: State, ping: Ping, now: Moment, rival: Moment?) -> Occurrence? {
   claim if state.is_valid() and result is some(taken) {
-    state.occurrences.row((ping.job, taken.due)) is some(was) and taken.continues(was)
+    state.occurrences.row((ping.job, taken.due)) is some(was)
+      and taken.continues(was)
+      and was.run is none
+      and has_taken(taken, was, ping, now)
+  }
+
+  claim if state.is_valid() and ping.kind is :start {
+    every due: Moment {
+      if awaits_start(state, (ping.job, due), now) { result?.due == due }
+    }
   }
 
   match ping.kind {
     :start => {
       opened = state.occurrences.all().under(ping.job).through((ping.job, now + early_allowance))
-      var latest = try opened.reversed().limit(1).values().pop()
+      var (key, latest) = try opened.reversed().limit(1).to_list().pop()
+      prove key.0 == ping.job and key.1 <= now + 10s
+      prove every due: Moment {
+        if due <= now + 10s and state.occurrences.row((ping.job, due)) is not none { due <= key.1 }
+      }
+
       if latest.start(ping.run, now, state.downtime_count) { latest } else { none }
     }
     :finish => {
@@ -110,4 +182,45 @@ fn add_extra_run(edit state: State, ping: Ping, now: Moment) {
   }
 
   state.extra_runs.insert((ping.job, ping.run), run)
+}
+
+// ## Terms for the claims
+
+// Whether `taken` is `was` with this ping in it. A start alone is never a verdict, and a finish
+// that comes before the verdict always counts as a run.
+spec fn has_taken(taken: Occurrence, was: Occurrence, ping: Ping, now: Moment) -> Bool {
+  match (ping.kind, was.run) {
+    (:start, none) => was.due - 10s <= now < was.closes
+      and taken.run == Run { id: ping.run, started: now }
+      and taken.stage is :running
+    (:start, some(_)) => false
+    (:finish, none) => was.due - 10s <= now
+      and taken.run == Run { id: ping.run, finished: now }
+      and taken.stage is :judged(:ran | :late | :overlapping)
+    (:finish, some(run)) => run.id == ping.run
+      and run.finished is none
+      and taken.run == Run { ..run, finished: now }
+      and (if was.stage is :running { taken.stage is :judged(:on_time | :late | :overlapping) })
+  }
+}
+
+spec fn shows(run: Run?, ping: Ping, now: Moment) -> Bool {
+  match ping.kind {
+    :start => run?.started == now
+    :finish => run?.finished == now
+  }
+}
+
+spec fn is_known(state: State, ping: Ping) -> Bool {
+  state.extra_runs.row((ping.job, ping.run)) is not none
+    or any due: Moment { state.occurrences.row((ping.job, due))?.run?.id == ping.run }
+}
+
+spec fn awaits_start(state: State, key: OccurrenceKey, now: Moment) -> Bool {
+  state.occurrences.row(key) is some(open)
+    and open.stage is :waiting | :overdue
+    and key.1 - 10s <= now < open.closes
+    and every later: Moment {
+      if key.1 < later <= now + 10s { state.occurrences.row((key.0, later)) is none }
+    }
 }
