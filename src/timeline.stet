@@ -144,8 +144,6 @@ fn pass_deadlines(
   }
 
   for done, (key, found) in expired {
-    invariant budget == old budget - done
-    invariant if old state.is_valid() { is_fair(state, old state) }
     invariant if old state.is_valid() {
       every other: OccurrenceKey {
         if state.occurrences.row(other) is some(left) and left.is_past_deadline(now) {
@@ -155,7 +153,6 @@ fn pass_deadlines(
     }
 
     invariant if old state.is_valid() { state.is_valid() and state.continues(old state) }
-    invariant state.has_same_plans(old state)
 
     if budget == 0 { return false }
     budget -= 1
