@@ -7,6 +7,9 @@
 - **When is a run abandoned?** We chose twice its usual length, plus the grace period.
 - **What if a job was due during downtime, but its finish is heard afterwards?** Two of SPEC.md's
   rules meet here. The finish wins, since it proves that the job ran.
+- **How short a pause has to be noticed?** We chose 2 seconds, so that no pause can get a job that
+  keeps to its usual length abandoned. A ping that's sent in the last 2 seconds before a deadline can
+  still be heard after it.
 - **Who may register, read and ping?** SPEC.md names no sign-in, so there's none. Commands and pings
   have separate addresses, so that the first can be kept private.
 
@@ -27,12 +30,12 @@
   save; a datagram that the system or our queue had no room for; and a pause or a clock step of over
   10 seconds. After a crash it counts from the last heartbeat that was saved, which is once a second.
 - A pause or a clock step of 2 to 10 seconds only holds pings up. So it counts as downtime just for
-  a grace period or a longest run that ends during it, or in the 2 seconds after. A shorter one isn't
-  noticed, and can make a ping that much later, as the network can.
+  a grace period or a longest run that ends during it, or in the 2 seconds after.
 - A ping's time is when the collector received it.
 - A grace period ends early if its occurrence closes first.
 - A finish without a start is `overlapping` if another run was heard after its occurrence closed.
-  Otherwise it's `late` if even the longest run would have begun after the grace period, or else `ran`.
+  Otherwise it's `late` if even the longest run would have begun after the grace period, and `ran`
+  if not.
 - An `unsure` occurrence takes a lone finish for one longest run after its grace period. It takes no
   start, since an earlier run may have been on time, so a run that starts then is extra.
 - A finish that comes after its run has a verdict is shown in the history, and the verdict stands.

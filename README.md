@@ -42,6 +42,8 @@ when the next one opens. A job's *longest run* is twice its usual length plus it
 | `missed` | No run was heard by one longest run after the occurrence closed. |
 | `unobserved` | It would be missed, but the collector was down between its opening and the end of its grace period. Or it would be abandoned, but the collector was down during the longest run. |
 
+Other downtime is no excuse. NOTES.md says what counts as down, including short pauses.
+
 A verdict is final, so it waits until no ping could change it. Until then the occurrence is
 `waiting`, `running`, `overdue` (its grace period passed in silence) or `unsure` (the same, but the
 collector was down for some of it). **To hear of a silent job promptly, alert on `overdue`.**
@@ -76,22 +78,53 @@ A refusal is `ERR` and a word from src/rejection.stet. After `ERR storage`, a wr
 have happened, and it's safe to repeat.
 
 ## What's proved, and what's tested
-**Proved,** of one occurrence (src/occurrence.stet), given the time and the collector's downtime:
-- Once it has a verdict or a run, it keeps it.
+The proofs take the store's tables at their word, and cover the calls that don't panic.
+
+**Proved of every change that's saved** (src/state.stet), starting from an empty store: no
+occurrence is removed, and each keeps its terms, and its verdict and its run once it has them. A job
+is never due again at a time that it already has an occurrence for.
+
+**Proved as time passes** (`advance` in src/timeline.stet):
+- Each time that a job's schedule gives opens exactly one occurrence, by the first heartbeat or ping
+  that's recorded from 10 seconds before it's due. No other time opens one. Changing or retiring a
+  job skips none that has passed. That the schedule gives the right times is only tested.
+- A heartbeat or a ping that's missing from their numbering, or a gap of over 10 seconds, is recorded
+  as downtime. A gap of over 2 seconds is recorded as a pause. Nothing else is either. That a restart
+  or a lost ping skips a number is only tested.
+- Time alone gives no occurrence a run. It makes none `overdue`, `missed` or `abandoned` if the
+  recorded outages excuse it, as rule 4 in NOTES.md says.
+- Each occurrence that's found to be past a deadline is moved on. Finding them all is only tested.
+
+**Proved of a ping** (`record` in src/matching.stet):
+- It changes one occurrence at most, of its own job, and adds only itself. If it's refused or called
+  a repeat, it changes nothing. Otherwise it's kept, in an occurrence or as an extra run.
+- It's only refused for an unknown job or too many extra runs, and only called a repeat if its run
+  is known.
+- A new run's start goes to the job's newest occurrence, if that's open and `waiting` or `overdue`.
+- A finish that goes to an occurrence with no verdict makes it `on_time`, `late`, `ran` or
+  `overlapping`. Among the candidates that were found, a finish without a start goes to the nearest
+  one that's free. Finding them, and finding the occurrence that a run already has, is only tested.
+- An extra run never satisfies an occurrence.
+
+**Proved of one occurrence** (src/occurrence.stet), given the time and the recorded outages:
 - It's never `missed` if it has a run, and never `on_time`, `late`, `ran` or `overlapping` without a
   finish.
 - It isn't `overdue` before its grace period ends, or `missed` while a finish could still come, and
   it has a verdict once its last deadline has passed.
-- Silence makes it `missed` or `abandoned` only if the collector was up, as the table says, and
-  `unobserved` only if it was down.
-- A run with both pings that doesn't overlap is `on_time` exactly when it started in time.
-- A finish without a start counts as a run. Among the candidates that were found, it goes to the
-  nearest one that's free. Finding them is only tested.
+- Silence makes it `unobserved` only if an outage excuses it.
+- A run that doesn't overlap, and finishes before its verdict, is `on_time` exactly when it started
+  in time. Without a start, it's `late` exactly when even its longest run would have begun late.
 
-**Checked on every save,** which is refused otherwise: no occurrence is removed, no verdict changes,
-no run leaves its occurrence, and no run belongs to two.
+**Checked as it runs:** a save is refused if a run would belong to two occurrences. That rests on a
+unique index on disk, which a proof can't see into. For the same reason, the rows that a ping finds
+by an index are checked to be its job's. So is that a schedule's next time is later than its last.
 
-**Only tested:** that every due time opens an occurrence, including when the clocks change; matching
-pings and spotting overlaps, against a slow model; noticing downtime; the protocol; and that what's
-acknowledged survives a crash, a power loss or a bad disk. slow/overload.py has 100,000 jobs ping at
-once, and checks that none is blamed for the pings that are lost.
+**Only tested:**
+- Every due time and stage of two jobs that are paused, restarted, changed and retired, against a
+  slow model. That covers the lookups above, and spotting overlaps.
+- Schedules when the clocks change, and the protocol.
+- That a restart, a failed save, a full queue or a dropped datagram counts as downtime.
+  test/outages.py pauses the real server, and has the real system drop a ping.
+- That what's acknowledged survives a crash, a power loss or a bad disk.
+- slow/overload.py, which is run by hand, has 100,000 jobs ping at once, and checks that none is
+  blamed for the pings that are lost.

@@ -157,7 +157,7 @@ test "a datagram that the system dropped is downtime, but only for that moment" 
     register_minutely("sync")
     wait_until("09:00:55")
 
-    // The count stays at 1 from now on.
+    // The count stays at 1 until the next occurrence's grace period is over.
     for _ in 0..90 { Datagrams.get_option.answer_next(:ok(:number(1))) }
     wait_until("09:02:30")
     expect list("HISTORY sync") == ["09:02:00 overdue", "09:01:00 unobserved"]
