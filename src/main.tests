@@ -187,6 +187,22 @@ test "a start that's sent in time, and held up until the occurrence closes, isn'
   })
 }
 
+test "a run whose pings wait out a long pause isn't credited to a later occurrence" {
+  with_server(() => {
+    register_minutely("sync")
+    wait_until("09:00:59")
+    main_host().pause(64s)
+    for (time_of_day, text) in [("09:01:00", "START sync a"), ("09:01:04", "FINISH sync a")] {
+      wait_until(time_of_day)
+      expect ping(text) == ""
+    }
+
+    wait_until("09:02:40")
+    expect list("HISTORY sync")
+      == ["09:02:00 unobserved", "09:01:00 on_time run=a start=09:01:00 finish=09:01:04"]
+  })
+}
+
 test "pings give each occurrence its verdict" {
   with_server(() => {
     register_minutely("sync")
