@@ -27,9 +27,9 @@ fn ping(text: Str, from: Str = "host") -> Text {
   write_bytes(from, text, 2s).bytes().utf8_lossy().trim_end()
 }
 
-fn wait_until(time_of_day: Str) {
+fn wait_until(time_of_day: Str, plus: Duration = 0s) {
   end = time.parse("2027-03-01T{time_of_day}Z") else panic("the test's time is malformed")
-  wait(end - Moment.from_ms(checkpoint().at))
+  wait(end + plus - Moment.from_ms(checkpoint().at))
 }
 
 // Returns a listing's lines, with times cut down to the time of day.
@@ -200,6 +200,39 @@ test "a run whose pings wait out a long pause isn't credited to a later occurren
     wait_until("09:02:40")
     expect list("HISTORY sync")
       == ["09:02:00 unobserved", "09:01:00 on_time run=a start=09:01:00 finish=09:01:04"]
+  })
+}
+
+type PauseStart = Int where 0 <= it <= 350     // tenths of a second after 09:00:55
+type PauseLength = Int where 1 <= it <= 1_300  // tenths of a second
+
+// Each ping is sent just inside its deadline, so that any delay shows.
+test "no pause changes a run's occurrence, its times or its verdict" (
+  pause_start: PauseStart,
+  pause_length: PauseLength,
+) {
+  set_time_limit(120s)
+  with_server(() => {
+    register_minutely("sync")
+    move_clock(48s)
+    udp_connect_to("host", 8091)
+    steps: List<(Duration, Text?)> = [
+      (100ms * pause_start, none),
+      (9500ms, "START sync a"),
+      (34s + 200ms, "FINISH sync a"),
+    ]
+
+    for (after, text) in steps.sorted_by(it => it.0) {
+      wait_until("09:00:55", plus: after)
+      match text {
+        some(datagram) => _ = write_bytes("host", datagram, 0s)
+        none => main_host().pause(100ms * pause_length)
+      }
+    }
+
+    wait_until("09:00:56", plus: max(35s, 100ms * (pause_start + pause_length)))
+    expect list("HISTORY sync").filter(line => line.contains("run="))
+      == ["09:01:00 on_time run=a start=09:01:04 finish=09:01:29"]
   })
 }
 
