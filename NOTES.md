@@ -7,9 +7,10 @@
 - **When is a run abandoned?** We chose twice its usual length, plus the grace period.
 - **What if a job was due during downtime, but its finish is heard afterwards?** Two of SPEC.md's
   rules meet here. The finish wins, since it proves that the job ran.
-- **How short a pause has to be noticed?** We chose 2 seconds, so that no pause can get a job that
-  keeps to its usual length abandoned. A ping that's sent in the last 2 seconds before a deadline can
-  still be heard after it.
+- **What if the whole machine freezes?** If only the collector is paused, its pings keep their true
+  times. But a frozen virtual machine may be handed old pings as it wakes, and they then count as
+  new. So an old run can satisfy the occurrence that's open, and a freeze of 2 seconds or less can
+  push a ping past its deadline. The alternative is to throw away what arrives just after a gap.
 - **Who may register, read and ping?** SPEC.md names no sign-in, so there's none. Commands and pings
   have separate addresses, so that the first can be kept private.
 
@@ -27,11 +28,12 @@
 
 ## Other rules
 - Downtime is any time in which a ping could have been lost here: a restart, however short; a failed
-  save; a datagram that the system or our queue had no room for; and a pause or a clock step of over
-  10 seconds. After a crash it counts from the last heartbeat that was saved, which is once a second.
-- A pause or a clock step of 2 to 10 seconds only holds pings up. So it counts as downtime just for
-  a grace period or a longest run that ends during it, or in the 2 seconds after.
-- A ping's time is when the collector received it.
+  save; a datagram that the system or our queue had no room for; and a gap of over 10 seconds with no
+  heartbeat or datagram, as in a pause or a clock step. After a crash it counts from the last
+  heartbeat that was saved, which is once a second.
+- A gap of 2 to 10 seconds can only have held pings up. So it counts as downtime just for a grace
+  period or a longest run that ends during it, or in the 2 seconds after.
+- A ping's time is when it reached the collector's machine, however long it then waited to be read.
 - A grace period ends early if its occurrence closes first.
 - A finish without a start is `overlapping` if another run was heard after its occurrence closed.
   Otherwise it's `late` if even the longest run would have begun after the grace period, and `ran`

@@ -124,7 +124,8 @@ by an index are checked to be its job's. So is that a schedule's next time is la
   slow model. That covers the lookups above, and spotting overlaps.
 - Schedules when the clocks change, and the protocol.
 - That a restart, a failed save, a full queue or a dropped datagram counts as downtime.
-  test/outages.py pauses the real server, and has the real system drop a ping.
+- That pausing the collector doesn't change a ping's time. test/outages.py pauses the real server,
+  and has the real system drop a ping.
 - That what's acknowledged survives a crash, a power loss or a bad disk.
 - slow/overload.py, which is run by hand, has 100,000 jobs ping at once, and checks that none is
   blamed for the pings that are lost.

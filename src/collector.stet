@@ -1,8 +1,8 @@
-// Receives pings over UDP, and saves them. One task stamps each ping with the time and queues it,
-// and another saves the queue in order, so a slow disk doesn't make a ping look late.
+// Receives pings over UDP, and saves them. The system stamps each with the time, one task queues
+// them, and another saves the queue in order. So neither a pause nor a slow disk makes one late.
 import net
 import queue
-import sockets { Datagrams }
+import sockets { Datagrams, Received, SocketOption }
 import tasks
 import server/rules
 import ./matching { Ping, Receipt }
@@ -12,6 +12,7 @@ import ./state { database, State }
 import ./timeline { Event }
 
 const heartbeat = 1s
+const second_look = 10ms
 const max_datagram_size = 512
 pub const max_queued = 200_000
 
@@ -19,13 +20,37 @@ pub const max_queued = 200_000
 const rows_per_change = 200
 
 // An arrival without a ping is a heartbeat, which only shows that we were listening.
-data Arrival { event: Event, ping: Ping? = none, sender: net.Peer? = none }
+data Arrival { event: Event, ping: Ping? = none, envelope: Received? = none }
 
 type Outcome = heartbeat | accepted(Receipt) | rejected(Rejection)
+
+// When a datagram reached this machine. It's a port since the simulated network's own stamps follow
+// neither a pause nor a change of the clock.
+pub port Stamps {
+  arrival_time(envelope: Received) readonly -> Moment?
+}
+
+shared type SystemStamps {}
+
+SystemStamps is Stamps {
+  fn arrival_time(self, envelope: Received) -> Moment? { envelope.time }
+}
+
+default Stamps = SystemStamps {}
 
 shared port Inbox = queue.Queue<Arrival> { handle }
 
 fn inbox(take request: queue.Request<Arrival>) -> queue.Response<Arrival> { Inbox.handle(request) }
+
+// Has the system say when each datagram came, and which of our addresses should answer it.
+pub fn open_socket(address: net.Address) -> net.Socket {
+  socket = net.listen_udp(address.host, address.port)
+  for option in [SocketOption.timestamps, :packet_info] {
+    if Datagrams.set_option(socket, option, :on) is :failed(reason) { fail reason }
+  }
+
+  socket
+}
 
 // Runs until it's canceled.
 pub fn run(socket: net.Socket, queue_size: Size) {
@@ -36,32 +61,54 @@ pub fn run(socket: net.Socket, queue_size: Size) {
 
 fn receive_all(socket: net.Socket) {
   // A number is skipped, so that the time since the last run counts as downtime.
-  var number = database.state().next_event + 1
-  var drops = count_drops(socket)
-  _ = queue.try_put(inbox, Arrival { event: Event { number, at: Clock.now() } })
+  var event = Event { number: database.state().next_event + 1, at: Clock.now() }
+  var drops = count_drops(socket), dropping_until = Moment.epoch()
+  _ = queue.try_put(inbox, Arrival { event })
   loop {
     var bytes = List<u8>()
-    received =
-      tasks.limit_waits(heartbeat, () => Udp.receive(socket, edit bytes, max_datagram_size))
+    (at, envelope) = listen(socket, edit bytes)
     if tasks.is_canceled() { return }
 
     // A datagram that the system had no room for may have been a ping, so that skips a number too.
+    // It may have come after any that are still to be read, so each of those skips one as well.
     drops_now = count_drops(socket)
-    number += if drops_now == drops { 1 } else { 2 }
+    now = Clock.now()
+    dropping_until = if drops_now == drops { min(dropping_until, now) } else { now }
+    may_follow_drop = drops_now != drops or event.at <= dropping_until
     drops = drops_now
-
-    event = Event { number, at: Clock.now() }
-    arrival = match received {
-      :ok(_, sender) => Arrival { event, ping: protocol.parse_ping(bytes), sender }
-      :timed_out | :canceled | :refused => Arrival { event }
-      :closed | :malformed => {
-        Log.line("the socket for pings failed")
-        tasks.quit(1)
-      }
-    }
+    event = Event { number: event.number + (if may_follow_drop { 2 } else { 1 }), at }
 
     // If the queue is full, this event's number is never recorded, which makes it downtime.
-    _ = queue.try_put(inbox, arrival)
+    _ = queue.try_put(inbox, Arrival { event, ping: protocol.parse_ping(bytes), envelope })
+  }
+}
+
+// Waits for a datagram, and returns when it reached this machine, which may be long ago if we were
+// paused. After a second of silence, returns a time by which every datagram has been read.
+fn listen(socket: net.Socket, edit bytes: List<u8>) -> (Moment, Received?) {
+  var received = receive(socket, edit bytes, heartbeat)
+  silent_until = Clock.now()
+
+  // A pause also ends that wait, so silence takes another look, once the time has been read.
+  if received is none { received = receive(socket, edit bytes, second_look) }
+  envelope = received else return (silent_until, none)
+
+  // The system's stamp is in the future if the clock has since been set back.
+  now = Clock.now()
+  (min(Stamps.arrival_time(envelope) else now, now), envelope)
+}
+
+fn receive(socket: net.Socket, edit bytes: List<u8>, patience: Duration) -> Received? {
+  match tasks.limit_waits(
+    patience,
+    () => Datagrams.receive(socket, edit bytes, max_datagram_size),
+  ) {
+    :ok(envelope) => envelope
+    :timed_out | :canceled => none
+    :failed(_) | :malformed => {
+      Log.line("the socket for pings failed")
+      tasks.quit(1)
+    }
   }
 }
 
@@ -91,8 +138,8 @@ fn save_batch(socket: net.Socket, batch: [Arrival]) {
   while done < batch.size {
     outcomes = database.change(rules.no_caller(), (state, _) => record(edit state, batch[done..]))
     for outcome in outcomes {
-      if batch[done].sender is some(sender) and answer(outcome) is some(text) {
-        _ = Udp.reply(socket, sender, text)
+      if batch[done].envelope is some(envelope) and answer(outcome) is some(text) {
+        _ = Datagrams.reply_from(socket, envelope.sender, envelope.sent_to, text)
       }
 
       done += 1

@@ -21,7 +21,7 @@ data Options is cli.Cli {
 
 fn serve(address: net.Address, pings: net.Address, queue_size: Size) {
   _serving = serving.begin()
-  socket = net.listen_udp(pings.host, pings.port)
+  socket = collector.open_socket(pings)
   has_listened = listener.serve(
     address.host,
     address.port,

@@ -1,14 +1,25 @@
 // These tests run the real main on a simulated network, disk and clock. Each begins on 2027-03-01,
 // just after 09:00 UTC.
-import sockets { Datagrams }
+import sockets { Datagrams, Received }
 import tasks
 import time
 import server/scenarios {
   checkpoint, close, kill, main_host, move_clock, power_loss, send_sigterm, set_disk_fault, start,
   udp_connect_to, wait, write_bytes,
 }
+import ./collector { Stamps }
 
 with scenarios
+
+// A datagram is taken to have come as it's read, as if the whole machine froze in a pause, unless
+// it's sent by `send_stamped`.
+shared type NoStamps {}
+
+NoStamps is Stamps {
+  fn arrival_time(self, _envelope: Received) -> Moment? { none }
+}
+
+with Stamps = NoStamps {}
 
 const settings: [Str] = ["--listen", "127.0.0.1:8090", "--pings", "127.0.0.1:8091"]
 
@@ -25,6 +36,13 @@ fn send(client: Str, request: Str) -> Text {
 fn ping(text: Str, from: Str = "host") -> Text {
   udp_connect_to(from, 8091)
   write_bytes(from, text, 2s).bytes().utf8_lossy().trim_end()
+}
+
+// Sends a datagram without waiting, which the system stamps even if the collector is paused.
+fn send_stamped(text: Str) {
+  Stamps.arrival_time.answer_next(Moment.from_ms(checkpoint().at))
+  udp_connect_to("host", 8091)
+  _ = write_bytes("host", text, 0s)
 }
 
 fn wait_until(time_of_day: Str, plus: Duration = 0s) {
@@ -164,6 +182,24 @@ test "a datagram that the system dropped is downtime, but only for that moment" 
   })
 }
 
+test "a drop is downtime for every ping that was still waiting to be read" {
+  with_server(() => {
+    register_minutely("sync")
+    wait_until("09:00:59")
+    main_host().pause(3s)
+    send_stamped("noise")
+    wait_until("09:01:00")
+    send_stamped("START sync a")
+    send_stamped("noise")
+
+    // The finish is dropped next, which the collector learns as it reads the first datagram. The
+    // count then stays at 1 until the longest run is over.
+    for _ in 0..32 { Datagrams.get_option.answer_next(:ok(:number(1))) }
+    wait_until("09:01:40")
+    expect list("HISTORY sync") == ["09:01:00 unobserved run=a start=09:01:00 finish=-"]
+  })
+}
+
 test "a finish that's sent in time, while the collector is paused, isn't called abandoned" {
   with_server(() => {
     expect send("team", "REGISTER sync 1s 1s UTC * * * * *") == "OK next=2027-03-01T09:01:00Z"
@@ -194,7 +230,7 @@ test "a run whose pings wait out a long pause isn't credited to a later occurren
     main_host().pause(64s)
     for (time_of_day, text) in [("09:01:00", "START sync a"), ("09:01:04", "FINISH sync a")] {
       wait_until(time_of_day)
-      expect ping(text) == ""
+      send_stamped(text)
     }
 
     wait_until("09:02:40")
@@ -215,7 +251,6 @@ test "no pause changes a run's occurrence, its times or its verdict" (
   with_server(() => {
     register_minutely("sync")
     move_clock(48s)
-    udp_connect_to("host", 8091)
     steps: List<(Duration, Text?)> = [
       (100ms * pause_start, none),
       (9500ms, "START sync a"),
@@ -225,7 +260,7 @@ test "no pause changes a run's occurrence, its times or its verdict" (
     for (after, text) in steps.sorted_by(it => it.0) {
       wait_until("09:00:55", plus: after)
       match text {
-        some(datagram) => _ = write_bytes("host", datagram, 0s)
+        some(datagram) => send_stamped(datagram)
         none => main_host().pause(100ms * pause_length)
       }
     }

@@ -1,9 +1,10 @@
 #!/usr/bin/env python3
 """Stops the built server while a job finishes, on real sockets and the real clock.
 
-One server is stopped until the run's deadline has passed. Another is only stopped until the system
-has dropped the finish. Neither may call the run abandoned. Most of the time, which is under a
-minute, goes in waiting for an occurrence to open. The test runner sets PROGRAM and PORT.
+One server is stopped until the run's deadline has passed, and has to go by when the finish reached
+the machine. Another is only stopped until the system has dropped the finish, and mustn't call the
+run abandoned. Most of the time, which is under a minute, goes in waiting for an occurrence to open.
+The test runner sets PROGRAM and PORT.
 """
 import concurrent.futures
 import os
@@ -73,4 +74,4 @@ outages = [hold_up_finish, crowd_out_finish]
 first_port = int(os.environ["PORT"])
 with concurrent.futures.ThreadPoolExecutor() as pool:
     verdicts = list(pool.map(verdict_after, outages, [first_port, first_port + 1]))
-assert verdicts == [("unobserved", ["run=a"])] * 2, verdicts
+assert verdicts == [("on_time", ["run=a"]), ("unobserved", ["run=a"])], verdicts
