@@ -74,6 +74,15 @@ test "a registration says when the job is next due" {
   })
 }
 
+test "registering again, just before the job is due, doesn't say that it will skip that time" {
+  with_server(() => {
+    register_minutely("sync")
+    wait_until("09:00:55")
+    expect list("JOBS") is [line] and line.starts_with("sync next=09:01:00 ")
+    expect send("team", "REGISTER sync 5s 10s UTC * * * * *") == "OK next=2027-03-01T09:01:00Z"
+  })
+}
+
 test "a registration that can't be saved isn't acknowledged" {
   with_server(() => {
     set_disk_fault(:full)
