@@ -34,6 +34,9 @@ pub fn register(
     }
   }
 
+  // **The answer is the first time to come at which a run is expected.**
+  claim if succeeds and old state.is_valid() { state.is_next_time(name, now, result) }
+
   if state.jobs.size() >= max_jobs and not state.jobs.has(name) { fail :full }
   check_caught_up(state, name, now)
 

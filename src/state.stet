@@ -135,6 +135,14 @@ pub spec fn State.has_same_plans(self, earlier: State) -> Bool {
   }
 }
 
+// Whether `time` is the job's first due time after `now`, whether or not its occurrence has opened.
+pub spec fn State.is_next_time(self, name: JobName, now: Moment, time: Moment) -> Bool {
+  (@jobs.row(name)?.next_due == time or (time > now and @occurrences.row((name, time)) is not none))
+    and every due: Moment {
+      if due > now and @occurrences.row((name, due)) is not none { time <= due }
+    }
+}
+
 pub fn State.outages(self) -> Outages {
   Outages { down_until: @down_until, paused_until: @paused_until, downtime_count: @downtime_count }
 }
