@@ -23,14 +23,14 @@ pub fn register(
     state.jobs.row(name) is some(job)
       and job.schedule == schedule
       and job.timing == timing
-      and job.next_due == result
+      and job.next_due is not none
   }
 
   claim if succeeds and old state.is_valid() {
-    schedule.next_after(now) == result or any due: Moment {
+    schedule.next_after(now) == state.jobs.row(name)?.next_due or any due: Moment {
       due > now
         and state.occurrences.row((name, due)) is not none
-        and schedule.next_after(due) == result
+        and schedule.next_after(due) == state.jobs.row(name)?.next_due
     }
   }
 
@@ -49,7 +49,7 @@ pub fn register(
   }
 
   state.jobs.put(name, job)
-  next_due
+  state.opened_ahead(name, now) else next_due
 }
 
 // Stops a job from falling due. Its history stays, and what has opened still gets a verdict.

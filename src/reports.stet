@@ -38,14 +38,7 @@ fn jobs(state: State, after: JobName?) -> List<Text> {
 
 fn job_line(state: State, name: JobName, job: Job) -> Text {
   latest = state.latest_occurrence(name)
-
-  // An occurrence opens a little before it's due, and until then it's still the next one.
-  next = if latest?.due is some(due) and due > state.recorded_until {
-    some(due)
-  } else {
-    job.next_due
-  }
-
+  next = state.opened_ahead(name, state.recorded_until) else job.next_due
   fields: List<Text> = [
     name,
     "next={show_known(next)}",

@@ -171,6 +171,22 @@ pub fn State.latest_occurrence(self, name: JobName) -> Occurrence? {
   latest
 }
 
+// An occurrence opens a little before it's due, and until then it's still the job's next. Returns
+// the first due time after `now` that has opened.
+pub fn State.opened_ahead(self, name: JobName, now: Moment) -> Moment? {
+  claim if result is some(first) { first > now and @occurrences.row((name, first)) is not none }
+  claim every due: Moment {
+    if due > now and @occurrences.row((name, due)) is not none {
+      result is some(first) and first <= due
+    }
+  }
+
+  [(key, _)] =
+    @occurrences.all().under(name).after((name, now)).limit(1).to_list()[..] else return none
+  prove key.0 == name
+  key.1
+}
+
 pub fn State.save_occurrence(edit self, name: JobName, take occurrence: Occurrence) {
   claim @occurrences.row((name, occurrence.due)) == occurrence
   claim @occurrences.differs_only_at(old @occurrences, (name, occurrence.due))
