@@ -57,6 +57,16 @@ test "a lone finish doesn't end another run, and goes to the occurrence that's l
   expect bench.stages() == "overlapping:a running:b"
 }
 
+test "a job that's made more frequent is missed for its old time, and a later run can't hide that" {
+  var bench = Bench("10 * * * *", grace: 1m, usual: 1m)
+  bench.listen_until(15m)
+  bench.register("*/10 * * * *", grace: 1m, usual: 1m)
+  bench.start(20m, "a")
+  bench.finish(21m, "a")
+  bench.finish(27m, "by-hand")
+  expect bench.stages() == "missed on_time:a"
+}
+
 test "a finish that's heard after downtime proves the run that began in it" {
   var bench = short_job()
   bench.restart_at(21m + 30s)
