@@ -28,9 +28,7 @@ type Step =
 data Heard { at: Int, kind: PingKind, run: Int }
 
 // An occurrence.
-data Slot { due: Int, terms: Terms, run: Int? = none }
-
-fn Slot.closes(self) -> Int { @due + 60 * @terms.period - 10 }
+data Slot { due: Int, closes: Int, terms: Terms, run: Int? = none }
 
 fn Slot.longest(self) -> Int { 2 * @terms.usual + @terms.grace }
 
@@ -46,13 +44,20 @@ data Model {
   slots: List<Slot> = [],
 }
 
-// Looks at every minute since the job was registered, and opens those that it's due in.
+// Looks at every minute since the job was registered, and opens those that it's due in. Each closes
+// the ones before it.
 fn Model.open_slots(edit self) {
   terms = @terms else return
   for minute in 1..=(@now + 10) / 60 {
     due = 60 * minute
     if minute % terms.period == 0 and due > @registered and not @slots.any(it => it.due == due) {
-      @slots.push(Slot { due, terms })
+      for edit earlier in @slots {
+        if earlier.run is none {
+          earlier.closes = min(earlier.closes, max(due - 10, @registered))
+        }
+      }
+
+      @slots.push(Slot { due, closes: due + 60 * terms.period - 10, terms })
     }
   }
 }
@@ -67,13 +72,13 @@ fn Model.find(self, kind: PingKind, run: Int) -> Int? {
 }
 
 fn Model.stage_without_run(self, slot: Slot) -> Text {
-  grace_end = min(slot.due + slot.terms.grace, slot.closes())
+  grace_end = min(slot.due + slot.terms.grace, slot.closes)
   if @now <= grace_end { return "waiting" }
   if @was_down(slot.due - 10, grace_end) {
     return if @now <= grace_end + slot.longest() { "unsure" } else { "unobserved" }
   }
 
-  if @now <= slot.closes() + slot.longest() { "overdue" } else { "missed" }
+  if @now <= slot.closes + slot.longest() { "overdue" } else { "missed" }
 }
 
 fn Model.stage_with_run(self, slot: Slot, run: Int) -> Text {
@@ -81,7 +86,7 @@ fn Model.stage_with_run(self, slot: Slot, run: Int) -> Text {
   finish = @find(:finish, run)
   start = @find(:start, run) else {
     last = finish else panic("a run has a ping")
-    if @heard[..last].any(it => it.at >= slot.closes()) { return "overlapping" }
+    if @heard[..last].any(it => it.at >= slot.closes) { return "overlapping" }
     return if @heard[last].at - slot.longest() > latest_start { "late" } else { "ran" }
   }
 
@@ -105,7 +110,7 @@ fn Model.owner(self, kind: PingKind) -> Slot? {
   match kind {
     :start => {
       newest = try @slots.last()
-      if @now < newest.closes() and @stage(newest) is "waiting" | "overdue" { newest } else { none }
+      if @now < newest.closes and @stage(newest) is "waiting" | "overdue" { newest } else { none }
     }
     :finish => @slots.filter(it => @stage(it) is "waiting" | "overdue" | "unsure").min_by(it => {
       early_by = it.due + it.terms.usual - @now
@@ -195,6 +200,17 @@ test "a job that's changed around a due time agrees with the model" {
     + each([Step.retire(0), :listen(1)], [Step.retire(0), :listen(100)], [])
     + [:register(0, after), :ping(1, 0, :start, 0), :ping(62, 0, :finish, 1)]
   expect_agreement(before, quick, steps)
+}
+
+// Generated steps seldom change a job that has an occurrence open, either.
+test "a job that's changed while an occurrence is open agrees with the model" (
+  before: Terms,
+  after: Terms,
+  wait: Seconds,
+  steps: List<Step>,
+) {
+  change: List<Step> = [:listen(100), :listen(68), :listen(wait), :register(0, after)]
+  expect_agreement(Terms { ..before, period: 3 }, before, change + steps)
 }
 
 // This doesn't use the model, so it doesn't share a mistake in README.md's rules.
