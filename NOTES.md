@@ -45,8 +45,10 @@
 - A job's run ids are remembered forever, so a run that reuses one isn't counted.
 - A second try at an occurrence that already has a run is an extra run.
 - A job may have 1,000 extra runs before it's next due. More get `ERR full`.
-- An occurrence keeps the terms that it opened with, even if the job is changed or retired. But a
-  start only ever goes to the job's newest occurrence.
+- An occurrence keeps the terms that it opened with, even if the job is changed or retired. It then
+  closes when the old schedule's next one would have opened, or when the new schedule's first one
+  does, if that's sooner.
+- An occurrence that has opened is still the job's `next`, until it's due.
 - If a finish without a start is as near to two expected finishes, the earlier one gets it.
 - While a job's occurrences from a downtime are still being filled in, changing it gets `ERR busy`.
 - A time that the clocks skip is due at the jump, and one that they repeat is due once, unless the

@@ -81,8 +81,9 @@ have happened, and it's safe to repeat.
 The proofs take the store's tables at their word, and cover the calls that don't panic.
 
 **Proved of every change that's saved** (src/state.stet), starting from an empty store: no
-occurrence is removed, and each keeps its terms, and its verdict and its run once it has them. A job
-is never due again at a time that it already has an occurrence for.
+occurrence is removed, and each keeps its due time, grace period and usual length, and its verdict
+and its run once it has them. A job is never due again at a time that it already has an
+occurrence for.
 
 **Proved as time passes** (`advance` in src/timeline.stet):
 - Each time that a job's schedule gives opens exactly one occurrence, by the first heartbeat or ping

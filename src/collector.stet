@@ -149,7 +149,7 @@ fn save_batch(socket: net.Socket, batch: [Arrival]) {
 
 // Records as many arrivals as fit in one change, which may be none after a long downtime.
 fn record(edit state: State, arrivals: [Arrival]) -> List<Outcome> {
-  claim if old state.is_valid() { state.is_valid() and state.continues(old state) }
+  claim if old state.is_valid() { state.is_valid() and state.keeps_history(old state) }
 
   var outcomes = List<Outcome>(), budget: Size = rows_per_change
   for arrival in arrivals {

@@ -95,17 +95,25 @@ pub fn Occurrence.verdict(self) -> Verdict? {
   if @stage is :judged(verdict) { verdict } else { none }
 }
 
-// Whether this is `earlier`, or a later stage of it: it has the same terms, and any verdict or run.
-pub spec fn Occurrence.continues(self, earlier: Occurrence) -> Bool {
+// Whether this is `earlier`, or a later stage of it: it has the same due time and timing, and any
+// verdict or run. It may have been closed early.
+pub spec fn Occurrence.keeps_history(self, earlier: Occurrence) -> Bool {
   @due == earlier.due
-    and @closes == earlier.closes
+    and @closes <= earlier.closes
     and @timing == earlier.timing
     and (if earlier.stage is :judged(_) { @stage == earlier.stage })
     and (if earlier.run is some(run) { @run?.id == run.id })
 }
 
+// The same, and it wasn't closed early.
+pub spec fn Occurrence.continues(self, earlier: Occurrence) -> Bool {
+  @keeps_history(earlier) and @closes == earlier.closes
+}
+
 // Returns whether it still needs a run.
 pub fn Occurrence.is_vacant(self) -> Bool { @stage is :waiting | :overdue | :unsure }
+
+pub fn Occurrence.close_by(edit self, moment: Moment) { @closes = min(@closes, moment) }
 
 pub fn Occurrence.expected_finish(self) -> Moment { @due + @timing.usual }
 

@@ -94,7 +94,7 @@ pub State is saved_state.Stored {
     tx.guard_rule("a run never leaves its occurrence", runs_stay)
 
     if not tx.skips_proof {
-      proved require if before.is_valid() { after.is_valid() and after.continues(before) }
+      proved require if before.is_valid() { after.is_valid() and after.keeps_history(before) }
       proved require if before.is_valid() { verdicts_are_final and runs_stay }
     }
   }
@@ -114,6 +114,15 @@ pub spec fn State.is_valid(self) -> Bool {
 pub proof fn new_state_is_valid() { claim State {}.is_valid() }
 
 // **History is never rewritten.** Every occurrence is still there, with all that was settled.
+pub spec fn State.keeps_history(self, earlier: State) -> Bool {
+  every key: OccurrenceKey {
+    if earlier.occurrences.row(key) is some(was) {
+      @occurrences.row(key) is some(now) and now.keeps_history(was)
+    }
+  }
+}
+
+// The same, and none was closed early.
 pub spec fn State.continues(self, earlier: State) -> Bool {
   every key: OccurrenceKey {
     if earlier.occurrences.row(key) is some(was) {

@@ -1,7 +1,7 @@
 // Moves the saved state through time, one event after another. That opens occurrences as they fall
 // due, acts on their deadlines, and notices when the collector wasn't listening.
 import ./names { JobName }
-import ./occurrence { Occurrence, early_allowance, max_delay }
+import ./occurrence { Occurrence, early_allowance, max_delay, opening_time }
 import ./state { OccurrenceKey, State }
 
 // Events come at least once a second. A gap of over `max_delay`, in either direction, means that
@@ -17,7 +17,7 @@ pub data Event { number: Int, at: Moment }
 pub fn advance(edit state: State, event: Event, edit budget: Size) -> Bool {
   spec silence = (event.at - old state.recorded_until).abs()
 
-  claim if old state.is_valid() { state.is_valid() and state.continues(old state) }
+  claim if old state.is_valid() { state.is_valid() and state.keeps_history(old state) }
 
   // **Each due time opens exactly one occurrence,** and does so once it's 10 seconds away.
   claim if old state.is_valid() { follows_schedules(state, old state, event.at) }
@@ -69,19 +69,28 @@ pub fn advance(edit state: State, event: Event, edit budget: Size) -> Bool {
 
 // Returns false if the budget ran out first.
 fn open_all_due(edit state: State, now: Moment, edit budget: Size) -> Bool {
-  claim if old state.is_valid() { state.is_valid() and state.continues(old state) }
+  claim if old state.is_valid() { state.is_valid() and state.keeps_history(old state) }
   claim if old state.is_valid() { follows_schedules(state, old state, now) }
   claim if result { has_none_to_open(state, now) }
   claim if old state.is_valid() { is_fair(state, old state) }
 
   horizon = now + early_allowance
   while state.jobs.all_by(it => it.next_due).through(horizon).limit(1).keys() is [name] {
-    invariant if old state.is_valid() { state.is_valid() and state.continues(old state) }
+    invariant if old state.is_valid() { state.is_valid() and state.keeps_history(old state) }
     invariant if old state.is_valid() { follows_schedules(state, old state, now) }
     invariant if old state.is_valid() { is_fair(state, old state) }
+    invariant if old state.is_valid() { has_same_stages(state, old state) }
 
     if budget == 0 { return false }
     budget -= 1
+    spec unclosed = state
+    close_latest(edit state, name)
+    prove if old state.is_valid() {
+      follows_schedules(state, old state, now) and is_fair(state, old state)
+    } by {
+      closing_follows(old state, unclosed, state, name, now)
+    }
+
     spec before = state
     prove state.jobs.row(name)?.next_due is some(due) and due <= horizon
     open_next(edit state, name, now)
@@ -91,6 +100,21 @@ fn open_all_due(edit state: State, now: Moment, edit budget: Size) -> Bool {
   }
 
   true
+}
+
+// Closes the job's latest occurrence as its next one opens, which is only sooner than was planned
+// if its schedule has been changed. Time that's already recorded isn't taken back.
+fn close_latest(edit state: State, name: JobName) {
+  claim if old state.is_valid() { state.is_valid() and state.keeps_history(old state) }
+  claim if old state.is_valid() { has_closed_latest(state, old state, name) }
+  claim state.has_same_plans(old state)
+
+  due = state.jobs.get(name)?.next_due else panic("only a job that's due is in that index")
+  closing = max(opening_time(due), state.recorded_until)
+  var latest = state.latest_occurrence(name) else return
+  if not latest.is_vacant() or latest.closes <= closing { return }
+  latest.close_by(closing)
+  state.save_occurrence(name, latest)
 }
 
 fn open_next(edit state: State, name: JobName, now: Moment) {
@@ -245,6 +269,32 @@ spec fn is_opened_or_next(state: State, name: JobName, due: Moment?) -> Bool {
     or (due is some(time) and state.occurrences.row((name, time)) is not none)
 }
 
+spec fn has_same_stages(state: State, earlier: State) -> Bool {
+  every key: OccurrenceKey {
+    if earlier.occurrences.row(key) is some(was) { state.occurrences.row(key)?.stage == was.stage }
+  }
+}
+
+// Whether no occurrence has changed but this job's latest, and that only to close sooner, though
+// not before the next one opens.
+spec fn has_closed_latest(state: State, earlier: State, name: JobName) -> Bool {
+  every key: OccurrenceKey {
+    state.occurrences.row(key) == earlier.occurrences.row(key)
+      or (key.0 == name
+        and earlier.occurrences.row(key) is some(was)
+        and state.occurrences.row(key) is some(closed)
+        and closed.keeps_history(was)
+        and closed.stage == was.stage
+        and closed.run == was.run
+        and closed.earlier_downtimes == was.earlier_downtimes
+        and earlier.jobs.row(name)?.next_due is some(due)
+        and due - 10s <= closed.closes < was.closes
+        and every later: Moment {
+          if later > key.1 { earlier.occurrences.row((name, later)) is none }
+        })
+  }
+}
+
 // Whether the only change since `earlier` is that this job's next occurrence has opened.
 spec fn has_opened_next(state: State, earlier: State, name: JobName) -> Bool {
   earlier.jobs.row(name) is some(was)
@@ -269,4 +319,22 @@ proof fn one_more_follows(first: State, before: State, after: State, name: JobNa
 
   claim each_series_begins(after, first)
   claim each_series_goes_on(after, first, now)
+}
+
+proof fn closing_follows(first: State, before: State, after: State, name: JobName, now: Moment) {
+  require before.is_valid(), follows_schedules(before, first, now)
+  require is_fair(before, first), has_same_stages(before, first)
+  require has_closed_latest(after, before, name), after.has_same_plans(before)
+  require after.outages() == before.outages()
+
+  claim each_series_begins(after, first)
+  claim each_series_goes_on(after, first, now)
+  claim is_fair(after, first)
+
+  // An occurrence that the present schedule opened already closes as the next one opens.
+  prove every key: OccurrenceKey {
+    if first.occurrences.row(key) is none {
+      after.occurrences.row(key) == before.occurrences.row(key)
+    }
+  }
 }
