@@ -100,7 +100,7 @@ occurrence for.
 - It changes one occurrence at most, of its own job, and adds only itself. If it's refused or called
   a repeat, it changes nothing. Otherwise it's kept, in an occurrence or as an extra run.
 - It's only refused for an unknown job or too many extra runs, and only called a repeat if its run
-  is known.
+  is known. A finish is only called a repeat if that run has already finished.
 - A new run's start goes to the job's newest occurrence, if that's open and `waiting` or `overdue`.
 - A finish that goes to an occurrence with no verdict makes it `on_time`, `late`, `ran` or
   `overlapping`. Among the candidates that were found, a finish without a start goes to the nearest

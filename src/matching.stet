@@ -61,8 +61,12 @@ pub fn record(edit state: State, ping: Ping, now: Moment) -> Receipt fails Rejec
     }
   }
 
-  // It's only called a repeat if the run was known, and only refused for these two reasons.
-  claim if old state.is_valid() and succeeds and result is :repeated { is_known(old state, ping) }
+  // It's only called a repeat if the run was known, and a finish only if that had finished too.
+  claim if old state.is_valid() and succeeds and result is :repeated {
+    is_known(old state, ping) and (ping.kind is :start or has_finished(old state, ping))
+  }
+
+  // It's only refused for these two reasons.
   claim if fails {
     if old state.jobs.row(ping.job) is some(job) { job.recent_extra_runs >= 1_000 }
   }
@@ -214,6 +218,14 @@ spec fn shows(run: Run?, ping: Ping, now: Moment) -> Bool {
 spec fn is_known(state: State, ping: Ping) -> Bool {
   state.extra_runs.row((ping.job, ping.run)) is not none
     or any due: Moment { state.occurrences.row((ping.job, due))?.run?.id == ping.run }
+}
+
+spec fn has_finished(state: State, ping: Ping) -> Bool {
+  state.extra_runs.row((ping.job, ping.run))?.finished is not none or any due: Moment {
+    state.occurrences.row((ping.job, due))?.run is some(run)
+      and run.id == ping.run
+      and run.finished is not none
+  }
 }
 
 spec fn awaits_start(state: State, key: OccurrenceKey, now: Moment) -> Bool {
