@@ -6,7 +6,25 @@
   occurrence reads `overdue`, from the moment its grace period ends.
 - **When is a run abandoned?** We chose twice its usual length, plus the grace period.
 - **What if a job was due during downtime, but its finish is heard afterwards?** Two of SPEC.md's
-  rules meet here. The finish wins, since it proves that the job ran.
+  rules meet here. The finish wins, since it proves that the job ran. But if its start is heard too,
+  after the grace period, the run is extra and the occurrence is `unobserved`. So a job that repeats
+  its start until it's answered can fare worse than one that doesn't. The alternative is `ran`.
+- **Should downtime after the grace period be an excuse?** We chose no (rule 4). So a punctual run
+  is `missed` if the network loses its start and its finish falls in a restart.
+- **May a spare run's lone finish go to the previous occurrence?** It does, if that has no verdict
+  yet, since it looks just like a very late run. So if Monday's run never happened, and Tuesday's is
+  tried again with its start lost, Monday reads `overlapping`. A lone finish also takes an occurrence
+  that has only just opened, and the real run is then extra. The alternative is to take a lone finish
+  only near the time that it's expected.
+- **What if a job's clock is over 10 seconds ahead?** Each run then counts as a `late` run of the
+  occurrence before. The alternative is an allowance for each job.
+- **Is a run overlapping if it falls wholly inside another?** We chose no, since the other may have
+  died. So a run that hangs past its longest run is `abandoned`, the one inside it is `on_time`, and
+  neither reads `overlapping`.
+- **Should JOBS show a recent failure?** It shows only the latest stage and the latest verdict. So a
+  miss that's followed by a good run may show only in HISTORY.
+- **What if the machine's clock jumps ahead and is put back?** Verdicts are final, so no job is
+  watched until the clock catches up. The alternative is to wait for an operator after a large jump.
 - **What if the whole machine freezes?** If only the collector is paused, its pings keep their true
   times. But a frozen virtual machine may be handed old pings as it wakes, and they then count as
   new. So an old run can satisfy the occurrence that's open, and a freeze of 2 seconds or less can
@@ -23,7 +41,8 @@
    the end of its longest run. No other downtime is an excuse. So a job that's silent through a
    watched grace period is missed, even if it then runs late wholly inside an outage. Otherwise any
    restart in the day would hide a nightly miss.
-5. A job that didn't run is never made to look as if it had.
+5. A job that didn't run is never made to look as if it had. The open questions have the cases in
+   which another run of that job can still be taken for the one that was due.
 6. A registration or a ping that was acknowledged survives a crash.
 
 ## Other rules

@@ -44,9 +44,11 @@ when the next one opens. A job's *longest run* is twice its usual length plus it
 
 Other downtime is no excuse. NOTES.md says what counts as down, including short pauses.
 
-A verdict is final, so it waits until no ping could change it. Until then the occurrence is
+A verdict is final, so it waits for a finish or for the last deadline. Until then the occurrence is
 `waiting`, `running`, `overdue` (its grace period passed in silence) or `unsure` (the same, but the
-collector was down for some of it). **To hear of a silent job promptly, alert on `overdue`.**
+collector was down for some of it). **To hear of a silent job promptly, alert on `overdue`.** Look
+for it in HISTORY if the grace period lasts until the next occurrence opens, since JOBS has moved on
+to that one by then.
 
 A start goes to the occurrence that's open, if that's `waiting` or `overdue`. A finish goes to the
 run with its id. If there's none, it goes to an occurrence that has no run or verdict yet, choosing
@@ -78,7 +80,8 @@ A refusal is `ERR` and a word from src/rejection.stet. After `ERR storage`, a wr
 have happened, and it's safe to repeat.
 
 ## What's proved, and what's tested
-The proofs take the store's tables at their word, and cover the calls that don't panic.
+The proofs take the store's tables and each ping's time at their word, and cover the calls that
+don't panic.
 
 **Proved of every change that's saved** (src/state.stet), starting from an empty store: no
 occurrence is removed, and each keeps its due time, grace period and usual length, and its verdict
@@ -94,7 +97,11 @@ occurrence for.
   or a lost ping skips a number is only tested.
 - Time alone gives no occurrence a run. It makes none `overdue`, `missed` or `abandoned` if the
   recorded outages excuse it, as rule 4 in NOTES.md says.
-- Each occurrence that's found to be past a deadline is moved on. Finding them all is only tested.
+- Each occurrence that's found to be past a deadline is moved on. Finding them all is only tested,
+  and so is closing one early when its job's schedule has changed.
+
+**Proved of a registration** (src/jobs.stet): it answers with the first time to come at which a run
+is expected.
 
 **Proved of a ping** (`record` in src/matching.stet):
 - It changes one occurrence at most, of its own job, and adds only itself. If it's refused or called
@@ -105,7 +112,8 @@ occurrence for.
 - A finish that goes to an occurrence with no verdict makes it `on_time`, `late`, `ran` or
   `overlapping`. Among the candidates that were found, a finish without a start goes to the nearest
   one that's free. Finding them, and finding the occurrence that a run already has, is only tested.
-- An extra run never satisfies an occurrence.
+- An extra run never satisfies an occurrence. But a second run whose start was lost isn't known to
+  be extra, and may satisfy an earlier occurrence, as NOTES.md says.
 
 **Proved of one occurrence** (src/occurrence.stet), given the time and the recorded outages:
 - It's never `missed` if it has a run, and never `on_time`, `late`, `ran` or `overlapping` without a
