@@ -45,9 +45,13 @@ fn send_stamped(text: Str) {
   _ = write_bytes("host", text, 0s)
 }
 
-fn wait_until(time_of_day: Str, plus: Duration = 0s) {
-  end = time.parse("2027-03-01T{time_of_day}Z") else panic("the test's time is malformed")
-  wait(end + plus - Moment.from_ms(checkpoint().at))
+fn time_until(day: Str, time_of_day: Str) -> Duration {
+  end = time.parse("{day}T{time_of_day}Z") else panic("the test's time is malformed")
+  end - Moment.from_ms(checkpoint().at)
+}
+
+fn wait_until(time_of_day: Str, plus: Duration = 0s, day: Str = "2027-03-01") {
+  wait(time_until(day, time_of_day) + plus)
 }
 
 // Returns a listing's lines, with times cut down to the time of day.
@@ -467,5 +471,42 @@ test "after a day's downtime, a ping waits for the backlog and the longest histo
     lines = list("HISTORY sync 1000")
     expect lines.size == 1000 and lines[0].starts_with("2027-03-02T09:01:00 running run=a")
     expect lines[1..].all(line => line.ends_with(" unobserved"))
+  })
+}
+
+const january_6 = "2027-01-06"
+
+fn job_line() -> Text { send("reader", "JOBS").lines()[1] }
+
+const sync_line = "sync next=2027-01-06T14:23:00Z latest=on_time verdict=on_time"
+  + " trouble=missed@2027-01-06T14:20:00Z grace=1m0s usual=5s zone=UTC schedule=* * * * *"
+
+test "the list of jobs shows a miss that good runs follow" {
+  with_server(() => {
+    move_clock(time_until(january_6, "14:19:15"))
+    wait_until("14:19:20", day: january_6)
+    expect send("team", "REGISTER sync 1m 5s UTC * * * * *") == "OK next=2027-01-06T14:20:00Z"
+    wait_until("14:20:30", day: january_6)
+    expect job_line().contains(" trouble=- ")
+    wait_until("14:20:55", day: january_6)
+    expect job_line().contains(" latest=waiting verdict=- trouble=overdue@2027-01-06T14:20:00Z ")
+
+    for (time_of_day, text) in [
+      ("14:21:00", "START sync a"),
+      ("14:21:03", "FINISH sync a"),
+      ("14:22:00", "START sync b"),
+      ("14:22:03", "FINISH sync b"),
+    ] {
+      wait_until(time_of_day, day: january_6)
+      expect ping(text) == "OK"
+    }
+
+    wait_until("14:22:09", day: january_6)
+    expect job_line() == sync_line
+    power_loss()
+    start([])
+    expect job_line() == sync_line
+    expect send("team", "REGISTER sync 1m 5s UTC * * * * *") == "OK next=2027-01-06T14:23:00Z"
+    expect job_line() == sync_line
   })
 }
