@@ -2,6 +2,7 @@
 import ./jobs
 import ./matching { Ping, PingKind, Receipt }
 import ./names { JobName, RunId }
+import ./reports
 import ./schedule { Length, Schedule, Timing }
 import ./state { State }
 import ./timeline { Event }
@@ -83,4 +84,12 @@ pub fn Bench.stages(self, job: JobName = "job") -> Text {
       none => "{it.stage.label()}"
     })
     .join(" ")
+}
+
+// Returns the field `trouble` of the job's line in JOBS, or none if it has no line or no such
+// field.
+pub fn Bench.trouble(self, job: JobName = "job") -> Text? {
+  listing = reports.answer(@state, :jobs(none))
+  line = try listing.lines().first_where(it => it.starts_with("{job} "))
+  Text(try line.words().filter_map(word => word.strip_prefix("trouble=")).first())
 }

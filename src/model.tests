@@ -106,6 +106,18 @@ fn Model.stage(self, slot: Slot) -> Text {
   "{@stage_with_run(slot, run)}:r{run}"
 }
 
+// Returns none for a retired job, which JOBS leaves out.
+fn Model.trouble(self) -> Text? {
+  if @terms is none { return none }
+  for _, slot in reverse @slots {
+    stage = @stage(slot)
+    (name, _) = stage.cut(':')
+    if name is "overdue" | "missed" | "abandoned" { return "{name}@{origin + 1s * slot.due}" }
+  }
+
+  "-"
+}
+
 fn Model.owner(self, kind: PingKind) -> Slot? {
   match kind {
     :start => {
@@ -183,6 +195,7 @@ fn expect_agreement(first: Terms, second: Terms, steps: [Step]) {
       expect pair.bench.state.occurrences.all().under(model.name).keys()
         == model.slots.map(slot => (model.name, origin + 1s * slot.due))
       expect pair.bench.stages(model.name) == model.slots.map(slot => model.stage(slot)).join(" ")
+      expect pair.bench.trouble(model.name) == model.trouble()
     }
   }
 }
