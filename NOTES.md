@@ -21,8 +21,6 @@
 - **Is a run overlapping if it falls wholly inside another?** We chose no, since the other may have
   died. So a run that hangs past its longest run is `abandoned`, the one inside it is `on_time`, and
   neither reads `overlapping`.
-- **Should JOBS show a recent failure?** It shows only the latest stage and the latest verdict. So a
-  miss that's followed by a good run may show only in HISTORY.
 - **What if the machine's clock jumps ahead and is put back?** Verdicts are final, so no job is
   watched until the clock catches up. The alternative is to wait for an operator after a large jump.
 - **What if the whole machine freezes?** If only the collector is paused, its pings keep their true
@@ -44,6 +42,9 @@
 5. A job that didn't run is never made to look as if it had. The open questions have the cases in
    which another run of that job can still be taken for the one that was due.
 6. A registration or a ping that was acknowledged survives a crash.
+7. JOBS says `trouble=-` only if nothing in that job's history reads `overdue`, `missed` or
+   `abandoned`. Otherwise it names the newest one that does. It doesn't read through the history to
+   find out.
 
 ## Other rules
 - Downtime is any time in which a ping could have been lost here: a restart, however short; a failed

@@ -46,9 +46,13 @@ Other downtime is no excuse. NOTES.md says what counts as down, including short 
 
 A verdict is final, so it waits for a finish or for the last deadline. Until then the occurrence is
 `waiting`, `running`, `overdue` (its grace period passed in silence) or `unsure` (the same, but the
-collector was down for some of it). **To hear of a silent job promptly, alert on `overdue`.** Look
-for it in HISTORY if the grace period lasts until the next occurrence opens, since JOBS has moved on
-to that one by then.
+collector was down for some of it).
+
+**Alert on the field `trouble` in JOBS.** It names the job's newest occurrence, by due time, that
+reads `overdue`, `missed` or `abandoned`, as in `trouble=missed@2027-03-04T01:30:00Z`, or is `-` if
+there's none. Neither good runs nor registering the job again clear it, so alert when it names a
+time that you haven't dealt with. If an `overdue` occurrence gets a run, the field goes back to the
+trouble before it.
 
 A start goes to the occurrence that's open, if that's `waiting` or `overdue`. A finish goes to the
 run with its id. If there's none, it goes to an occurrence that has no run or verdict yet, choosing
@@ -65,7 +69,7 @@ A command is one line over TCP:
 |-|-|
 | `REGISTER job grace usual zone schedule` | `OK next=TIME`. It adds the job or replaces its terms. The lengths are from `1s` to `366d`, the zone is an IANA name, and the schedule is cron's five fields or a word such as `@daily`. |
 | `RETIRE job` | `OK`. The job stops falling due, and keeps its history. |
-| `JOBS [after]` | Up to 1,000 jobs by name, each with when it's `next` due, its `latest` occurrence's stage, its last `verdict` and its terms. |
+| `JOBS [after]` | Up to 1,000 jobs by name, each with when it's `next` due, its `latest` occurrence's stage, its last `verdict`, its newest `trouble` and its terms. |
 | `HISTORY job [count [before]]` | Its occurrences, newest first: 20, or up to 1,000. For more, pass the oldest time that you got. |
 | `EXTRAS job [count]` | Its latest extra runs. |
 
@@ -131,6 +135,8 @@ by an index are checked to be its job's. So is that a schedule's next time is la
 **Only tested:**
 - Every due time and stage of two jobs that are paused, restarted, changed and retired, against a
   slow model. That covers the lookups above, and spotting overlaps.
+- That `trouble` names the right occurrence, against the same model, and in a history that an older
+  version saved. It's found by an index on disk.
 - Schedules when the clocks change, and the protocol.
 - That a restart, a failed save, a full queue or a dropped datagram counts as downtime.
 - That pausing the collector doesn't change a ping's time. test/outages.py pauses the real server,

@@ -5,7 +5,7 @@ import tasks
 import time
 import server/scenarios {
   checkpoint, close, kill, main_host, move_clock, power_loss, send_sigterm, set_disk_fault, start,
-  udp_connect_to, wait, write_bytes,
+  udp_connect_to, wait, write_bytes, write_file,
 }
 import ./collector { Stamps }
 
@@ -405,8 +405,8 @@ test "the list of jobs says when each is next due, and how it has been doing" {
     expect send("team", "REGISTER backup 10m 1h Asia/Tokyo 30 2 * * mon-fri").starts_with("OK")
     wait_until("09:02:20")
     expect list("JOBS") == [
-      "backup next=17:30:00 latest=- verdict=- grace=10m0s usual=1h0m0s zone=Asia/Tokyo schedule=30 2 * * 1-5",
-      "sync next=09:03:00 latest=overdue verdict=missed grace=5s usual=10s zone=UTC schedule=* * * * *",
+      "backup next=17:30:00 latest=- verdict=- trouble=- grace=10m0s usual=1h0m0s zone=Asia/Tokyo schedule=30 2 * * 1-5",
+      "sync next=09:03:00 latest=overdue verdict=missed trouble=overdue@09:02:00 grace=5s usual=10s zone=UTC schedule=* * * * *",
     ]
 
     wait_until("09:02:55")
@@ -507,6 +507,20 @@ test "the list of jobs shows a miss that good runs follow" {
     start([])
     expect job_line() == sync_line
     expect send("team", "REGISTER sync 1m 5s UTC * * * * *") == "OK next=2027-01-06T14:23:00Z"
+    expect job_line() == sync_line
+  })
+}
+
+// The data folder that the last version without `trouble` left after the runs in the test above,
+// less its padding.
+const old_history = embed "../test/old_history/"
+
+test "the list of jobs shows a miss that an older version saved" {
+  scenarios.run(main, autostart: false, settings: settings, () => {
+    for (name, contents) in old_history { write_file("data/{name}", contents) }
+    move_clock(time_until(january_6, "14:22:10"))
+    start([])
+    wait(1s)
     expect job_line() == sync_line
   })
 }

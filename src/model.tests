@@ -112,7 +112,9 @@ fn Model.trouble(self) -> Text? {
   for _, slot in reverse @slots {
     stage = @stage(slot)
     (name, _) = stage.cut(':')
-    if name is "overdue" | "missed" | "abandoned" { return "{name}@{origin + 1s * slot.due}" }
+    if name is "overdue" | "missed" | "abandoned" {
+      return "{name}@{origin + 1s * slot.due}".replace(".000", "")
+    }
   }
 
   "-"

@@ -113,6 +113,9 @@ pub spec fn Occurrence.continues(self, earlier: Occurrence) -> Bool {
 // Returns whether it still needs a run.
 pub fn Occurrence.is_vacant(self) -> Bool { @stage is :waiting | :overdue | :unsure }
 
+// Returns whether its job's team should be told about it.
+pub fn Occurrence.is_trouble(self) -> Bool { @stage is :overdue | :judged(:missed | :abandoned) }
+
 pub fn Occurrence.close_by(edit self, moment: Moment) { @closes = min(@closes, moment) }
 
 pub fn Occurrence.expected_finish(self) -> Moment { @due + @timing.usual }

@@ -44,12 +44,17 @@ fn job_line(state: State, name: JobName, job: Job) -> Text {
     "next={show_known(next)}",
     "latest={latest?.stage.label() else "-"}",
     "verdict={job.last_verdict?.verdict.name else "-"}",
+    "trouble={state.latest_trouble(name).map(show_trouble) else "-"}",
     "grace={time.format_duration(job.timing.grace)}",
     "usual={time.format_duration(job.timing.usual)}",
     "zone={job.schedule.zone_name}",
     "schedule={job.schedule.cron}",
   ]
   fields.join(" ")
+}
+
+fn show_trouble(occurrence: Occurrence) -> Text {
+  "{occurrence.stage.label()}@{show_time(occurrence.due)}"
 }
 
 fn history(state: State, name: JobName, count: PageSize, before: Moment?) -> List<Text> {

@@ -37,12 +37,14 @@ pub data OccurrenceIndexes {
   deadline: store.Index<Moment>,
   run: store.Index<RunKey>,
   vacant: store.Index<(JobName, Moment)>,  // by when it's expected to finish
+  trouble: store.Index<OccurrenceKey>,
 }
 
 pub OccurrenceIndexes is store.Indexes<OccurrenceKey, Occurrence> {
   fn add_keys(edit self, key: OccurrenceKey, occurrence: Occurrence) {
     if occurrence.deadline() is some(deadline) { @deadline.add(deadline) }
     if occurrence.is_vacant() { @vacant.add((key.0, occurrence.expected_finish())) }
+    if occurrence.is_trouble() { @trouble.add(key) }
 
     // The store refuses any change that would let one run satisfy two occurrences.
     if occurrence.run is some(run) { @run.add_unique((key.0, run.id)) }
@@ -178,6 +180,10 @@ pub fn State.latest_occurrence(self, name: JobName) -> Occurrence? {
   }
 
   latest
+}
+
+pub fn State.latest_trouble(self, name: JobName) -> Occurrence? {
+  @occurrences.all_by(it => it.trouble).under(name).reversed().limit(1).values().pop()
 }
 
 // An occurrence opens a little before it's due, and until then it's still the job's next. Returns

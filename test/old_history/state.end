@@ -1,0 +1,2 @@
+
+394417680 12119 120 3 2940
