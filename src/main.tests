@@ -398,6 +398,29 @@ test "a job that repeats its unanswered pings is on time, whichever datagrams ar
   })
 }
 
+test "a job that repeats its start until the collector is back gets its run" {
+  with_server(() => {
+    register_minutely("sync")
+    wait_until("09:00:55")
+    kill()
+    wait_until("09:01:00")
+    expect ping("START sync a") == ""
+    wait_until("09:01:10")
+    start([])
+    wait_until("09:01:12")
+    expect ping("START sync a") == "OK"
+    expect ping("START sync a") == "OK again"
+
+    // What was known at the start has to be on disk.
+    power_loss()
+    start([])
+    wait_until("09:01:35")
+    expect ping("FINISH sync a") == "OK"
+    expect list("HISTORY sync") == ["09:01:00 ran run=a start=09:01:12 finish=09:01:35"]
+    expect list("EXTRAS sync").is_empty()
+  })
+}
+
 test "the list of jobs says when each is next due, and how it has been doing" {
   with_server(() => {
     expect list("JOBS").is_empty()

@@ -2,6 +2,7 @@
 // minutes, and its longest run is 70.
 import time
 import ./bench { Bench, origin }
+import ./reports
 
 // Returns that time of day, on a day of January 2027. The 6th is a Wednesday.
 fn at(time_of_day: Str, day: Int = 6) -> Duration {
@@ -13,6 +14,72 @@ fn registered_at(now: Duration, cron: Str = "30 2 * * *") -> Bench {
   bench.restart_at(now)
   bench.register(cron, grace: 10m, usual: 30m)
   bench
+}
+
+// The collector was down from 02:25 to 02:45.
+fn after_outage() -> Bench {
+  var bench = registered_at(at("02:20:00"))
+  bench.listen_until(at("02:25:00"))
+  bench.restart_at(at("02:45:00"))
+  bench
+}
+
+fn Bench.restart_briefly(edit self, now: Duration) {
+  @listen_until(now)
+  @restart_at(now)
+}
+
+fn Bench.listing(self, query: reports.Query) -> Text {
+  reports.answer(@state, query).lines()[1..].join("\n")
+}
+
+fn Bench.history(self) -> Text { @listing(:history("job", 20, none)) }
+
+fn Bench.extras(self) -> Text { @listing(:extras("job", 20)) }
+
+test "a start that's sent again after an outage gets the occurrence" {
+  (before, verdict) = each((after_outage(), "ran"), (registered_at(at("02:20:00")), "late"))
+  var bench = before
+  bench.start(at("02:45:05"), "a")
+  expect bench.stages() == "running:a"
+  expect bench.ping(at("02:45:05"), :start, "a") == :repeated
+  if each(false, true) { bench.restart_briefly(at("03:00:00")) }
+  bench.finish(at("03:05:00"), "a")
+  expect bench.history()
+    == "2027-01-06T02:30:00Z {verdict} run=a start=2027-01-06T02:45:05Z finish=2027-01-06T03:05:00Z"
+  expect bench.extras() == ""
+}
+
+test "a run that starts after an outage, and never finishes, is judged like any other" {
+  (restarts, stage, trouble) =
+    each((false, "abandoned:a", "abandoned@2027-01-06T02:30:00Z"), (true, "unobserved:a", "-"))
+  var bench = after_outage()
+  bench.start(at("02:45:05"), "a")
+  if restarts { bench.restart_briefly(at("03:00:00")) }
+  bench.listen_until(at("03:55:00"))
+  expect bench.stages() == "running:a"
+  bench.listen_until(at("03:55:10"))
+  expect bench.stages() == stage and bench.trouble() == trouble
+}
+
+test "a run that starts after an outage can overlap another" {
+  var bench = after_outage()
+  bench.start(at("02:45:05"), "a")
+  bench.start(at("02:50:00"), "b")
+  bench.finish(at("03:05:00"), "a")
+  expect bench.stages() == "overlapping:a"
+  expect bench.extras() == "run=b start=2027-01-06T02:50:00Z finish=-"
+}
+
+test "an occurrence that's already unobserved takes no start, and is no trouble" {
+  var bench = after_outage()
+  bench.listen_until(at("03:50:00"))
+  expect bench.stages() == "unsure" and bench.trouble() == "-"
+  bench.listen_until(at("03:50:01"))
+  expect bench.stages() == "unobserved" and bench.trouble() == "-"
+  bench.start(at("03:51:00"), "a")
+  expect bench.stages() == "unobserved" and bench.trouble() == "-"
+  expect bench.extras() == "run=a start=2027-01-06T03:51:00Z finish=-"
 }
 
 test "when an overdue occurrence gets a run, the trouble before it shows again" {
