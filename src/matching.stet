@@ -230,7 +230,8 @@ spec fn has_finished(state: State, ping: Ping) -> Bool {
 
 spec fn awaits_start(state: State, key: OccurrenceKey, now: Moment) -> Bool {
   state.occurrences.row(key) is some(open)
-    and open.stage is :waiting | :overdue
+    and open.run is none
+    and open.stage is not :judged(_)
     and key.1 - 10s <= now < open.closes
     and every later: Moment {
       if key.1 < later <= now + 10s { state.occurrences.row((key.0, later)) is none }

@@ -32,6 +32,8 @@ data Slot { due: Int, closes: Int, terms: Terms, run: Int? = none }
 
 fn Slot.longest(self) -> Int { 2 * @terms.usual + @terms.grace }
 
+fn Slot.grace_end(self) -> Int { min(@due + @terms.grace, @closes) }
+
 // The model of one job.
 data Model {
   name: JobName,
@@ -72,7 +74,7 @@ fn Model.find(self, kind: PingKind, run: Int) -> Int? {
 }
 
 fn Model.stage_without_run(self, slot: Slot) -> Text {
-  grace_end = min(slot.due + slot.terms.grace, slot.closes)
+  grace_end = slot.grace_end()
   if @now <= grace_end { return "waiting" }
   if @was_down(slot.due - 10, grace_end) {
     return if @now <= grace_end + slot.longest() { "unsure" } else { "unobserved" }
@@ -94,6 +96,7 @@ fn Model.stage_with_run(self, slot: Slot, run: Int) -> Text {
   limit = started + slot.longest()
   if finish is some(last) and @heard[last].at <= limit {
     if last > start + 1 { return "overlapping" }
+    if started > slot.grace_end() and @was_down(slot.due - 10, slot.grace_end()) { return "ran" }
     return if started > latest_start { "late" } else { "on_time" }
   }
 
@@ -124,7 +127,8 @@ fn Model.owner(self, kind: PingKind) -> Slot? {
   match kind {
     :start => {
       newest = try @slots.last()
-      if @now < newest.closes and @stage(newest) is "waiting" | "overdue" { newest } else { none }
+      is_vacant = @stage(newest) is "waiting" | "overdue" | "unsure"
+      if @now < newest.closes and is_vacant { newest } else { none }
     }
     :finish => @slots.filter(it => @stage(it) is "waiting" | "overdue" | "unsure").min_by(it => {
       early_by = it.due + it.terms.usual - @now
@@ -249,6 +253,31 @@ test "a punctual job is missed exactly when it doesn't run, whichever starts are
 
   bench.listen_until(1m * (turns.size + 2))
   expect bench.stages().starts_with(expected.join(" "))
+}
+
+type OutageEdge = Int where 0 <= it <= 360  // seconds after 9m
+
+test "wherever an outage falls, a punctual job that repeats its pings gets its run, and isn't late" (
+  one_edge: OutageEdge,
+  other_edge: OutageEdge,
+  loses_start: Bool,
+) {
+  var bench = Bench("*/10 * * * *", grace: 1m, usual: 2m)
+  (began, ended) = (9m + 1s * min(one_edge, other_edge), 9m + 1s * max(one_edge, other_edge))
+  var has_restarted = false
+  for (sent, kind) in [(10m, PingKind.start), (12m, PingKind.finish)] {
+    if began <= sent and not has_restarted {
+      bench.listen_until(began)
+      bench.restart_at(ended)
+      has_restarted = true
+    }
+
+    // It's heard at the end of the outage, if that's later.
+    if kind is :finish or not loses_start { expect bench.ping(sent, kind, "a") == :recorded }
+  }
+
+  is_start_heard_in_time = not loses_start and (began > 10m or ended <= 11m)
+  expect bench.stages() == if is_start_heard_in_time { "on_time:a" } else { "ran:a" }
 }
 
 type Tenths = Int where 0 <= it <= 150
