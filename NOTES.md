@@ -5,10 +5,6 @@
   counts as `late` until the job is next due, so `missed` is only final after that. In between, the
   occurrence reads `overdue`, from the moment its grace period ends.
 - **When is a run abandoned?** We chose twice its usual length, plus the grace period.
-- **What if a job was due during downtime, but its finish is heard afterwards?** Two of SPEC.md's
-  rules meet here. The finish wins, since it proves that the job ran. But if its start is heard too,
-  after the grace period, the run is extra and the occurrence is `unobserved`. So a job that repeats
-  its start until it's answered can fare worse than one that doesn't. The alternative is `ran`.
 - **Should downtime after the grace period be an excuse?** We chose no (rule 4). So a punctual run
   is `missed` if the network loses its start and its finish falls in a restart.
 - **May a spare run's lone finish go to the previous occurrence?** It does, if that has no verdict
@@ -35,16 +31,17 @@
 2. One run never satisfies two occurrences, however its pings are lost, repeated or reordered.
 3. If my job's finish was matched to an occurrence, that occurrence isn't called missed.
 4. My job is never called missed if the collector was down at any time from its occurrence's opening
-   to the end of its grace period, or abandoned if it was down at any time from the run's start to
-   the end of its longest run. No other downtime is an excuse. So a job that's silent through a
-   watched grace period is missed, even if it then runs late wholly inside an outage. Otherwise any
-   restart in the day would hide a nightly miss.
+   to the end of its grace period, or abandoned if it was down at any time from when the run's start
+   was heard to the end of its longest run. No other downtime is an excuse. So a job that's silent
+   through a watched grace period is missed, even if it then runs late wholly inside an outage.
+   Otherwise any restart in the day would hide a nightly miss.
 5. A job that didn't run is never made to look as if it had. The open questions have the cases in
    which another run of that job can still be taken for the one that was due.
 6. A registration or a ping that was acknowledged survives a crash.
 7. JOBS says `trouble=-` only if nothing in that job's history reads `overdue`, `missed` or
    `abandoned`. Otherwise it names the newest one that does. It doesn't read through the history to
    find out.
+8. My job is never called `late` for a start that was heard after downtime in its grace period.
 
 ## Other rules
 - Downtime is any time in which a ping could have been lost here: a restart, however short; a failed
@@ -58,8 +55,9 @@
 - A finish without a start is `overlapping` if another run was heard after its occurrence closed.
   Otherwise it's `late` if even the longest run would have begun after the grace period, and `ran`
   if not.
-- An `unsure` occurrence takes a lone finish for one longest run after its grace period. It takes no
-  start, since an earlier run may have been on time, so a run that starts then is extra.
+- A finish proves that the job ran, even if it was due during downtime. So an `unsure` occurrence
+  takes a lone finish, or a start if it's still open, for one longest run after its grace period.
+  After that it's `unobserved`, and takes neither.
 - A finish that comes after its run has a verdict is shown in the history, and the verdict stands.
 - A start that arrives after its own finish is ignored.
 - A job's run ids are remembered forever, so a run that reuses one isn't counted.

@@ -35,10 +35,10 @@ when the next one opens. A job's *longest run* is twice its usual length plus it
 | Verdict | Meaning |
 |-|-|
 | `on_time` | It started by the end of its grace period, and finished. |
-| `late` | It started after that, but before the occurrence closed, and finished. |
+| `late` | It started after that, but before the occurrence closed, and finished. The collector was up throughout the grace period. |
 | `overlapping` | It finished, and another run of the job started or finished while it was going. This outranks `on_time`, `late` and `ran`. |
-| `ran` | It finished, but its start wasn't heard. |
-| `abandoned` | It started, and hadn't finished within the longest run. |
+| `ran` | It finished, but we can't know if it started in time. Its start wasn't heard, or only after a grace period in which the collector was down. |
+| `abandoned` | It started, and hadn't finished within the longest run, which counts from when its start was heard. |
 | `missed` | No run was heard by one longest run after the occurrence closed. |
 | `unobserved` | It would be missed, but the collector was down between its opening and the end of its grace period. Or it would be abandoned, but the collector was down during the longest run. |
 
@@ -54,9 +54,10 @@ there's none. Neither good runs nor registering the job again clear it, so alert
 time that you haven't dealt with. If an `overdue` occurrence gets a run, the field goes back to the
 trouble before it.
 
-A start goes to the occurrence that's open, if that's `waiting` or `overdue`. A finish goes to the
-run with its id. If there's none, it goes to an occurrence that has no run or verdict yet, choosing
-the one whose due time plus usual length is nearest. Any other run is *extra*, and satisfies nothing.
+A start goes to the occurrence that's open, if that's `waiting`, `overdue` or `unsure`. A finish goes
+to the run with its id. If there's none, it goes to an occurrence that has no run or verdict yet,
+choosing the one whose due time plus usual length is nearest. Any other run is *extra*, and satisfies
+nothing.
 
 ## The protocol
 A ping is one datagram, `START job run` or `FINISH job run`. Once it's on disk, the answer is `OK`,
@@ -89,8 +90,8 @@ don't panic.
 
 **Proved of every change that's saved** (src/state.stet), starting from an empty store: no
 occurrence is removed, and each keeps its due time, grace period and usual length, and its verdict
-and its run once it has them. A job is never due again at a time that it already has an
-occurrence for.
+and its run once it has them. One that has been `unsure` is never `on_time`, or `late` with a start.
+A job is never due again at a time that it already has an occurrence for.
 
 **Proved as time passes** (`advance` in src/timeline.stet):
 - Each time that a job's schedule gives opens exactly one occurrence, by the first heartbeat or ping
@@ -112,7 +113,7 @@ is expected.
   a repeat, it changes nothing. Otherwise it's kept, in an occurrence or as an extra run.
 - It's only refused for an unknown job or too many extra runs, and only called a repeat if its run
   is known. A finish is only called a repeat if that run has already finished.
-- A new run's start goes to the job's newest occurrence, if that's open and `waiting` or `overdue`.
+- A new run's start goes to the job's newest occurrence, if that's open and has no run or verdict.
 - A finish that goes to an occurrence with no verdict makes it `on_time`, `late`, `ran` or
   `overlapping`. Among the candidates that were found, a finish without a start goes to the nearest
   one that's free. Finding them, and finding the occurrence that a run already has, is only tested.
@@ -125,8 +126,9 @@ is expected.
 - It isn't `overdue` before its grace period ends, or `missed` while a finish could still come, and
   it has a verdict once its last deadline has passed.
 - Silence makes it `unobserved` only if an outage excuses it.
-- A run that doesn't overlap, and finishes before its verdict, is `on_time` exactly when it started
-  in time. Without a start, it's `late` exactly when even its longest run would have begun late.
+- A run that doesn't overlap, and finishes before its verdict, is `ran` if the occurrence was
+  `unsure` at its start, and is otherwise `on_time` exactly when it started in time. Without a
+  start, it's `late` exactly when even its longest run would have begun late.
 
 **Checked as it runs:** a save is refused if a run would belong to two occurrences. That rests on a
 unique index on disk, which a proof can't see into. For the same reason, the rows that a ping finds

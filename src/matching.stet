@@ -197,6 +197,7 @@ spec fn has_taken(taken: Occurrence, was: Occurrence, ping: Ping, now: Moment) -
     (:start, none) => was.due - 10s <= now < was.closes
       and taken.run == Run { id: ping.run, started: now }
       and taken.stage is :running
+      and taken.was_unsure == (was.stage is :unsure)
     (:start, some(_)) => false
     (:finish, none) => was.due - 10s <= now
       and taken.run == Run { id: ping.run, finished: now }
@@ -204,7 +205,13 @@ spec fn has_taken(taken: Occurrence, was: Occurrence, ping: Ping, now: Moment) -
     (:finish, some(run)) => run.id == ping.run
       and run.finished is none
       and taken.run == Run { ..run, finished: now }
-      and (if was.stage is :running { taken.stage is :judged(:on_time | :late | :overlapping) })
+      and (if was.stage is :running {
+        if was.was_unsure {
+          taken.stage is :judged(:ran | :overlapping)
+        } else {
+          taken.stage is :judged(:on_time | :late | :overlapping)
+        }
+      })
   }
 }
 

@@ -80,7 +80,24 @@ test "a run that starts after an unwatched grace period isn't called late" {
   bench.start(13m, "a")
   bench.finish(15m, "a")
   bench.listen_until(17m)
-  expect bench.stages() == "unobserved"
+  expect bench.stages() == "ran:a"
+}
+
+test "an unsure occurrence that has closed takes no start" {
+  var bench = long_job()
+  bench.restart_at(12m)
+  bench.retire("job")
+  bench.start(19m + 50s, "a")
+  expect bench.stages() == "unsure"
+}
+
+test "a run that starts after an unwatched grace period isn't on time if the clock is set back" {
+  var bench = short_job()
+  bench.restart_at(12m)
+  bench.set_clock(10m)
+  bench.start(10m, "a")
+  bench.finish(12m, "a")
+  expect bench.stages() == "ran:a"
 }
 
 test "repeated and reordered pings satisfy nothing more" {

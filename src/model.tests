@@ -300,6 +300,12 @@ test "no pause makes a job that keeps to its usual length missed or abandoned" (
   }
 
   bench.listen_until(2m)
-  expect bench.stages().words().first()
-    is some("on_time:a" | "late:a" | "unobserved" | "unobserved:a")
+  stages = bench.stages()
+
+  // A start that's held up by a pause that covers the end of the grace period finds it `unsure`.
+  if began <= 60s and 61s < ended <= 64s and ended - began > 2s {
+    expect stages.starts_with("ran:a ")
+  } else {
+    expect stages.words().first() is some("on_time:a" | "late:a" | "unobserved" | "unobserved:a")
+  }
 }

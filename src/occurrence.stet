@@ -18,7 +18,7 @@ pub const max_delay = 2s
 pub type Verdict =
   | on_time      // It started in its grace period, and finished.
   | late         // It started after its grace period, and finished.
-  | ran          // It finished, but its start wasn't heard, so it may have been on time or late.
+  | ran          // It finished, but we can't know whether it started on time or late.
   | overlapping  // It finished, and another run of the job was heard while it was going.
   | abandoned    // It started, and hadn't finished by the end of its longest run.
   | missed       // No run was heard, though we were listening when it should have started.
@@ -58,6 +58,7 @@ pub type Occurrence {
   pub readonly stage: Stage = :waiting,
   pub readonly run: Run? = none,
   pub readonly earlier_downtimes: Int = 0,  // the count when it opened, or when its run started
+  pub readonly was_unsure: Bool = false,    // when its run's start was heard
 }
   // **Evidence.** A job that was heard isn't missed, and one that wasn't gets no credit.
   claim match @stage {
@@ -67,6 +68,11 @@ pub type Occurrence {
     :judged(:on_time) => @run?.started is not none and @run?.finished is not none
     :judged(:late | :ran | :overlapping) => @run?.finished is not none
     :judged(:unobserved) => @run is none or @run?.started is not none
+  }
+
+  // **A start that downtime may have held up is neither on time nor late.**
+  claim if @was_unsure {
+    @stage is :running | :judged(:ran | :overlapping | :abandoned | :unobserved)
   }
 
   // **One verdict, one run.** Once it has either, it keeps it.
@@ -103,6 +109,12 @@ pub spec fn Occurrence.keeps_history(self, earlier: Occurrence) -> Bool {
     and @timing == earlier.timing
     and (if earlier.stage is :judged(_) { @stage == earlier.stage })
     and (if earlier.run is some(run) { @run?.id == run.id })
+    and (if earlier.is_safe_from_late_start() { @is_safe_from_late_start() })
+}
+
+// Whether no start can make it late. That's so for good, once it has been `:unsure`.
+spec fn Occurrence.is_safe_from_late_start(self) -> Bool {
+  @stage is :unsure or @was_unsure or (@stage is :judged(_) and @run?.started is none)
 }
 
 // The same, and it wasn't closed early.
@@ -235,15 +247,16 @@ pub fn Occurrence.is_past_deadline(self, now: Moment) -> Bool {
 // Call `pass_time` before any of these. `rival` is when another run of the job was last heard, if
 // that was after anything that has been heard from this run.
 
-// Returns false if this occurrence can't take the run. One that's `:unsure` takes no start, since
-// it would be called late when an earlier run may have been on time.
+// Returns false if this occurrence can't take the run.
 pub fn Occurrence.start(edit self, id: RunId, now: Moment, downtime_count: Int) -> Bool {
-  claim result == (old @stage is :waiting | :overdue and @due - 10s <= now < @closes)
+  claim result == (old @stage is :waiting | :overdue | :unsure and @due - 10s <= now < @closes)
   claim if result { @stage is :running and @run == Run { id, started: now } }
   claim if result { @earlier_downtimes == downtime_count }
+  claim if result { @was_unsure == (old @stage is :unsure) }
   claim if not result { self == old self }
 
-  if @stage is not :waiting | :overdue or not (opening_time(@due) <= now < @closes) { return false }
+  if not @is_vacant() or not (opening_time(@due) <= now < @closes) { return false }
+  @was_unsure = @stage is :unsure
   @run = Run { id, started: now }
   @stage = :running
   @earlier_downtimes = downtime_count
@@ -258,6 +271,8 @@ pub fn Occurrence.finish(edit self, now: Moment, rival: Moment?) {
   claim if old @stage is :running and @run?.started is some(started) {
     if rival is not none {
       @stage is :judged(:overlapping)
+    } else if old @was_unsure {
+      @stage is :judged(:ran)
     } else if started <= @due + @timing.grace {
       @stage is :judged(:on_time)
     } else {
@@ -268,8 +283,17 @@ pub fn Occurrence.finish(edit self, now: Moment, rival: Moment?) {
   was_late = @start_time() > @due + @timing.grace
   if edit @run is some(run) { run.finished = now }
   if @stage is not :running { return }
-  @stage =
-    :judged(if rival is not none { :overlapping } else if was_late { :late } else { :on_time })
+  verdict: Verdict = if rival is not none {
+    :overlapping
+  } else if @was_unsure {
+    :ran
+  } else if was_late {
+    :late
+  } else {
+    :on_time
+  }
+
+  @stage = :judged(verdict)
 }
 
 // Returns whether a run that finished now, and whose start wasn't heard, could be this one's.
