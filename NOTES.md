@@ -51,6 +51,7 @@
 - A gap of 2 to 10 seconds can only have held pings up. So it counts as downtime just for a grace
   period or a longest run that ends during it, or in the 2 seconds after.
 - A ping's time is when it reached the collector's machine, however long it then waited to be read.
+  It's never later than the clock at which it's read.
 - A grace period ends early if its occurrence closes first.
 - A finish without a start is `overlapping` if another run was heard after its occurrence closed.
   Otherwise it's `late` if even the longest run would have begun after the grace period, and `ran`

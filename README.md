@@ -85,8 +85,8 @@ A refusal is `ERR` and a word from src/rejection.stet. After `ERR storage`, a wr
 have happened, and it's safe to repeat.
 
 ## What's proved, and what's tested
-The proofs take the store's tables and each ping's time at their word, and cover the calls that
-don't panic.
+The proofs take the store's tables, the clock and the system's stamps at their word, and cover the
+calls that don't panic.
 
 **Proved of every change that's saved** (src/state.stet), starting from an empty store: no
 occurrence is removed, and each keeps its due time, grace period and usual length, and its verdict
@@ -107,6 +107,9 @@ A job is never due again at a time that it already has an occurrence for.
 
 **Proved of a registration** (src/jobs.stet): it answers with the first time to come at which a run
 is expected.
+
+**Proved of a ping's time** (`listen` in src/collector.stet): it's never later than the clock at which
+the ping is read, whatever the system stamped on it.
 
 **Proved of a ping** (`record` in src/matching.stet):
 - It changes one occurrence at most, of its own job, and adds only itself. If it's refused or called

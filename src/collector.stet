@@ -86,6 +86,9 @@ fn receive_all(socket: net.Socket) {
 // Waits for a datagram, and returns when it reached this machine, which may be long ago if we were
 // paused. After a second of silence, returns a time by which every datagram has been read.
 fn listen(socket: net.Socket, edit bytes: List<u8>) -> (Moment, Received?) {
+  // **A ping is never timed later than the clock at which it's read.**
+  claim last Clock.now returned read_at and result.0 <= read_at
+
   var received = receive(socket, edit bytes, heartbeat)
   silent_until = Clock.now()
 

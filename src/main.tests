@@ -22,6 +22,7 @@ NoStamps is Stamps {
 with Stamps = NoStamps {}
 
 const settings: [Str] = ["--listen", "127.0.0.1:8090", "--pings", "127.0.0.1:8091"]
+const january_6 = "2027-01-06"
 
 fn with_server(scene: fn()) { scenarios.run(main, settings: settings, scene) }
 
@@ -284,6 +285,20 @@ test "no pause changes a run's occurrence, its times or its verdict" (
   })
 }
 
+test "a ping that the system stamped in the future is timed by when it's read" {
+  ahead = each(1h, 2s)
+  with_server(() => {
+    move_clock(time_until(january_6, "08:59:25"))
+    wait_until("08:59:30", day: january_6)
+    expect send("team", "REGISTER tick 20s 5s UTC * * * * *") == "OK next=2027-01-06T09:00:00Z"
+    wait_until("09:00:05", day: january_6)
+    Stamps.arrival_time.answer_next(Moment.from_ms(checkpoint().at) + ahead)
+    expect ping("START tick a") == "OK"
+    expect list("HISTORY tick")
+      == ["2027-01-06T09:00:00 running run=a start=2027-01-06T09:00:05 finish=-"]
+  })
+}
+
 test "pings give each occurrence its verdict" {
   with_server(() => {
     register_minutely("sync")
@@ -496,8 +511,6 @@ test "after a day's downtime, a ping waits for the backlog and the longest histo
     expect lines[1..].all(line => line.ends_with(" unobserved"))
   })
 }
-
-const january_6 = "2027-01-06"
 
 fn job_line() -> Text { send("reader", "JOBS").lines()[1] }
 
