@@ -42,6 +42,7 @@
    `abandoned`. Otherwise it names the newest one that does. It doesn't read through the history to
    find out.
 8. My job is never called `late` for a start that was heard after downtime in its grace period.
+9. An occurrence closes early only because its job's next one opens, and never before that opening.
 
 ## Other rules
 - Downtime is any time in which a ping could have been lost here: a restart, however short; a failed

@@ -91,7 +91,8 @@ calls that don't panic.
 **Proved of every change that's saved** (src/state.stet), starting from an empty store: no
 occurrence is removed, and each keeps its due time, grace period and usual length, and its verdict
 and its run once it has them. One that has been `unsure` is never `on_time`, or `late` with a start.
-A job is never due again at a time that it already has an occurrence for.
+One closes early only in the change that opens its job's next, and never before that opening. A job
+is never due again at a time that it already has an occurrence for.
 
 **Proved as time passes** (`advance` in src/timeline.stet):
 - Each time that a job's schedule gives opens exactly one occurrence, by the first heartbeat or ping
@@ -103,7 +104,7 @@ A job is never due again at a time that it already has an occurrence for.
 - Time alone gives no occurrence a run. It makes none `overdue`, `missed` or `abandoned` if the
   recorded outages excuse it, as rule 4 in NOTES.md says.
 - Each occurrence that's found to be past a deadline is moved on. Finding them all is only tested,
-  and so is closing one early when its job's schedule has changed.
+  and so is that one does close early when a new schedule's first one opens.
 
 **Proved of a registration** (src/jobs.stet): it answers with the first time to come at which a run
 is expected.

@@ -156,6 +156,8 @@ fn record(edit state: State, arrivals: [Arrival]) -> List<Outcome> {
 
   var outcomes = List<Outcome>(), budget: Size = rows_per_change
   for arrival in arrivals {
+    invariant if old state.is_valid() { state.is_valid() and state.keeps_history(old state) }
+
     if not timeline.advance(edit state, arrival.event, edit budget) { break }
     outcomes.push(record_ping(edit state, arrival))
   }

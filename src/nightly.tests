@@ -92,3 +92,26 @@ test "when an overdue occurrence gets a run, the trouble before it shows again" 
   bench.start(at("02:50:00"), "b")
   expect bench.trouble() == "abandoned@2027-01-05T02:30:00Z"
 }
+
+// It was due on Wednesdays, was silent on the 6th, and was made daily that noon.
+fn made_daily() -> Bench {
+  var bench = registered_at(at("01:00:00"), cron: "30 2 * * 3")
+  bench.listen_until(at("12:00:00"))
+  bench.register("30 2 * * *", grace: 10m, usual: 30m)
+  bench
+}
+
+test "an occurrence takes a start until the first one of a new schedule opens" {
+  var bench = made_daily()
+  bench.start(at("02:29:45", day: 7), "a")
+  bench.finish(at("03:00:00", day: 7), "a")
+  expect bench.stages() == "late:a overdue"
+}
+
+test "an occurrence is missed one longest run after the first one of a new schedule opens" {
+  var bench = made_daily()
+  bench.listen_until(at("03:39:45", day: 7))
+  expect bench.stages() == "overdue overdue"
+  bench.listen_until(at("03:39:55", day: 7))
+  expect bench.stages() == "missed overdue"
+}

@@ -119,9 +119,27 @@ pub proof fn new_state_is_valid() { claim State {}.is_valid() }
 pub spec fn State.keeps_history(self, earlier: State) -> Bool {
   every key: OccurrenceKey {
     if earlier.occurrences.row(key) is some(was) {
-      @occurrences.row(key) is some(now) and now.keeps_history(was)
+      @occurrences.row(key) is some(now)
+        and now.keeps_history(was)
+        and (now.closes == was.closes or @has_opened_successor(earlier, key, now.closes))
     }
   }
+}
+
+// **An occurrence closes early only because its job's next one opens, and never before that.** So
+// it was its job's latest in `earlier`, and its next has since opened, by `closes`.
+spec fn State.has_opened_successor(
+  self,
+  earlier: State,
+  key: OccurrenceKey,
+  closes: Moment,
+) -> Bool {
+  (every later: Moment {
+    if later > key.1 { earlier.occurrences.row((key.0, later)) is none }
+  })
+    and any next: Moment {
+      next > key.1 and @occurrences.row((key.0, next)) is not none and next - 10s <= closes
+    }
 }
 
 // The same, and none was closed early.

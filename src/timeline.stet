@@ -105,8 +105,10 @@ fn open_all_due(edit state: State, now: Moment, edit budget: Size) -> Bool {
 // Closes the job's latest occurrence as its next one opens, which is only sooner than was planned
 // if its schedule has been changed. Time that's already recorded isn't taken back.
 fn close_latest(edit state: State, name: JobName) {
-  claim if old state.is_valid() { state.is_valid() and state.keeps_history(old state) }
-  claim if old state.is_valid() { has_closed_latest(state, old state, name) }
+  claim if old state.is_valid() {
+    state.is_valid() and has_closed_latest(state, old state, name)
+  }
+
   claim state.has_same_plans(old state)
 
   due = state.jobs.get(name)?.next_due else panic("only a job that's due is in that index")
