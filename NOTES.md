@@ -1,30 +1,7 @@
 # Notes
 
 ## Open questions
-- **When is a run too late to count?** SPEC.md doesn't say, and a verdict can't be taken back. A run
-  counts as `late` until the job is next due, so `missed` is only final after that. In between, the
-  occurrence reads `overdue`, from the moment its grace period ends.
-- **When is a run abandoned?** We chose twice its usual length, plus the grace period.
-- **Should downtime after the grace period be an excuse?** We chose no (rule 4). So a punctual run
-  is `missed` if the network loses its start and its finish falls in a restart.
-- **May a spare run's lone finish go to the previous occurrence?** It does, if that has no verdict
-  yet, since it looks just like a very late run. So if Monday's run never happened, and Tuesday's is
-  tried again with its start lost, Monday reads `overlapping`. A lone finish also takes an occurrence
-  that has only just opened, and the real run is then extra. The alternative is to take a lone finish
-  only near the time that it's expected.
-- **What if a job's clock is over 10 seconds ahead?** Each run then counts as a `late` run of the
-  occurrence before. The alternative is an allowance for each job.
-- **Is a run overlapping if it falls wholly inside another?** We chose no, since the other may have
-  died. So a run that hangs past its longest run is `abandoned`, the one inside it is `on_time`, and
-  neither reads `overlapping`.
-- **What if the machine's clock jumps ahead and is put back?** Verdicts are final, so no job is
-  watched until the clock catches up. The alternative is to wait for an operator after a large jump.
-- **What if the whole machine freezes?** If only the collector is paused, its pings keep their true
-  times. But a frozen virtual machine may be handed old pings as it wakes, and they then count as
-  new. So an old run can satisfy the occurrence that's open, and a freeze of 2 seconds or less can
-  push a ping past its deadline. The alternative is to throw away what arrives just after a gap.
-- **Who may register, read and ping?** SPEC.md names no sign-in, so there's none. Commands and pings
-  have separate addresses, so that the first can be kept private.
+None.
 
 ## What must always hold
 1. Every time that my job is due gets exactly one verdict, and that verdict never changes.
@@ -35,8 +12,8 @@
    was heard to the end of its longest run. No other downtime is an excuse. So a job that's silent
    through a watched grace period is missed, even if it then runs late wholly inside an outage.
    Otherwise any restart in the day would hide a nightly miss.
-5. A job that didn't run is never made to look as if it had. The open questions have the cases in
-   which another run of that job can still be taken for the one that was due.
+5. A job that didn't run is never made to look as if it had. The limits in README.md are the cases
+   in which another run of that job can still be taken for the one that was due.
 6. A registration or a ping that was acknowledged survives a crash.
 7. JOBS says `trouble=-` only if nothing in that job's history reads `overdue`, `missed` or
    `abandoned`. Otherwise it names the newest one that does. It doesn't read through the history to
@@ -49,6 +26,8 @@
   save; a datagram that the system or our queue had no room for; and a gap of over 10 seconds with no
   heartbeat or datagram, as in a pause or a clock step. After a crash it counts from the last
   heartbeat that was saved, which is once a second.
+- A punctual run is `missed` if the network loses its start, and its finish falls in a restart after
+  the grace period (rule 4).
 - A gap of 2 to 10 seconds can only have held pings up. So it counts as downtime just for a grace
   period or a longest run that ends during it, or in the 2 seconds after.
 - A ping's time is when it reached the collector's machine, however long it then waited to be read.
@@ -57,6 +36,8 @@
 - A finish without a start is `overlapping` if another run was heard after its occurrence closed.
   Otherwise it's `late` if even the longest run would have begun after the grace period, and `ran`
   if not.
+- A run that falls wholly inside another isn't `overlapping`, since the other may have died. So a run
+  that hangs past its longest run is `abandoned`, and the one inside it is `on_time`.
 - A finish proves that the job ran, even if it was due during downtime. So an `unsure` occurrence
   takes a lone finish, or a start if it's still open, for one longest run after its grace period.
   After that it's `unobserved`, and takes neither.
@@ -73,8 +54,6 @@
 - While a job's occurrences from a downtime are still being filled in, changing it gets `ERR busy`.
 - A time that the clocks skip is due at the jump, and one that they repeat is due once, unless the
   schedule's minute or hour begins with `*`. Time zone rules are built into the program.
-- If the machine's clock runs ahead and is then put back, the verdicts for that time stand, and the
-  real runs in it are extra. After a very large jump, restore a backup or use new job names.
 - There may be 100,000 jobs, counting retired ones, which JOBS leaves out. History is never removed.
 - A datagram that isn't a ping gets no answer. A line that isn't a command, a line of over 1,024
   bytes, or a minute of silence closes the connection.

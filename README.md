@@ -26,7 +26,8 @@ And ask how things stand. Unless it's about 02:30, that run is an extra one:
     echo 'JOBS' >&3; head -2 <&3
     echo 'EXTRAS backup' >&3; head -2 <&3
 
-There's no sign-in, so keep both addresses on a network that you trust.
+There's no sign-in, so keep both addresses on a network that you trust. They're separate so that the
+one for commands can be kept private.
 
 ## Verdicts
 An occurrence *opens* 10 seconds before it's due, in case the job's clock is ahead, and *closes*
@@ -46,13 +47,14 @@ Other downtime is no excuse. NOTES.md says what counts as down, including short 
 
 A verdict is final, so it waits for a finish or for the last deadline. Until then the occurrence is
 `waiting`, `running`, `overdue` (its grace period passed in silence) or `unsure` (the same, but the
-collector was down for some of it).
+collector was down for some of it). So a silent job is `overdue` at once, and only `missed` after
+it's next due.
 
 **Alert on the field `trouble` in JOBS.** It names the job's newest occurrence, by due time, that
 reads `overdue`, `missed` or `abandoned`, as in `trouble=missed@2027-03-04T01:30:00Z`, or is `-` if
 there's none. Neither good runs nor registering the job again clear it, so alert when it names a
 time that you haven't dealt with. If an `overdue` occurrence gets a run, the field goes back to the
-trouble before it.
+trouble before it. JOBS leaves out a retired job, and so its trouble too.
 
 A start goes to the occurrence that's open, if that's `waiting`, `overdue` or `unsure`. A finish goes
 to the run with its id. If there's none, it goes to an occurrence that has no run or verdict yet,
@@ -83,6 +85,22 @@ A listing begins with its number of lines, and the time that it's true of. Times
 
 A refusal is `ERR` and a word from src/rejection.stet. After `ERR storage`, a write may or may not
 have happened, and it's safe to repeat.
+
+## Limits
+- **A job's clock that's over 10 seconds ahead.** Each run starts before its occurrence opens, so it
+  counts as a `late` run of the one before.
+- **The collector's clock jumping ahead and back.** The verdicts for the time that it skipped are
+  final, so no job is watched until the clock catches up, and the real runs in that time are extra.
+  After a very large jump, restore a backup or use new job names.
+- **A freeze of the whole machine.** If only the collector is paused, its pings keep their true
+  times. But a frozen virtual machine may be handed old pings as it wakes, and they count as new. So
+  an old run can satisfy the occurrence that's open, and a freeze of 2 seconds or less can push a
+  ping past its deadline.
+- **A spare run's lone finish.** A second run whose start was lost looks just like a very late run,
+  so it goes to the previous occurrence if that has no run or verdict yet. If Monday's run never
+  happened, and Tuesday's is tried again with its start lost, Monday reads `overlapping`, and is no
+  longer trouble. A lone finish also takes an occurrence that has only just opened, and the real run
+  is then extra.
 
 ## What's proved, and what's tested
 The proofs take the store's tables, the clock and the system's stamps at their word, and cover the
@@ -122,7 +140,7 @@ the ping is read, whatever the system stamped on it.
   `overlapping`. Among the candidates that were found, a finish without a start goes to the nearest
   one that's free. Finding them, and finding the occurrence that a run already has, is only tested.
 - An extra run never satisfies an occurrence. But a second run whose start was lost isn't known to
-  be extra, and may satisfy an earlier occurrence, as NOTES.md says.
+  be extra, and may satisfy an earlier occurrence, as the limits above say.
 
 **Proved of one occurrence** (src/occurrence.stet), given the time and the recorded outages:
 - It's never `missed` if it has a run, and never `on_time`, `late`, `ran` or `overlapping` without a
