@@ -36,8 +36,8 @@ None.
 - A finish without a start is `overlapping` if another run was heard after its occurrence closed.
   Otherwise it's `late` if even the longest run would have begun after the grace period, and `ran`
   if not.
-- A run that falls wholly inside another isn't `overlapping`, since the other may have died. So a run
-  that hangs past its longest run is `abandoned`, and the one inside it is `on_time`.
+- A run that falls wholly inside another isn't `overlapping`, since the other may have died. So a
+  run that hangs past its longest run is `abandoned`, and the one inside it is `on_time`.
 - A finish proves that the job ran, even if it was due during downtime. So an `unsure` occurrence
   takes a lone finish, or a start if it's still open, for one longest run after its grace period.
   After that it's `unobserved`, and takes neither.

@@ -56,10 +56,10 @@ there's none. Neither good runs nor registering the job again clear it, so alert
 time that you haven't dealt with. If an `overdue` occurrence gets a run, the field goes back to the
 trouble before it. JOBS leaves out a retired job, and so its trouble too.
 
-A start goes to the occurrence that's open, if that's `waiting`, `overdue` or `unsure`. A finish goes
-to the run with its id. If there's none, it goes to an occurrence that has no run or verdict yet,
-choosing the one whose due time plus usual length is nearest. Any other run is *extra*, and satisfies
-nothing.
+A start goes to the occurrence that's open, if that's `waiting`, `overdue` or `unsure`. A finish
+goes to the run with its id. If there's none, it goes to an occurrence that has no run or verdict
+yet, choosing the one whose due time plus usual length is nearest. Any other run is *extra*, and
+satisfies nothing.
 
 ## The protocol
 A ping is one datagram, `START job run` or `FINISH job run`. Once it's on disk, the answer is `OK`,
@@ -127,8 +127,8 @@ is never due again at a time that it already has an occurrence for.
 **Proved of a registration** (src/jobs.stet): it answers with the first time to come at which a run
 is expected.
 
-**Proved of a ping's time** (`listen` in src/collector.stet): it's never later than the clock at which
-the ping is read, whatever the system stamped on it.
+**Proved of a ping's time** (`listen` in src/collector.stet): it's never later than the clock at
+which the ping is read, whatever the system stamped on it.
 
 **Proved of a ping** (`record` in src/matching.stet):
 - It changes one occurrence at most, of its own job, and adds only itself. If it's refused or called
