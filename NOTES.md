@@ -5,21 +5,26 @@ None.
 
 ## What must always hold
 1. Every time that my job is due gets exactly one verdict, and that verdict never changes.
-2. One run never satisfies two occurrences, however its pings are lost, repeated or reordered.
+2. No run is a try of two occurrences, however its pings are lost, repeated or reordered.
 3. If my job's finish was matched to an occurrence, that occurrence isn't called missed.
 4. My job is never called missed if the collector was down at any time from its occurrence's opening
-   to the end of its grace period, or abandoned if it was down at any time from when the run's start
-   was heard to the end of its longest run. No other downtime is an excuse. So a job that's silent
-   through a watched grace period is missed, even if it then runs late wholly inside an outage.
-   Otherwise any restart in the day would hide a nightly miss.
+   to the end of its grace period, or abandoned if it was down at any time from when the first try's
+   start was heard to the verdict. No other downtime is an excuse. So a job that's silent through a
+   watched grace period is missed, even if it then runs late wholly inside an outage. Otherwise any
+   restart in the day would hide a nightly miss.
 5. A job that didn't run is never made to look as if it had. The limits in README.md are the cases
    in which another run of that job can still be taken for the one that was due.
 6. A registration or a ping that was acknowledged survives a crash.
-7. JOBS says `trouble=-` only if nothing in that job's history reads `overdue`, `missed` or
-   `abandoned`. Otherwise it names the newest one that does. It doesn't read through the history to
-   find out.
+7. JOBS says `trouble=-` only if nothing in that job's history reads `overdue`, `missed`,
+   `abandoned` or `failed`. Otherwise it names the newest one that does. It doesn't read through the
+   history to find out.
 8. My job is never called `late` for a start that was heard after downtime in its grace period.
 9. An occurrence closes early only because its job's next one opens, and never before that opening.
+10. If a try reports a failure before the verdict, and none succeeds before it, the occurrence ends
+    as `failed`.
+11. An occurrence is only `on_time`, `late`, `ran`, `overlapping` or `recovered` if one of its own
+    tries succeeded.
+12. An occurrence never has more tries than it was allowed when it opened.
 
 ## Other rules
 - Downtime is any time in which a ping could have been lost here: a restart, however short; a failed
@@ -28,14 +33,15 @@ None.
   heartbeat that was saved, which is once a second.
 - A punctual run is `missed` if the network loses its start, and its finish falls in a restart after
   the grace period (rule 4).
-- A gap of 2 to 10 seconds can only have held pings up. So it counts as downtime just for a grace
-  period or a longest run that ends during it, or in the 2 seconds after.
+- A gap of 2 to 10 seconds can only have held pings up. So it counts as downtime just for a deadline
+  that falls during it, or in the 2 seconds after: the end of a grace period, or the deadline that
+  brings the verdict on an occurrence's tries.
 - A ping's time is when it reached the collector's machine, however long it then waited to be read.
   It's never later than the clock at which it's read.
 - A grace period ends early if its occurrence closes first.
-- A finish without a start is `overlapping` if another run was heard after its occurrence closed.
-  Otherwise it's `late` if even the longest run would have begun after the grace period, and `ran`
-  if not.
+- A success without a start is `overlapping` if another run was heard after its occurrence closed.
+  Otherwise, as the only try, it's `late` if even the longest run would have begun after the grace
+  period, and `ran` if not.
 - A run that falls wholly inside another isn't `overlapping`, since the other may have died. So a
   run that hangs past its longest run is `abandoned`, and the one inside it is `on_time`.
 - A finish proves that the job ran, even if it was due during downtime. So an `unsure` occurrence
@@ -44,11 +50,15 @@ None.
 - A finish that comes after its run has a verdict is shown in the history, and the verdict stands.
 - A start that arrives after its own finish is ignored.
 - A job's run ids are remembered forever, so a run that reuses one isn't counted.
-- A second try at an occurrence that already has a run is an extra run.
+- A try that runs out of time, and then reports a failure before the verdict, begins a new wait.
+- Tries are in the order in which they were first heard, so the newest needn't be the last to finish.
+- A code may have leading zeros. A bad one gets `ERR code` even if the job is unknown or the finish
+  is a repeat. A start with a fourth word, or a finish with a fifth, isn't a ping.
+- A retired job keeps its retries, and RETRIES can change them.
 - A job may have 1,000 extra runs before it's next due. More get `ERR full`.
-- An occurrence keeps the terms that it opened with, even if the job is changed or retired. It then
-  closes when the old schedule's next one would have opened, or when the new schedule's first one
-  does, if that's sooner.
+- An occurrence keeps the terms and retries that it opened with, even if the job is changed or
+  retired. It then closes when the old schedule's next one would have opened, or when the new
+  schedule's first one does, if that's sooner.
 - An occurrence that has opened is still the job's `next`, until it's due.
 - If a finish without a start is as near to two expected finishes, the earlier one gets it.
 - While a job's occurrences from a downtime are still being filled in, changing it gets `ERR busy`.
