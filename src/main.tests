@@ -560,3 +560,28 @@ test "the list of jobs shows a miss that an older version saved" {
     expect job_line() == sync_line
   })
 }
+
+// The data folder that the last version without exit codes or retries left at 16:19:06, less its
+// padding. Each of its jobs was due at 16:19, and all of their pings came two seconds later.
+const old_runs = embed "../test/old_runs/"
+
+test "the runs that an older version saved are kept, and can finish" {
+  scenarios.run(main, autostart: false, settings: settings, () => {
+    for (name, contents) in old_runs { write_file("data/{name}", contents) }
+    move_clock(time_until(january_6, "16:19:10"))
+    start([])
+    wait_until("16:19:20", day: january_6)
+    for name in ["going", "unsure"] { expect ping("FINISH {name} a") == "OK" }
+    expect ping("FINISH lone a") == "OK again"
+
+    for (request, line) in [
+      ("HISTORY going", "16:19:00 on_time run=a start=16:19:02 finish=16:19:20"),
+      ("HISTORY unsure", "16:19:00 ran run=a start=16:19:02 finish=16:19:20"),
+      ("HISTORY dead", "16:19:00 abandoned run=a start=16:19:02 finish=-"),
+      ("HISTORY lone", "16:19:00 ran run=a start=- finish=16:19:02"),
+      ("EXTRAS lone", "run=b start=16:19:02 finish=-"),
+    ] {
+      expect list(request).join("\n").replace("{january_6}T", "") == line
+    }
+  })
+}
