@@ -74,15 +74,12 @@ pub fn Bench.finish(edit self, at: Duration, run: RunId) {
   expect @ping(at, :finish, run) == :recorded
 }
 
-// Returns the stage of each occurrence, and its run if it has one, oldest first.
+// Returns the stage of each occurrence, and the runs that are its tries, oldest first.
 pub fn Bench.stages(self, job: JobName = "job") -> Text {
   @state.occurrences.all()
     .under(job)
     .values()
-    .map(it => match it.run {
-      some(run) => "{it.stage.label()}:{run.id}"
-      none => "{it.stage.label()}"
-    })
+    .map(it => it.stage.label() + it.tries.map(run => ":{run.id}").join(""))
     .join(" ")
 }
 

@@ -42,7 +42,7 @@ pub fn record(edit state: State, ping: Ping, now: Moment) -> Receipt fails Rejec
   // **An extra run never satisfies an occurrence.**
   claim if old state.is_valid() {
     every key: OccurrenceKey {
-      if state.occurrences.row(key)?.run?.id != old state.occurrences.row(key)?.run?.id {
+      if state.occurrences.row(key)?.tries.size != old state.occurrences.row(key)?.tries.size {
         old state.extra_runs.row(run_key) is none and state.extra_runs.row(run_key) is none
       }
     }
@@ -55,9 +55,8 @@ pub fn record(edit state: State, ping: Ping, now: Moment) -> Receipt fails Rejec
   // **No ping is lost.** If it's called recorded, it's in an occurrence or an extra run.
   claim if old state.is_valid() and is_recorded {
     shows(state.extra_runs.row(run_key), ping, now) or any due: Moment {
-      state.occurrences.row((ping.job, due))?.run is some(run)
-        and run.id == ping.run
-        and shows(run, ping, now)
+      state.occurrences.row((ping.job, due)) is some(owner)
+        and owner.tries.any(run => run.id == ping.run and shows(run, ping, now))
     }
   }
 
@@ -75,7 +74,8 @@ pub fn record(edit state: State, ping: Ping, now: Moment) -> Receipt fails Rejec
   claim if old state.is_valid() and ping.kind is :start and not is_known(old state, ping) {
     every due: Moment {
       if awaits_start(old state, (ping.job, due), now) {
-        state.occurrences.row((ping.job, due))?.run == Run { id: ping.run, started: now }
+        state.occurrences.row((ping.job, due)) is some(owner)
+          and owner.tries.last() == Run { id: ping.run, started: now }
       }
     }
   }
@@ -84,11 +84,12 @@ pub fn record(edit state: State, ping: Ping, now: Moment) -> Receipt fails Rejec
   rival = if job.last_ping is some(last) and last.run != ping.run { some(last.at) } else { none }
 
   if state.occurrences.find(it => it.run, (ping.job, ping.run)) is some((key, found)) {
-    run = found.run else panic("it was found by its run")
-    if key.0 != ping.job or run.id != ping.run { panic("it was found by its job and run") }
-    if not is_news(ping, run) { return :repeated }
+    position =
+      found.tries.find_where(run => run.id == ping.run) else panic("it was found by its run")
+    if key.0 != ping.job { panic("it was found by its job") }
+    if not is_news(ping, found.tries[position]) { return :repeated }
     var occurrence = found
-    occurrence.finish(now, rival)
+    occurrence.finish(position, now, rival)
     state.save_occurrence(ping.job, occurrence)
   } else if state.extra_runs.get((ping.job, ping.run)) is some(run) {
     if not is_news(ping, run) { return :repeated }
@@ -112,7 +113,7 @@ fn match_new_run(state: State, ping: Ping, now: Moment, rival: Moment?) -> Occur
   claim if state.is_valid() and result is some(taken) {
     state.occurrences.row((ping.job, taken.due)) is some(was)
       and taken.continues(was)
-      and was.run is none
+      and taken.tries.size == was.tries.size + 1
       and has_taken(taken, was, ping, now)
   }
 
@@ -159,7 +160,7 @@ fn likeliest_owner(candidates: [Occurrence], now: Moment) -> Occurrence? {
   // The finish isn't wasted if any of them could use it, and it never goes to one that has a run.
   claim (result is not none) == candidates.any(it => it.can_take_lone_finish(now))
   claim if result is some(chosen) {
-    candidates.has(chosen) and chosen.run is none and chosen.due - 10s <= now
+    candidates.has(chosen) and chosen.tries.is_empty() and chosen.due - 10s <= now
   }
 
   // No other was expected to finish nearer to this time.
@@ -193,18 +194,19 @@ fn add_extra_run(edit state: State, ping: Ping, now: Moment) {
 // Whether `taken` is `was` with this ping in it. A start alone is never a verdict, and a finish
 // that comes before the verdict always counts as a run.
 spec fn has_taken(taken: Occurrence, was: Occurrence, ping: Ping, now: Moment) -> Bool {
-  match (ping.kind, was.run) {
-    (:start, none) => was.due - 10s <= now < was.closes
-      and taken.run == Run { id: ping.run, started: now }
+  match ping.kind {
+    :start => was.due - 10s <= now < was.closes
+      and taken.tries == was.tries + [Run { id: ping.run, started: now }]
       and taken.stage is :running
       and taken.was_unsure == (was.stage is :unsure)
-    (:start, some(_)) => false
-    (:finish, none) => was.due - 10s <= now
-      and taken.run == Run { id: ping.run, finished: now }
+    :finish if taken.tries.size > was.tries.size => was.due - 10s <= now
+      and taken.tries == was.tries + [Run { id: ping.run, finished: now }]
       and taken.stage is :judged(:ran | :late | :overlapping)
-    (:finish, some(run)) => run.id == ping.run
-      and run.finished is none
-      and taken.run == Run { ..run, finished: now }
+    :finish => (any i in 0..was.tries.size {
+      was.tries[i].id == ping.run
+        and was.tries[i].finished is none
+        and taken.tries == was.tries.with_item_at(i, Run { ..was.tries[i], finished: now })
+    })
       and (if was.stage is :running {
         if was.was_unsure {
           taken.stage is :judged(:ran | :overlapping)
@@ -223,21 +225,22 @@ spec fn shows(run: Run?, ping: Ping, now: Moment) -> Bool {
 }
 
 spec fn is_known(state: State, ping: Ping) -> Bool {
-  state.extra_runs.row((ping.job, ping.run)) is not none
-    or any due: Moment { state.occurrences.row((ping.job, due))?.run?.id == ping.run }
+  state.extra_runs.row((ping.job, ping.run)) is not none or any due: Moment {
+    state.occurrences.row((ping.job, due)) is some(owner)
+      and owner.tries.any(run => run.id == ping.run)
+  }
 }
 
 spec fn has_finished(state: State, ping: Ping) -> Bool {
   state.extra_runs.row((ping.job, ping.run))?.finished is not none or any due: Moment {
-    state.occurrences.row((ping.job, due))?.run is some(run)
-      and run.id == ping.run
-      and run.finished is not none
+    state.occurrences.row((ping.job, due)) is some(owner)
+      and owner.tries.any(run => run.id == ping.run and run.finished is not none)
   }
 }
 
 spec fn awaits_start(state: State, key: OccurrenceKey, now: Moment) -> Bool {
   state.occurrences.row(key) is some(open)
-    and open.run is none
+    and open.tries.is_empty()
     and open.stage is not :judged(_)
     and key.1 - 10s <= now < open.closes
     and every later: Moment {

@@ -8,6 +8,8 @@ import server/store
 import ./names { RunId }
 import ./schedule { Timing }
 
+part occurrence_v1
+
 // A job's clock may be a little ahead of ours, so its start may come this much before it's due.
 pub const early_allowance = 10s
 
@@ -56,18 +58,19 @@ pub type Occurrence {
   pub readonly closes: Moment,  // From then on, a start belongs to the next occurrence.
   pub readonly timing: Timing,
   pub readonly stage: Stage = :waiting,
-  pub readonly run: Run? = none,
+  pub readonly tries: List<Run> = [],       // oldest first
   pub readonly earlier_downtimes: Int = 0,  // the count when it opened, or when its run started
   pub readonly was_unsure: Bool = false,    // when its run's start was heard
 }
   // **Evidence.** A job that was heard isn't missed, and one that wasn't gets no credit.
   claim match @stage {
-    :waiting | :overdue | :unsure | :judged(:missed) => @run is none
-    :running => @run is some(run) and run.started is not none and run.finished is none
-    :judged(:abandoned) => @run?.started is not none
-    :judged(:on_time) => @run?.started is not none and @run?.finished is not none
-    :judged(:late | :ran | :overlapping) => @run?.finished is not none
-    :judged(:unobserved) => @run is none or @run?.started is not none
+    :waiting | :overdue | :unsure | :judged(:missed) => @tries.is_empty()
+    :running => @tries.size == 1 and @tries[0].started is not none and @tries[0].finished is none
+    :judged(:abandoned) => @tries.size == 1 and @tries[0].started is not none
+    :judged(:on_time) =>
+      @tries.size == 1 and @tries[0].started is not none and @tries[0].finished is not none
+    :judged(:late | :ran | :overlapping) => @tries.size == 1 and @tries[0].finished is not none
+    :judged(:unobserved) => @tries.all(run => run.started is not none)
   }
 
   // **A start that downtime may have held up is neither on time nor late.**
@@ -75,15 +78,11 @@ pub type Occurrence {
     @stage is :running | :judged(:ran | :overlapping | :abandoned | :unobserved)
   }
 
-  // **One verdict, one run.** Once it has either, it keeps it.
+  // **One verdict.** It keeps that, and each of its tries.
   claim every method {
     if old @stage is :judged(verdict) { @stage == :judged(verdict) }
   }
-  claim every method {
-    if old @run is some(run) { @run?.id == run.id }
-  }
-
-pub Occurrence is store.Row
+  claim every method { @has_tries_of(old self) }
 
 // Returns the first moment at which a start can belong to the occurrence that's due then.
 pub fn opening_time(due: Moment) -> Moment { due - early_allowance }
@@ -102,19 +101,25 @@ pub fn Occurrence.verdict(self) -> Verdict? {
 }
 
 // Whether this is `earlier`, or a later stage of it: it has the same due time and timing, and any
-// verdict or run. It may have been closed early.
+// verdict or tries. It may have been closed early.
 pub spec fn Occurrence.keeps_history(self, earlier: Occurrence) -> Bool {
   @due == earlier.due
     and @closes <= earlier.closes
     and @timing == earlier.timing
     and (if earlier.stage is :judged(_) { @stage == earlier.stage })
-    and (if earlier.run is some(run) { @run?.id == run.id })
+    and @has_tries_of(earlier)
     and (if earlier.is_safe_from_late_start() { @is_safe_from_late_start() })
+}
+
+// Returns whether each run that was a try of `earlier` is the same try here.
+pub fn Occurrence.has_tries_of(self, earlier: Occurrence) -> Bool {
+  earlier.tries.size <= @tries.size
+    and every i in 0..earlier.tries.size { @tries[i].id == earlier.tries[i].id }
 }
 
 // Whether no start can make it late. That's so for good, once it has been `:unsure`.
 spec fn Occurrence.is_safe_from_late_start(self) -> Bool {
-  @stage is :unsure or @was_unsure or (@stage is :judged(_) and @run?.started is none)
+  @stage is :unsure or @was_unsure or (@stage is :judged(_) and @tries.first()?.started is none)
 }
 
 // The same, and it wasn't closed early.
@@ -134,7 +139,9 @@ pub fn Occurrence.expected_finish(self) -> Moment { @due + @timing.usual }
 
 fn Occurrence.grace_end(self) -> Moment { min(@due + @timing.grace, @closes) }
 
-fn Occurrence.start_time(self) -> Moment { @run?.started else panic("a running job has started") }
+fn Occurrence.start_time(self) -> Moment {
+  @tries.first()?.started else panic("a running job has started")
+}
 
 // ## Deadlines
 
@@ -181,7 +188,7 @@ pub fn Occurrence.pass_time(edit self, now: Moment, outages: Outages) {
     @stage is :waiting | :overdue | :judged(:missed)
   }
 
-  claim if old @stage is :running and old @run?.started is some(started) {
+  claim if old @stage is :running and old @tries.first()?.started is some(started) {
     if now <= started + longest {
       @stage is :running
     } else if stayed_up
@@ -211,7 +218,8 @@ pub fn Occurrence.pass_time(edit self, now: Moment, outages: Outages) {
 }
 
 // Whether silence could fairly have brought it here from `earlier`, which is none if it has just
-// opened. Its run is as it was, and if it's newly blamed, no outage could have hidden the ping.
+// opened. Its tries are as they were, and if it's newly blamed, no outage could have hidden the
+// ping.
 pub spec fn Occurrence.is_fair(self, earlier: Occurrence?, outages: Outages) -> Bool {
   stayed_up = outages.downtime_count == (earlier?.earlier_downtimes else outages.downtime_count)
   is_blame_fair = match @stage {
@@ -221,14 +229,14 @@ pub spec fn Occurrence.is_fair(self, earlier: Occurrence?, outages: Outages) -> 
         and outages.paused_until + 2s < min(@due + @timing.grace, @closes))
     :judged(:abandoned) => earlier?.stage is some(:judged(:abandoned))
       or (stayed_up
-        and @run?.started is some(started)
+        and @tries.first()?.started is some(started)
         and outages.down_until < started
         and outages.paused_until + 2s < started + @timing.usual * 2 + @timing.grace)
     else => true
   }
 
   is_blame_fair
-    and @run == earlier?.run
+    and (if earlier is some(was) { @tries == was.tries } else { @tries.is_empty() })
     and @earlier_downtimes == (earlier?.earlier_downtimes else outages.downtime_count)
 }
 
@@ -250,25 +258,28 @@ pub fn Occurrence.is_past_deadline(self, now: Moment) -> Bool {
 // Returns false if this occurrence can't take the run.
 pub fn Occurrence.start(edit self, id: RunId, now: Moment, downtime_count: Int) -> Bool {
   claim result == (old @stage is :waiting | :overdue | :unsure and @due - 10s <= now < @closes)
-  claim if result { @stage is :running and @run == Run { id, started: now } }
+  claim if result {
+    @stage is :running and @tries == old @tries + [Run { id, started: now }]
+  }
+
   claim if result { @earlier_downtimes == downtime_count }
   claim if result { @was_unsure == (old @stage is :unsure) }
   claim if not result { self == old self }
 
   if not @is_vacant() or not (opening_time(@due) <= now < @closes) { return false }
   @was_unsure = @stage is :unsure
-  @run = Run { id, started: now }
+  @tries.push(Run { id, started: now })
   @stage = :running
   @earlier_downtimes = downtime_count
   true
 }
 
-// Records the finish of the run that started here. If that comes too late, the verdict stands.
-pub fn Occurrence.finish(edit self, now: Moment, rival: Moment?) {
-  require @run is some(run) and run.started is not none and run.finished is none
+// Records the finish of a try that started here. If that comes too late, the verdict stands.
+pub fn Occurrence.finish(edit self, position: Size, now: Moment, rival: Moment?) {
+  require @tries.get(position) is some(run) and run.started is not none and run.finished is none
 
-  claim @run?.finished == now and @run?.started == old @run?.started
-  claim if old @stage is :running and @run?.started is some(started) {
+  claim @tries == (old @tries).with_item_at(position, Run { ..old @tries[position], finished: now })
+  claim if old @stage is :running and @tries[position].started is some(started) {
     if rival is not none {
       @stage is :judged(:overlapping)
     } else if old @was_unsure {
@@ -281,7 +292,7 @@ pub fn Occurrence.finish(edit self, now: Moment, rival: Moment?) {
   }
 
   was_late = @start_time() > @due + @timing.grace
-  if edit @run is some(run) { run.finished = now }
+  @tries[position].finished = now
   if @stage is not :running { return }
   verdict: Verdict = if rival is not none {
     :overlapping
@@ -298,7 +309,7 @@ pub fn Occurrence.finish(edit self, now: Moment, rival: Moment?) {
 
 // Returns whether a run that finished now, and whose start wasn't heard, could be this one's.
 pub fn Occurrence.can_take_lone_finish(self, now: Moment) -> Bool {
-  claim result == (@run is none and @stage is not :judged(_) and @due - 10s <= now)
+  claim result == (@tries.is_empty() and @stage is not :judged(_) and @due - 10s <= now)
 
   @is_vacant() and opening_time(@due) <= now
 }
@@ -309,7 +320,8 @@ pub fn Occurrence.finish_alone(edit self, id: RunId, now: Moment, rival: Moment?
   require @can_take_lone_finish(now)
 
   // **A finish without a start proves that the job ran.**
-  claim @stage is :judged(:ran | :late | :overlapping) and @run == Run { id, finished: now }
+  claim @stage is :judged(:ran | :late | :overlapping)
+  claim @tries == old @tries + [Run { id, finished: now }]
   claim (@stage is :judged(:overlapping)) == (rival is some(heard) and heard >= @closes)
   claim if @stage is not :judged(:overlapping) {
     (@stage is :judged(:late)) == (now - (@timing.usual * 2 + @timing.grace) > @due + @timing.grace)
@@ -324,6 +336,6 @@ pub fn Occurrence.finish_alone(edit self, id: RunId, now: Moment, rival: Moment?
     :ran
   }
 
-  @run = Run { id, finished: now }
+  @tries.push(Run { id, finished: now })
   @stage = :judged(verdict)
 }

@@ -56,7 +56,7 @@ fn started(now: Duration) -> Occurrence {
 fn after_run(start: Duration, finish: Duration, rival: Moment? = none) -> Stage {
   var occurrence = started(start)
   _ = occurrence.stage_at(finish)
-  occurrence.finish(at(finish), rival)
+  occurrence.finish(0, at(finish), rival)
   occurrence.stage
 }
 

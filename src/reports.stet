@@ -66,7 +66,7 @@ fn history(state: State, name: JobName, count: PageSize, before: Moment?) -> Lis
 
 fn history_line(occurrence: Occurrence) -> Text {
   line = "{show_time(occurrence.due)} {occurrence.stage.label()}"
-  if occurrence.run is some(run) { "{line} {show_run(run)}" } else { line }
+  if occurrence.tries.last() is some(run) { "{line} {show_run(run)}" } else { line }
 }
 
 fn extras(state: State, name: JobName, count: PageSize) -> List<Text> {

@@ -46,8 +46,8 @@ pub OccurrenceIndexes is store.Indexes<OccurrenceKey, Occurrence> {
     if occurrence.is_vacant() { @vacant.add((key.0, occurrence.expected_finish())) }
     if occurrence.is_trouble() { @trouble.add(key) }
 
-    // The store refuses any change that would let one run satisfy two occurrences.
-    if occurrence.run is some(run) { @run.add_unique((key.0, run.id)) }
+    // The store refuses any change that would make one run a try of two occurrences.
+    for run in occurrence.tries { @run.add_unique((key.0, run.id)) }
   }
 }
 
@@ -91,7 +91,10 @@ pub State is saved_state.Stored {
 
     runs_stay = after.occurrences.all_changes(
       before.occurrences,
-      (_, earlier, later) => earlier?.run is none or later?.run?.id == earlier?.run?.id,
+      (_, earlier, later) => match earlier {
+        none => true
+        some(was) => later is some(now) and now.has_tries_of(was)
+      },
     )
     tx.guard_rule("a run never leaves its occurrence", runs_stay)
 

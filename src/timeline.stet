@@ -287,7 +287,7 @@ spec fn has_closed_latest(state: State, earlier: State, name: JobName) -> Bool {
         and state.occurrences.row(key) is some(closed)
         and closed.keeps_history(was)
         and closed.stage == was.stage
-        and closed.run == was.run
+        and closed.tries == was.tries
         and closed.earlier_downtimes == was.earlier_downtimes
         and earlier.jobs.row(name)?.next_due is some(due)
         and due - 10s <= closed.closes < was.closes
