@@ -15,11 +15,12 @@ takes 30:
     exec 3<> /dev/tcp/127.0.0.1/7000
     echo 'REGISTER backup 10m 30m Europe/Berlin 30 2 * * *' >&3; head -1 <&3
 
-Have the job ping around its work, with an id that it has never used before:
+Have the job ping around its work, with an id that it has never used before, and send its exit code:
 
     run=$(date +%s)-$$
     echo "START backup $run" > /dev/udp/127.0.0.1/7001
-    sleep 1 && echo "FINISH backup $run" > /dev/udp/127.0.0.1/7001
+    sleep 1 && code=0 || code=$?  # the job's work, which may fail even under set -e
+    echo "FINISH backup $run $code" > /dev/udp/127.0.0.1/7001
 
 And ask how things stand. Unless it's about 02:30, that run is an extra one:
 
@@ -35,10 +36,11 @@ when the next one opens. A job's *longest run* is twice its usual length plus it
 
 | Verdict | Meaning |
 |-|-|
-| `on_time` | It started by the end of its grace period, and finished. |
-| `late` | It started after that, but before the occurrence closed, and finished. The collector was up throughout the grace period. |
-| `overlapping` | It finished, and another run of the job started or finished while it was going. This outranks `on_time`, `late` and `ran`. |
-| `ran` | It finished, but we can't know if it started in time. Its start wasn't heard, or only after a grace period in which the collector was down. |
+| `on_time` | It started by the end of its grace period, and succeeded. |
+| `late` | It started after that, but before the occurrence closed, and succeeded. The collector was up throughout the grace period. |
+| `overlapping` | It succeeded, and another run of the job started or finished while it was going. This outranks `on_time`, `late` and `ran`. |
+| `ran` | It succeeded, but we can't know if it started in time. Its start wasn't heard, or only after a grace period in which the collector was down. |
+| `failed` | It reported a failure, whatever the overlap, lateness or downtime. |
 | `abandoned` | It started, and hadn't finished within the longest run, which counts from when its start was heard. |
 | `missed` | No run was heard by one longest run after the occurrence closed. |
 | `unobserved` | It would be missed, but the collector was down between its opening and the end of its grace period. Or it would be abandoned, but the collector was down during the longest run. |
@@ -51,10 +53,10 @@ collector was down for some of it). So a silent job is `overdue` at once, and on
 it's next due.
 
 **Alert on the field `trouble` in JOBS.** It names the job's newest occurrence, by due time, that
-reads `overdue`, `missed` or `abandoned`, as in `trouble=missed@2027-03-04T01:30:00Z`, or is `-` if
-there's none. Neither good runs nor registering the job again clear it, so alert when it names a
-time that you haven't dealt with. If an `overdue` occurrence gets a run, the field goes back to the
-trouble before it. JOBS leaves out a retired job, and so its trouble too.
+reads `overdue`, `missed`, `abandoned` or `failed`, as in `trouble=missed@2027-03-04T01:30:00Z`, or
+is `-` if there's none. Neither good runs nor registering the job again clear it, so alert when it
+names a time that you haven't dealt with. If an `overdue` occurrence gets a run, the field goes back
+to the trouble before it. JOBS leaves out a retired job, and so its trouble too.
 
 A start goes to the occurrence that's open, if that's `waiting`, `overdue` or `unsure`. A finish
 goes to the run with its id. If there's none, it goes to an occurrence that has no run or verdict
@@ -62,9 +64,11 @@ yet, choosing the one whose due time plus usual length is nearest. Any other run
 satisfies nothing.
 
 ## The protocol
-A ping is one datagram, `START job run` or `FINISH job run`. Once it's on disk, the answer is `OK`,
-`OK again` if it was nothing new, `ERR job` or `ERR full`. It's safe to send a ping again if no
-answer comes. Job names and run ids have 1 to 64 letters, digits and `-_.:`.
+A ping is one datagram, `START job run` or `FINISH job run [code]`. The exit code is from 0 to 255,
+in digits. No code, or 0, is a success, and any other is a failure. Once the ping is on disk, the
+answer is `OK`, `OK again` if it was nothing new, `ERR job`, `ERR code` or `ERR full`. It's safe to
+send a ping again if no answer comes, and a run's first finish stands. Job names and run ids have 1
+to 64 letters, digits and `-_.:`.
 
 A command is one line over TCP:
 
@@ -72,7 +76,8 @@ A command is one line over TCP:
 |-|-|
 | `REGISTER job grace usual zone schedule` | `OK next=TIME`. It adds the job or replaces its terms. The lengths are from `1s` to `366d`, the zone is an IANA name, and the schedule is cron's five fields or a word such as `@daily`. |
 | `RETIRE job` | `OK`. The job stops falling due, and keeps its history. |
-| `JOBS [after]` | Up to 1,000 jobs by name, each with when it's `next` due, its `latest` occurrence's stage, its last `verdict`, its newest `trouble` and its terms. |
+| `RETRIES job count wait` | `OK`. Each occurrence that opens afterwards may have `count` more tries after its first, from 0 (the default) to 10. The wait is a length. Registering the job again keeps both. |
+| `JOBS [after]` | Up to 1,000 jobs by name, each with when it's `next` due, its `latest` occurrence's stage, its last `verdict`, its newest `trouble` and its terms. Those include a field such as `retries=2/15m0s` while the count is above 0. |
 | `HISTORY job [count [before]]` | Its occurrences, newest first: 20, or up to 1,000. For more, pass the oldest time that you got. |
 | `EXTRAS job [count]` | Its latest extra runs. |
 
@@ -81,7 +86,7 @@ A listing begins with its number of lines, and the time that it's true of. Times
     OK 3 as_of=2027-03-04T09:00:00Z
     2027-03-04T01:30:00Z overdue
     2027-03-03T01:30:00Z ran run=b start=- finish=2027-03-03T02:01:12Z
-    2027-03-02T01:30:00Z on_time run=a start=2027-03-02T01:30:01Z finish=2027-03-02T01:58:40Z
+    2027-03-02T01:30:00Z on_time run=a start=2027-03-02T01:30:01Z finish=2027-03-02T01:58:40Z exit=0
 
 A refusal is `ERR` and a word from src/rejection.stet. After `ERR storage`, a write may or may not
 have happened, and it's safe to repeat.

@@ -2,8 +2,9 @@
 import ./jobs
 import ./matching { Ping, PingKind, Receipt }
 import ./names { JobName, RunId }
+import ./occurrence { ExitCode }
 import ./reports
-import ./schedule { Length, Schedule, Timing }
+import ./schedule { Length, Retries, RetryCount, Schedule, Timing }
 import ./state { State }
 import ./timeline { Event }
 
@@ -26,6 +27,10 @@ pub fn Bench.register(edit self, cron: Str, grace: Length, usual: Length, job: J
 }
 
 pub fn Bench.retire(edit self, job: JobName) { jobs.retire(edit @state, job, origin + @now) }
+
+pub fn Bench.set_retries(edit self, count: RetryCount, wait: Length, job: JobName = "job") {
+  jobs.set_retries(edit @state, job, Retries { count, wait }, origin + @now)
+}
 
 // The budget is tiny, so that tests also cover an event that takes several changes.
 fn Bench.tick(edit self, lost_events: Int = 0) {
@@ -70,8 +75,8 @@ pub fn Bench.start(edit self, at: Duration, run: RunId) {
   expect @ping(at, :start, run) == :recorded
 }
 
-pub fn Bench.finish(edit self, at: Duration, run: RunId) {
-  expect @ping(at, :finish, run) == :recorded
+pub fn Bench.finish(edit self, at: Duration, run: RunId, code: ExitCode? = none) {
+  expect @ping(at, :finish(code), run) == :recorded
 }
 
 // Returns the stage of each occurrence, and the runs that are its tries, oldest first.

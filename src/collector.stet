@@ -19,8 +19,12 @@ pub const max_queued = 200_000
 // The most rows that one change works on, so that nobody has to wait long for it.
 const rows_per_change = 200
 
-// An arrival without a ping is a heartbeat, which only shows that we were listening.
-data Arrival { event: Event, ping: Ping? = none, envelope: Received? = none }
+type Message =
+  | heartbeat  // It only shows that we were listening.
+  | ping(Ping)
+  | bad_ping(Rejection)
+
+data Arrival { event: Event, message: Message = :heartbeat, envelope: Received? = none }
 
 type Outcome = heartbeat | accepted(Receipt) | rejected(Rejection)
 
@@ -79,8 +83,13 @@ fn receive_all(socket: net.Socket) {
     event = Event { number: event.number + (if may_follow_drop { 2 } else { 1 }), at }
 
     // If the queue is full, this event's number is never recorded, which makes it downtime.
-    _ = queue.try_put(inbox, Arrival { event, ping: protocol.parse_ping(bytes), envelope })
+    _ = queue.try_put(inbox, Arrival { event, message: read_message(bytes), envelope })
   }
+}
+
+fn read_message(datagram: [u8]) -> Message {
+  parsed = protocol.parse_ping(datagram) catch reason { return :bad_ping(reason) }
+  if parsed is some(ping) { :ping(ping) } else { :heartbeat }
 }
 
 // Waits for a datagram, and returns when it reached this machine, which may be long ago if we were
@@ -168,7 +177,12 @@ fn record(edit state: State, arrivals: [Arrival]) -> List<Outcome> {
 fn record_ping(edit state: State, arrival: Arrival) -> Outcome {
   proved require state.recorded_until == arrival.event.at
 
-  ping = arrival.ping else return :heartbeat
+  ping = match arrival.message {
+    :heartbeat => return :heartbeat
+    :bad_ping(reason) => return :rejected(reason)
+    :ping(parsed) => parsed
+  }
+
   receipt = matching.record(edit state, ping, arrival.event.at) catch reason {
     return :rejected(reason)
   }

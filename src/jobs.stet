@@ -1,7 +1,7 @@
 // Changes to the list of jobs.
 import ./names { JobName }
 import ./rejection { Rejection }
-import ./schedule { Schedule, Timing }
+import ./schedule { Retries, Schedule, Timing }
 import ./state { Job, State }
 
 const max_jobs = 100_000
@@ -34,6 +34,15 @@ pub fn register(
     }
   }
 
+  // A job keeps its retries, and a new one has none.
+  claim if succeeds and state.jobs.row(name) is some(job) {
+    if old state.jobs.row(name) is some(was) {
+      job.retries == was.retries
+    } else {
+      job.retries.count == 0
+    }
+  }
+
   // **The answer is the first time to come at which a run is expected.**
   claim if succeeds and old state.is_valid() { state.is_next_time(name, now, result) }
 
@@ -63,7 +72,23 @@ pub fn retire(edit state: State, name: JobName, now: Moment) fails Rejection {
   state.update_job(name, job => { job.next_due = none })
 }
 
-// After downtime, a job's past occurrences have to be opened before its schedule can change.
+// Sets the retries of the occurrences that open from now on.
+pub fn set_retries(edit state: State, name: JobName, retries: Retries, now: Moment)
+    fails Rejection {
+  claim succeeds
+    == (old state.jobs.row(name) is some(job) and (if job.next_due is some(due) { due > now }))
+  claim if succeeds and old state.jobs.row(name) is some(job) {
+    state.jobs.row(name) == Job { ..job, retries }
+  }
+
+  claim if fails { identical(state, old state) }
+
+  if not state.jobs.has(name) { fail :job }
+  check_caught_up(state, name, now)
+  state.update_job(name, job => { job.retries = retries })
+}
+
+// After downtime, a job's past occurrences have to be opened before its terms can change.
 fn check_caught_up(state: State, name: JobName, now: Moment) {
   if state.jobs.get(name) is some(job) and job.next_due is some(due) and due <= now {
     fail Rejection.busy

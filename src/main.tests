@@ -585,3 +585,66 @@ test "the runs that an older version saved are kept, and can finish" {
     }
   })
 }
+
+const register_backup = "REGISTER backup 10m 30m UTC 30 2 * * *"
+
+// Registers a job at 01:00 that's due at 02:30, and skips to just before that occurrence opens.
+fn await_backup() {
+  move_clock(time_until(january_6, "01:00:00"))
+  expect send("team", register_backup) == "OK next=2027-01-06T02:30:00Z"
+  move_clock(time_until(january_6, "02:29:30"))
+}
+
+fn ping_at(time_of_day: Str, text: Str) {
+  wait_until(time_of_day, day: january_6)
+  expect ping(text) == "OK"
+}
+
+// Returns a listing's lines just as they're sent.
+fn listing(request: Str) -> Text { send("reader", request).lines()[1..].join("\n") }
+
+test "a run that reports a failure is failed, and its first code stands" {
+  set_time_limit(120s)
+  with_server(() => {
+    await_backup()
+    ping_at("02:30:01", "START backup a")
+    for code in ["256", "-1", "x"] { expect ping("FINISH backup a {code}") == "ERR code" }
+    expect job_line().contains(" latest=running ")
+
+    line = "2027-01-06T02:30:00Z failed run=a start=2027-01-06T02:30:01Z finish=2027-01-06T02:31:00Z exit=3"
+    ping_at("02:31:00", "FINISH backup a 3")
+    expect listing("HISTORY backup") == line
+    expect job_line().contains(" latest=failed verdict=failed trouble=failed@2027-01-06T02:30:00Z ")
+    expect ping("FINISH backup a 0") == "OK again"
+    expect listing("HISTORY backup") == line
+
+    ping_at("03:00:00", "FINISH backup b 0")
+    expect listing("EXTRAS backup") == "run=b start=- finish=2027-01-06T03:00:00Z exit=0"
+  })
+}
+
+test "retries are listed, and last through a restart or a new registration" {
+  with_server(() => {
+    await_backup()
+    expect send("team", "RETRIES backup 2 15m") == "OK"
+    for (request, reply) in [
+      ("RETRIES backup 11 1m", "ERR count"),
+      ("RETRIES backup -1 1m", "ERR count"),
+      ("RETRIES backup 1 0s", "ERR duration"),
+      ("RETRIES backup 1 367d", "ERR duration"),
+      ("RETRIES backup 1", "ERR args"),
+      ("RETRIES a/b 1 1m", "ERR name"),
+      ("RETRIES nobody 1 1m", "ERR job"),
+      (register_backup, "OK next=2027-01-06T02:30:00Z"),
+    ] {
+      expect send("team", request) == reply
+      expect job_line().contains(" usual=30m0s retries=2/15m0s zone=UTC ")
+    }
+
+    power_loss()
+    start([])
+    expect job_line().contains(" usual=30m0s retries=2/15m0s zone=UTC ")
+    expect send("team", "RETRIES backup 0 1s") == "OK"
+    expect job_line().contains(" usual=30m0s zone=UTC ")
+  })
+}

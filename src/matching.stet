@@ -1,13 +1,13 @@
 // Works out which occurrence a ping belongs to.
 import ./names { JobName, RunId }
-import ./occurrence { Occurrence, Run, early_allowance }
+import ./occurrence { ExitCode, Occurrence, Run, early_allowance, is_failure }
 import ./rejection { Rejection }
 import ./state { LastPing, OccurrenceKey, RunKey, State }
 
 // How many runs that match no occurrence a job may have before it's next due.
 const max_extra_runs = 1_000
 
-pub type PingKind = start | finish
+pub type PingKind = start | finish(ExitCode?)
 pub data Ping { kind: PingKind, job: JobName, run: RunId }
 
 pub type Receipt =
@@ -83,17 +83,21 @@ pub fn record(edit state: State, ping: Ping, now: Moment) -> Receipt fails Rejec
   job = state.job(ping.job)
   rival = if job.last_ping is some(last) and last.run != ping.run { some(last.at) } else { none }
 
+  // Only its first finish is news of a known run. A start that arrives after that was held up, so
+  // its time means nothing.
   if state.occurrences.find(it => it.run, (ping.job, ping.run)) is some((key, found)) {
     position =
       found.tries.find_where(run => run.id == ping.run) else panic("it was found by its run")
     if key.0 != ping.job { panic("it was found by its job") }
-    if not is_news(ping, found.tries[position]) { return :repeated }
+    :finish(code) = ping.kind else return :repeated
+    if found.tries[position].finished is not none { return :repeated }
     var occurrence = found
-    occurrence.finish(position, now, rival)
+    occurrence.finish(position, code, now, rival)
     state.save_occurrence(ping.job, occurrence)
   } else if state.extra_runs.get((ping.job, ping.run)) is some(run) {
-    if not is_news(ping, run) { return :repeated }
-    state.extra_runs.put((ping.job, ping.run), Run { ..run, finished: now })
+    :finish(code) = ping.kind else return :repeated
+    if run.finished is not none { return :repeated }
+    state.extra_runs.put((ping.job, ping.run), Run { ..run, finished: now, code })
   } else if match_new_run(state, ping, now, rival) is some(occurrence) {
     state.save_occurrence(ping.job, occurrence)
   } else {
@@ -104,9 +108,6 @@ pub fn record(edit state: State, ping: Ping, now: Moment) -> Receipt fails Rejec
   state.update_job(ping.job, it => { it.last_ping = LastPing { run: ping.run, at: now } })
   :recorded
 }
-
-// A start that arrives after its run's finish was held up, so its time means nothing.
-fn is_news(ping: Ping, known: Run) -> Bool { ping.kind is :finish and known.finished is none }
 
 // Returns the occurrence that takes this run, with the run in it.
 fn match_new_run(state: State, ping: Ping, now: Moment, rival: Moment?) -> Occurrence? {
@@ -134,9 +135,9 @@ fn match_new_run(state: State, ping: Ping, now: Moment, rival: Moment?) -> Occur
 
       if latest.start(ping.run, now, state.downtime_count) { latest } else { none }
     }
-    :finish => {
+    :finish(code) => {
       var chosen = try likeliest_owner(nearest_vacancies(state, ping.job, now), now)
-      chosen.finish_alone(ping.run, now, rival)
+      chosen.finish_alone(ping.run, code, now, rival)
       chosen
     }
   }
@@ -183,7 +184,7 @@ fn add_extra_run(edit state: State, ping: Ping, now: Moment) {
   state.update_job(ping.job, job => { job.recent_extra_runs += 1 })
   run = match ping.kind {
     :start => Run { id: ping.run, started: now }
-    :finish => Run { id: ping.run, finished: now }
+    :finish(code) => Run { id: ping.run, finished: now, code }
   }
 
   state.extra_runs.insert((ping.job, ping.run), run)
@@ -199,16 +200,22 @@ spec fn has_taken(taken: Occurrence, was: Occurrence, ping: Ping, now: Moment) -
       and taken.tries == was.tries + [Run { id: ping.run, started: now }]
       and taken.stage is :running
       and taken.was_unsure == (was.stage is :unsure)
-    :finish if taken.tries.size > was.tries.size => was.due - 10s <= now
-      and taken.tries == was.tries + [Run { id: ping.run, finished: now }]
-      and taken.stage is :judged(:ran | :late | :overlapping)
-    :finish => (any i in 0..was.tries.size {
+    :finish(code) if taken.tries.size > was.tries.size => was.due - 10s <= now
+      and taken.tries == was.tries + [Run { id: ping.run, finished: now, code }]
+      and (if is_failure(code) {
+        taken.stage is :judged(:failed)
+      } else {
+        taken.stage is :judged(:ran | :late | :overlapping)
+      })
+    :finish(code) => (any i in 0..was.tries.size {
       was.tries[i].id == ping.run
         and was.tries[i].finished is none
-        and taken.tries == was.tries.with_item_at(i, Run { ..was.tries[i], finished: now })
+        and taken.tries == was.tries.with_item_at(i, Run { ..was.tries[i], finished: now, code })
     })
       and (if was.stage is :running {
-        if was.was_unsure {
+        if is_failure(code) {
+          taken.stage is :judged(:failed)
+        } else if was.was_unsure {
           taken.stage is :judged(:ran | :overlapping)
         } else {
           taken.stage is :judged(:on_time | :late | :overlapping)
@@ -220,7 +227,7 @@ spec fn has_taken(taken: Occurrence, was: Occurrence, ping: Ping, now: Moment) -
 spec fn shows(run: Run?, ping: Ping, now: Moment) -> Bool {
   match ping.kind {
     :start => run?.started == now
-    :finish => run?.finished == now
+    :finish(code) => run?.finished == now and run?.code == code
   }
 }
 

@@ -105,7 +105,7 @@ test "repeated and reordered pings satisfy nothing more" {
   bench.finish(11m, "a")
   expect bench.ping(11m, :start, "a") == :repeated
   expect bench.ping(20m, :start, "a") == :repeated
-  expect bench.ping(22m, :finish, "a") == :repeated
+  expect bench.ping(22m, :finish(none), "a") == :repeated
   expect bench.stages() == "ran:a overdue"
 }
 
@@ -120,7 +120,7 @@ test "the finish of an extra run doesn't satisfy the next occurrence" {
   var bench = short_job()
   bench.start(9m, "by-hand")
   bench.finish(12m, "by-hand")
-  expect bench.ping(12m, :finish, "by-hand") == :repeated
+  expect bench.ping(12m, :finish(none), "by-hand") == :repeated
   expect bench.stages() == "overdue"
 }
 
@@ -145,4 +145,19 @@ test "a job's last verdict is its latest occurrence's, even if an earlier one is
   bench.listen_until(26m)
   expect bench.stages() == "missed on_time:a"
   expect bench.state.job("job").last_verdict?.verdict == :on_time
+}
+
+test "a failure outranks overlap, lateness and downtime" {
+  var bench = short_job()
+  if each(false, true) { bench.restart_at(12m) }
+  bench.start(13m, "a")
+  if each(false, true) { bench.start(14m, "b") }
+  bench.finish(15m, "a", code: each(1, 255))
+  expect bench.stages() == "failed:a"
+}
+
+test "a failure whose start was lost still fails its occurrence" {
+  var bench = short_job()
+  bench.finish(12m, "a", code: 1)
+  expect bench.stages() == "failed:a"
 }

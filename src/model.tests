@@ -27,6 +27,8 @@ type Step =
 
 data Heard { at: Int, kind: PingKind, run: Int }
 
+fn Heard.is_failure(self) -> Bool { @kind is :finish(some(1..=255)) }
+
 // An occurrence.
 data Slot { due: Int, closes: Int, terms: Terms, run: Int? = none }
 
@@ -69,8 +71,12 @@ fn Model.was_down(self, from: Int, to: Int) -> Bool {
     or @pauses.any(((began, ended)) => began <= to <= ended + 2)
 }
 
-fn Model.find(self, kind: PingKind, run: Int) -> Int? {
-  @heard.find_where(it => it.kind == kind and it.run == run)
+fn Model.start_of(self, run: Int) -> Int? {
+  @heard.find_where(it => it.kind is :start and it.run == run)
+}
+
+fn Model.finish_of(self, run: Int) -> Int? {
+  @heard.find_where(it => it.kind is :finish(_) and it.run == run)
 }
 
 fn Model.stage_without_run(self, slot: Slot) -> Text {
@@ -85,9 +91,10 @@ fn Model.stage_without_run(self, slot: Slot) -> Text {
 
 fn Model.stage_with_run(self, slot: Slot, run: Int) -> Text {
   latest_start = slot.due + slot.terms.grace
-  finish = @find(:finish, run)
-  start = @find(:start, run) else {
+  finish = @finish_of(run)
+  start = @start_of(run) else {
     last = finish else panic("a run has a ping")
+    if @heard[last].is_failure() { return "failed" }
     if @heard[..last].any(it => it.at >= slot.closes) { return "overlapping" }
     return if @heard[last].at - slot.longest() > latest_start { "late" } else { "ran" }
   }
@@ -95,6 +102,7 @@ fn Model.stage_with_run(self, slot: Slot, run: Int) -> Text {
   started = @heard[start].at
   limit = started + slot.longest()
   if finish is some(last) and @heard[last].at <= limit {
+    if @heard[last].is_failure() { return "failed" }
     if last > start + 1 { return "overlapping" }
     if started > slot.grace_end() and @was_down(slot.due - 10, slot.grace_end()) { return "ran" }
     return if started > latest_start { "late" } else { "on_time" }
@@ -115,7 +123,7 @@ fn Model.trouble(self) -> Text? {
   for _, slot in reverse @slots {
     stage = @stage(slot)
     (name, _) = stage.cut(':')
-    if name is "overdue" | "missed" | "abandoned" {
+    if name is "overdue" | "missed" | "abandoned" | "failed" {
       return "{name}@{origin + 1s * slot.due}".replace(".000", "")
     }
   }
@@ -130,7 +138,7 @@ fn Model.owner(self, kind: PingKind) -> Slot? {
       is_vacant = @stage(newest) is "waiting" | "overdue" | "unsure"
       if @now < newest.closes and is_vacant { newest } else { none }
     }
-    :finish => @slots.filter(it => @stage(it) is "waiting" | "overdue" | "unsure").min_by(it => {
+    :finish(_) => @slots.filter(it => @stage(it) is "waiting" | "overdue" | "unsure").min_by(it => {
       early_by = it.due + it.terms.usual - @now
       (early_by.abs(), early_by, if early_by > 0 { it.due } else { -it.due })
     })
@@ -139,8 +147,8 @@ fn Model.owner(self, kind: PingKind) -> Slot? {
 
 // Returns whether the ping was news.
 fn Model.hear(edit self, kind: PingKind, run: Int) -> Bool {
-  if @find(kind, run) is not none or @find(:finish, run) is not none { return false }
-  if @find(:start, run) is none and @owner(kind)?.due is some(due) {
+  if (kind is :start and @start_of(run) is not none) or @finish_of(run) is not none { return false }
+  if @start_of(run) is none and @owner(kind)?.due is some(due) {
     for edit slot in @slots {
       if slot.due == due { slot.run = run }
     }
@@ -217,7 +225,7 @@ test "a job that's changed around a due time agrees with the model" {
   (before, after) = each((slow, quick), (quick, slow))
   steps: List<Step> = [:listen(100), :listen(each(7, 8, 9, 17, 18, 19))]
     + each([Step.retire(0), :listen(1)], [Step.retire(0), :listen(100)], [])
-    + [:register(0, after), :ping(1, 0, :start, 0), :ping(62, 0, :finish, 1)]
+    + [:register(0, after), :ping(1, 0, :start, 0), :ping(62, 0, :finish(none), 1)]
   expect_agreement(before, quick, steps)
 }
 
@@ -265,7 +273,7 @@ test "wherever an outage falls, a punctual job that repeats its pings gets its r
   var bench = Bench("*/10 * * * *", grace: 1m, usual: 2m)
   (began, ended) = (9m + 1s * min(one_edge, other_edge), 9m + 1s * max(one_edge, other_edge))
   var has_restarted = false
-  for (sent, kind) in [(10m, PingKind.start), (12m, PingKind.finish)] {
+  for (sent, kind) in [(10m, PingKind.start), (12m, PingKind.finish(none))] {
     if began <= sent and not has_restarted {
       bench.listen_until(began)
       bench.restart_at(ended)
@@ -273,7 +281,7 @@ test "wherever an outage falls, a punctual job that repeats its pings gets its r
     }
 
     // It's heard at the end of the outage, if that's later.
-    if kind is :finish or not loses_start { expect bench.ping(sent, kind, "a") == :recorded }
+    if kind is :finish(_) or not loses_start { expect bench.ping(sent, kind, "a") == :recorded }
   }
 
   is_start_heard_in_time = not loses_start and (began > 10m or ended <= 11m)
@@ -289,7 +297,7 @@ test "no pause makes a job that keeps to its usual length missed or abandoned" (
   var bench = Bench("* * * * *", grace: 1s, usual: 1s)
   (began, ended) = (55s + 100ms * pause_start, 55s + 100ms * (pause_start + pause_length))
   var has_paused = false
-  for (sent, kind) in [(60s, PingKind.start), (61s, PingKind.finish)] {
+  for (sent, kind) in [(60s, PingKind.start), (61s, PingKind.finish(none))] {
     if began <= sent and not has_paused {
       bench.listen_until(began)
       bench.set_clock(ended)

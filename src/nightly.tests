@@ -115,3 +115,13 @@ test "an occurrence is missed one longest run after the first one of a new sched
   bench.listen_until(at("03:39:55", day: 7))
   expect bench.stages() == "missed overdue"
 }
+
+test "a code that comes after the verdict, or from an extra run, is only shown" {
+  var bench = registered_at(at("02:20:00"))
+  bench.start(at("02:30:01"), "a")
+  bench.start(at("03:41:00"), "b")
+  for run in ["a", "b"] { bench.finish(at("03:45:00"), run, code: 9) }
+  expect bench.history()
+    == "2027-01-06T02:30:00Z abandoned run=a start=2027-01-06T02:30:01Z finish=2027-01-06T03:45:00Z exit=9"
+  expect bench.extras() == "run=b start=2027-01-06T03:41:00Z finish=2027-01-06T03:45:00Z exit=9"
+}

@@ -18,13 +18,14 @@ pub const early_allowance = 10s
 pub const max_delay = 2s
 
 pub type Verdict =
-  | on_time      // It started in its grace period, and finished.
-  | late         // It started after its grace period, and finished.
-  | ran          // It finished, but we can't know whether it started on time or late.
-  | overlapping  // It finished, and another run of the job was heard while it was going.
+  | on_time      // It started in its grace period, and succeeded.
+  | late         // It started after its grace period, and succeeded.
+  | ran          // It succeeded, but we can't know whether it started on time or late.
+  | overlapping  // It succeeded, and another run of the job was heard while it was going.
   | abandoned    // It started, and hadn't finished by the end of its longest run.
   | missed       // No run was heard, though we were listening when it should have started.
   | unobserved   // We were down when the ping that would have decided it could have come.
+  | failed       // A try reported a failure, and none succeeded.
 
 pub type Stage =
   | waiting  // Nothing has been heard, and the grace period isn't over.
@@ -41,8 +42,25 @@ pub table Stage.label(self) -> Str {
   :judged(verdict) => verdict.name
 }
 
-// The times are when we heard its pings.
-pub data Run { id: RunId, started: Moment? = none, finished: Moment? = none }
+pub type ExitCode = Int where 0 <= it <= 255
+
+// The times are when we heard its pings. The code is the one that its finish sent, if any.
+pub data Run {
+  id: RunId,
+  started: Moment? = none,
+  finished: Moment? = none,
+  code: ExitCode? = none,
+}
+
+pub fn is_failure(code: ExitCode?) -> Bool {
+  claim result == not (code is none | some(0))
+
+  code is some(number) and number > 0
+}
+
+fn Run.has_succeeded(self) -> Bool { @finished is not none and not is_failure(@code) }
+
+fn Run.has_failed(self) -> Bool { @finished is not none and is_failure(@code) }
 
 // When the collector's latest downtime and its latest pause ended. A ping may be lost in downtime,
 // but a pause only holds it up, which matters if that takes it past a deadline.
@@ -62,20 +80,21 @@ pub type Occurrence {
   pub readonly earlier_downtimes: Int = 0,  // the count when it opened, or when its run started
   pub readonly was_unsure: Bool = false,    // when its run's start was heard
 }
-  // **Evidence.** A job that was heard isn't missed, and one that wasn't gets no credit.
+  // **Evidence.** A job that was heard isn't missed, and only a success earns credit.
   claim match @stage {
     :waiting | :overdue | :unsure | :judged(:missed) => @tries.is_empty()
     :running => @tries.size == 1 and @tries[0].started is not none and @tries[0].finished is none
     :judged(:abandoned) => @tries.size == 1 and @tries[0].started is not none
     :judged(:on_time) =>
-      @tries.size == 1 and @tries[0].started is not none and @tries[0].finished is not none
-    :judged(:late | :ran | :overlapping) => @tries.size == 1 and @tries[0].finished is not none
+      @tries.size == 1 and @tries[0].started is not none and @tries[0].has_succeeded()
+    :judged(:late | :ran | :overlapping) => @tries.size == 1 and @tries[0].has_succeeded()
+    :judged(:failed) => @tries.any(run => run.has_failed())
     :judged(:unobserved) => @tries.all(run => run.started is not none)
   }
 
   // **A start that downtime may have held up is neither on time nor late.**
   claim if @was_unsure {
-    @stage is :running | :judged(:ran | :overlapping | :abandoned | :unobserved)
+    @stage is :running | :judged(:ran | :overlapping | :abandoned | :unobserved | :failed)
   }
 
   // **One verdict.** It keeps that, and each of its tries.
@@ -131,7 +150,9 @@ pub spec fn Occurrence.continues(self, earlier: Occurrence) -> Bool {
 pub fn Occurrence.is_vacant(self) -> Bool { @stage is :waiting | :overdue | :unsure }
 
 // Returns whether its job's team should be told about it.
-pub fn Occurrence.is_trouble(self) -> Bool { @stage is :overdue | :judged(:missed | :abandoned) }
+pub fn Occurrence.is_trouble(self) -> Bool {
+  @stage is :overdue | :judged(:missed | :abandoned | :failed)
+}
 
 pub fn Occurrence.close_by(edit self, moment: Moment) { @closes = min(@closes, moment) }
 
@@ -275,12 +296,15 @@ pub fn Occurrence.start(edit self, id: RunId, now: Moment, downtime_count: Int) 
 }
 
 // Records the finish of a try that started here. If that comes too late, the verdict stands.
-pub fn Occurrence.finish(edit self, position: Size, now: Moment, rival: Moment?) {
+pub fn Occurrence.finish(edit self, position: Size, code: ExitCode?, now: Moment, rival: Moment?) {
   require @tries.get(position) is some(run) and run.started is not none and run.finished is none
 
-  claim @tries == (old @tries).with_item_at(position, Run { ..old @tries[position], finished: now })
+  claim @tries
+    == (old @tries).with_item_at(position, Run { ..old @tries[position], finished: now, code })
   claim if old @stage is :running and @tries[position].started is some(started) {
-    if rival is not none {
+    if is_failure(code) {
+      @stage is :judged(:failed)
+    } else if rival is not none {
       @stage is :judged(:overlapping)
     } else if old @was_unsure {
       @stage is :judged(:ran)
@@ -293,8 +317,11 @@ pub fn Occurrence.finish(edit self, position: Size, now: Moment, rival: Moment?)
 
   was_late = @start_time() > @due + @timing.grace
   @tries[position].finished = now
+  @tries[position].code = code
   if @stage is not :running { return }
-  verdict: Verdict = if rival is not none {
+  verdict: Verdict = if is_failure(code) {
+    :failed
+  } else if rival is not none {
     :overlapping
   } else if @was_unsure {
     :ran
@@ -316,19 +343,29 @@ pub fn Occurrence.can_take_lone_finish(self, now: Moment) -> Bool {
 
 // We don't know when this run began, so it's only called late or overlapping if that's so for every
 // start that could belong here.
-pub fn Occurrence.finish_alone(edit self, id: RunId, now: Moment, rival: Moment?) {
+pub fn Occurrence.finish_alone(edit self, id: RunId, code: ExitCode?, now: Moment, rival: Moment?) {
   require @can_take_lone_finish(now)
 
   // **A finish without a start proves that the job ran.**
-  claim @stage is :judged(:ran | :late | :overlapping)
-  claim @tries == old @tries + [Run { id, finished: now }]
-  claim (@stage is :judged(:overlapping)) == (rival is some(heard) and heard >= @closes)
-  claim if @stage is not :judged(:overlapping) {
+  claim if is_failure(code) {
+    @stage is :judged(:failed)
+  } else {
+    @stage is :judged(:ran | :late | :overlapping)
+  }
+
+  claim @tries == old @tries + [Run { id, finished: now, code }]
+  claim if not is_failure(code) {
+    (@stage is :judged(:overlapping)) == (rival is some(heard) and heard >= @closes)
+  }
+
+  claim if not is_failure(code) and @stage is not :judged(:overlapping) {
     (@stage is :judged(:late)) == (now - (@timing.usual * 2 + @timing.grace) > @due + @timing.grace)
   }
 
   earliest_start = now - @timing.longest_run()
-  verdict: Verdict = if rival is some(heard) and heard >= @closes {
+  verdict: Verdict = if is_failure(code) {
+    :failed
+  } else if rival is some(heard) and heard >= @closes {
     :overlapping
   } else if earliest_start > @due + @timing.grace {
     :late
@@ -336,6 +373,6 @@ pub fn Occurrence.finish_alone(edit self, id: RunId, now: Moment, rival: Moment?
     :ran
   }
 
-  @tries.push(Run { id, finished: now })
+  @tries.push(Run { id, finished: now, code })
   @stage = :judged(verdict)
 }

@@ -56,7 +56,7 @@ fn started(now: Duration) -> Occurrence {
 fn after_run(start: Duration, finish: Duration, rival: Moment? = none) -> Stage {
   var occurrence = started(start)
   _ = occurrence.stage_at(finish)
-  occurrence.finish(0, at(finish), rival)
+  occurrence.finish(0, none, at(finish), rival)
   occurrence.stage
 }
 
@@ -93,7 +93,7 @@ test "a pause is only an excuse if it could have held a ping up past the deadlin
 fn after_lone_finish(finish: Duration, rival: Moment? = none) -> Stage {
   var occurrence = hourly()
   _ = occurrence.stage_at(finish)
-  occurrence.finish_alone("a", at(finish), rival)
+  occurrence.finish_alone("a", none, at(finish), rival)
   occurrence.stage
 }
 

@@ -17,7 +17,10 @@ type OccurrenceV1 {
     :judged(:on_time) => @run?.started is not none and @run?.finished is not none
     :judged(:late | :ran | :overlapping) => @run?.finished is not none
     :judged(:unobserved) => @run is none or @run?.started is not none
+    :judged(:failed) => false
   }
+
+  claim @run?.code is none
 
   claim if @was_unsure {
     @stage is :running | :judged(:ran | :overlapping | :abandoned | :unobserved)

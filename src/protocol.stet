@@ -1,27 +1,32 @@
 // Parses what clients send. README.md describes the protocol.
 import time
-import ./matching { Ping, PingKind }
+import ./matching { Ping }
 import ./names { JobName, RunId }
+import ./occurrence { ExitCode }
 import ./rejection { Rejection }
 import ./reports { PageSize, Query }
-import ./schedule { Length, Schedule, Timing }
+import ./schedule { Length, Retries, RetryCount, Schedule, Timing }
 
 const default_page_size = 20
 
 pub type Request =
   | register(name: JobName, schedule: Schedule, timing: Timing)
   | retire(name: JobName)
+  | retries(name: JobName, retries: Retries)
   | query(Query)
 
-pub fn parse_ping(datagram: [u8]) -> Ping? {
-  [verb, job, run] = (try datagram.utf8()).words().list()[..] else return none
-  kind: PingKind = match verb {
-    "START" => :start
-    "FINISH" => :finish
-    else => return none
+// Returns none if it isn't a ping, and fails if only its exit code is wrong.
+pub fn parse_ping(datagram: [u8]) -> Ping? fails Rejection {
+  words = datagram.words().list()
+  [verb, job_word, run_word, ..] = words[..] else return none
+  job = try JobName.of(try job_word.utf8())
+  run = try RunId.of(try run_word.utf8())
+  match (try verb.utf8(), words[3..]) {
+    ("START", []) => Ping { kind: :start, job, run }
+    ("FINISH", []) => Ping { kind: :finish(none), job, run }
+    ("FINISH", [code]) => Ping { kind: :finish(parse_code(code)), job, run }
+    else => none
   }
-
-  Ping { kind, job: try JobName.of(job), run: try RunId.of(run) }
 }
 
 pub fn parse_request(line: [u8]) -> Request fails Rejection {
@@ -34,6 +39,10 @@ pub fn parse_request(line: [u8]) -> Request fails Rejection {
       Timing { grace: parse_length(grace), usual: parse_length(usual) },
     )
     ["RETIRE", name] => :retire(parse_name(name))
+    ["RETRIES", name, count, wait] => :retries(parse_name(name), Retries {
+      count: parse_retry_count(count),
+      wait: parse_length(wait),
+    })
     ["JOBS"] => :query(:jobs(none))
     ["JOBS", after] => :query(:jobs(parse_name(after)))
     ["HISTORY", name] => :query(:history(parse_name(name), default_page_size, none))
@@ -42,7 +51,7 @@ pub fn parse_request(line: [u8]) -> Request fails Rejection {
       :query(:history(parse_name(name), parse_count(count), parse_time(before)))
     ["EXTRAS", name] => :query(:extras(parse_name(name), default_page_size))
     ["EXTRAS", name, count] => :query(:extras(parse_name(name), parse_count(count)))
-    ["REGISTER" | "RETIRE" | "JOBS" | "HISTORY" | "EXTRAS", ..] => fail :args
+    ["REGISTER" | "RETIRE" | "RETRIES" | "JOBS" | "HISTORY" | "EXTRAS", ..] => fail :args
     else => fail :command
   }
 }
@@ -57,6 +66,16 @@ fn parse_length(word: Str) -> Length {
 fn parse_count(word: Str) -> PageSize {
   number = word.parse_digits(10) else fail Rejection.count
   PageSize.of(number) else fail Rejection.count
+}
+
+fn parse_retry_count(word: Str) -> RetryCount {
+  number = word.parse_digits(10) else fail Rejection.count
+  RetryCount.of(number) else fail Rejection.count
+}
+
+fn parse_code(word: [u8]) -> ExitCode {
+  number = word.parse_digits(10) else fail Rejection.code
+  ExitCode.of(number) else fail Rejection.code
 }
 
 fn parse_time(word: Str) -> Moment { time.parse(word) else fail Rejection.time }

@@ -21,11 +21,25 @@ expect parse_request("HISTORY a 1001") fails :count
 expect parse_request("HISTORY a 5 yesterday") fails :time
 
 test "a ping reads back, with or without a line ending" (ping: Ping) {
-  text = "{ping.kind.name.upper_ascii()} {ping.job} {ping.run}{each("", "\n", "\r\n")}"
-  expect parse_ping(text) == ping
+  text = match ping.kind {
+    :start => "START {ping.job} {ping.run}"
+    :finish(none) => "FINISH {ping.job} {ping.run}"
+    :finish(some(code)) => "FINISH {ping.job} {ping.run} {code}"
+  }
+
+  expect parse_ping(text + each("", "\n", "\r\n")) == ping
 }
 
 expect parse_ping("START backup") is none
 expect parse_ping("START backup 1 2") is none
 expect parse_ping("START backup a=b") is none
 expect parse_ping("OK again\n") is none
+expect parse_ping("FINISH backup a 1 2") is none
+expect parse_ping("FINISH backup a=b x") is none
+expect parse_ping("FINISH backup a 007")?.kind == :finish(7)
+expect parse_ping(concat(["FINISH backup a ", [0xff]])) fails :code
+
+test "an exit code is from 0 to 255, in digits" {
+  word = each("256", "-1", "+1", "-0", "x", "1.0", "0x1", "18446744073709551616")
+  expect parse_ping("FINISH backup a {word}") fails :code
+}

@@ -39,7 +39,7 @@ fn jobs(state: State, after: JobName?) -> List<Text> {
 fn job_line(state: State, name: JobName, job: Job) -> Text {
   latest = state.latest_occurrence(name)
   next = state.opened_ahead(name, state.recorded_until) else job.next_due
-  fields: List<Text> = [
+  var fields: List<Text> = [
     name,
     "next={show_known(next)}",
     "latest={latest?.stage.label() else "-"}",
@@ -47,9 +47,12 @@ fn job_line(state: State, name: JobName, job: Job) -> Text {
     "trouble={state.latest_trouble(name).map(show_trouble) else "-"}",
     "grace={time.format_duration(job.timing.grace)}",
     "usual={time.format_duration(job.timing.usual)}",
-    "zone={job.schedule.zone_name}",
-    "schedule={job.schedule.cron}",
   ]
+  if job.retries.count > 0 {
+    fields.push("retries={job.retries.count}/{time.format_duration(job.retries.wait)}")
+  }
+
+  fields.append(["zone={job.schedule.zone_name}", "schedule={job.schedule.cron}"])
   fields.join(" ")
 }
 
@@ -76,7 +79,8 @@ fn extras(state: State, name: JobName, count: PageSize) -> List<Text> {
 }
 
 fn show_run(run: Run) -> Text {
-  "run={run.id} start={show_known(run.started)} finish={show_known(run.finished)}"
+  line = "run={run.id} start={show_known(run.started)} finish={show_known(run.finished)}"
+  if run.code is some(code) { "{line} exit={code}" } else { line }
 }
 
 fn show_known(moment: Moment?) -> Text { moment.map(show_time) else "-" }

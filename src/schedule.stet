@@ -1,4 +1,4 @@
-// When a job is due, and how long it may take to start and to finish.
+// When a job is due, how long it may take to start and to finish, and how often it may try again.
 import tzdata
 import zone
 import server/store
@@ -12,6 +12,13 @@ pub data Timing { grace: Length, usual: Length }
 
 // A run that hasn't finished after this long has been abandoned.
 pub fn Timing.longest_run(self) -> Duration { @usual * 2 + @grace }
+
+pub type RetryCount = Int where 0 <= it <= 10
+
+// An occurrence may have `count` more tries after its first, and waits this long for each.
+pub data Retries { count: RetryCount, wait: Length }
+
+pub const no_retries = Retries { count: 0, wait: 1s }
 
 // A cron schedule in a time zone. Only the zone's name is saved, since its rules can change.
 pub type Schedule { pub readonly cron: zone.Cron, pub readonly zone_name: Text }

@@ -4,7 +4,7 @@ import server/store
 import ./names { JobName, RunId }
 import ./occurrence { Occurrence, Outages, Run, Verdict }
 import ./rejection { Rejection }
-import ./schedule { Schedule, Timing }
+import ./schedule { Retries, Schedule, Timing, no_retries }
 
 pub data LastPing { run: RunId, at: Moment }
 
@@ -17,6 +17,7 @@ pub data Job {
   last_ping: LastPing? = none,        // not counting repeats
   last_verdict: LastVerdict? = none,  // of the latest occurrence that has one
   recent_extra_runs: Size = 0,        // since its latest occurrence opened
+  retries: Retries = no_retries,
 }
 
 pub data JobIndexes { next_due: store.Index<Moment>, active: store.Index<JobName> }
@@ -163,6 +164,7 @@ pub spec fn State.has_same_plans(self, earlier: State) -> Bool {
         and now.next_due == was.next_due
         and now.schedule == was.schedule
         and now.timing == was.timing
+        and now.retries == was.retries
     }
   }
 }

@@ -50,6 +50,13 @@ fn respond(line: [u8]) -> Text {
       database.change(rules.no_caller(), (state, tx) => jobs.retire(edit state, name, tx.now))
       "OK"
     }
+    :retries(name, retries) => {
+      database.change(
+        rules.no_caller(),
+        (state, tx) => jobs.set_retries(edit state, name, retries, tx.now),
+      )
+      "OK"
+    }
     :query(query) => store.read_state(database.state(), state => reports.answer(state, query))
   }
 }
