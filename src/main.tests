@@ -648,3 +648,35 @@ test "retries are listed, and last through a restart or a new registration" {
     expect job_line().contains(" usual=30m0s zone=UTC ")
   })
 }
+
+test "retries don't apply to an occurrence that has already opened" {
+  with_server(() => {
+    await_backup()
+    wait_until("02:29:55", day: january_6)
+    expect send("team", "RETRIES backup 2 15m") == "OK"
+    ping_at("02:30:01", "START backup a")
+    ping_at("02:31:00", "FINISH backup a 1")
+    expect job_line().contains(" latest=failed ")
+    expect job_line().contains(" usual=30m0s retries=2/15m0s zone=UTC ")
+  })
+}
+
+test "an occurrence stops waiting for a retry when it closes" {
+  with_server(() => {
+    move_clock(time_until(january_6, "14:19:15"))
+    wait_until("14:19:20", day: january_6)
+    expect send("team", "REGISTER sync 10s 5s UTC * * * * *") == "OK next=2027-01-06T14:20:00Z"
+    expect send("team", "RETRIES sync 3 5m") == "OK"
+    ping_at("14:20:04", "FINISH sync a 1")
+    for (time_of_day, stage) in [("14:20:45", "retrying"), ("14:20:55", "failed")] {
+      wait_until(time_of_day, day: january_6)
+      expect listing("HISTORY sync 1 2027-01-06T14:21:00Z")
+        == "2027-01-06T14:20:00Z {stage} run=a start=- finish=2027-01-06T14:20:04Z exit=1"
+    }
+
+    ping_at("14:21:00", "START sync b")
+    ping_at("14:21:03", "FINISH sync b 0")
+    expect job_line()
+      .contains(" latest=on_time verdict=on_time trouble=failed@2027-01-06T14:20:00Z ")
+  })
+}

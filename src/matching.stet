@@ -70,7 +70,7 @@ pub fn record(edit state: State, ping: Ping, now: Moment) -> Receipt fails Rejec
     if old state.jobs.row(ping.job) is some(job) { job.recent_extra_runs >= 1_000 }
   }
 
-  // **A new run's start is taken** by the job's newest occurrence, if that's open and needs it.
+  // **A new run's start is taken** by the job's newest occurrence, if that's open to another try.
   claim if old state.is_valid() and ping.kind is :start and not is_known(old state, ping) {
     every due: Moment {
       if awaits_start(old state, (ping.job, due), now) {
@@ -193,34 +193,22 @@ fn add_extra_run(edit state: State, ping: Ping, now: Moment) {
 // ## Terms for the claims
 
 // Whether `taken` is `was` with this ping in it. A start alone is never a verdict, and a finish
-// that comes before the verdict always counts as a run.
+// that comes before the verdict always counts.
 spec fn has_taken(taken: Occurrence, was: Occurrence, ping: Ping, now: Moment) -> Bool {
   match ping.kind {
-    :start => was.due - 10s <= now < was.closes
+    :start => was.is_open_to_try(now)
       and taken.tries == was.tries + [Run { id: ping.run, started: now }]
       and taken.stage is :running
-      and taken.was_unsure == (was.stage is :unsure)
+      and taken.was_unsure == (was.was_unsure or was.stage is :unsure)
     :finish(code) if taken.tries.size > was.tries.size => was.due - 10s <= now
       and taken.tries == was.tries + [Run { id: ping.run, finished: now, code }]
-      and (if is_failure(code) {
-        taken.stage is :judged(:failed)
-      } else {
-        taken.stage is :judged(:ran | :late | :overlapping)
-      })
-    :finish(code) => (any i in 0..was.tries.size {
+      and taken.has_counted_finish(was.tries.size, now)
+    :finish(code) => any i in 0..was.tries.size {
       was.tries[i].id == ping.run
         and was.tries[i].finished is none
         and taken.tries == was.tries.with_item_at(i, Run { ..was.tries[i], finished: now, code })
-    })
-      and (if was.stage is :running {
-        if is_failure(code) {
-          taken.stage is :judged(:failed)
-        } else if was.was_unsure {
-          taken.stage is :judged(:ran | :overlapping)
-        } else {
-          taken.stage is :judged(:on_time | :late | :overlapping)
-        }
-      })
+        and (was.stage is :judged(_) or taken.has_counted_finish(i, now))
+    }
   }
 }
 
@@ -246,11 +234,7 @@ spec fn has_finished(state: State, ping: Ping) -> Bool {
 }
 
 spec fn awaits_start(state: State, key: OccurrenceKey, now: Moment) -> Bool {
-  state.occurrences.row(key) is some(open)
-    and open.tries.is_empty()
-    and open.stage is not :judged(_)
-    and key.1 - 10s <= now < open.closes
-    and every later: Moment {
-      if key.1 < later <= now + 10s { state.occurrences.row((key.0, later)) is none }
-    }
+  state.occurrences.row(key) is some(open) and open.is_open_to_try(now) and every later: Moment {
+    if key.1 < later <= now + 10s { state.occurrences.row((key.0, later)) is none }
+  }
 }

@@ -125,3 +125,117 @@ test "a code that comes after the verdict, or from an extra run, is only shown" 
     == "2027-01-06T02:30:00Z abandoned run=a start=2027-01-06T02:30:01Z finish=2027-01-06T03:45:00Z exit=9"
   expect bench.extras() == "run=b start=2027-01-06T03:41:00Z finish=2027-01-06T03:45:00Z exit=9"
 }
+
+// It may try twice more, with a wait of 15 minutes, and its first try has just started.
+fn with_retries() -> Bench {
+  var bench = registered_at(at("01:00:00"))
+  bench.set_retries(2, 15m)
+  bench.start(at("02:30:01"), "a")
+  bench
+}
+
+fn Bench.stages_at(edit self, time_of_day: Str) -> Text {
+  @listen_until(at(time_of_day))
+  @stages()
+}
+
+test "a retry that succeeds makes its occurrence recovered" {
+  var bench = with_retries()
+  bench.finish(at("02:31:00"), "a", code: 1)
+  expect bench.listing(:jobs(none)).contains(" latest=retrying verdict=- trouble=- ")
+  if each(false, true) { bench.restart_briefly(at("02:40:00")) }
+  bench.start(at("02:45:00"), "b")
+  bench.finish(at("03:10:00"), "b", code: 0)
+  expect bench.history()
+    == "2027-01-06T02:30:00Z recovered run=b start=2027-01-06T02:45:00Z finish=2027-01-06T03:10:00Z exit=0 tries=2"
+  expect bench.extras() == "" and bench.trouble() == "-"
+
+  for run in ["a", "b"] {
+    expect bench.ping(at("02:30:01", day: 7), :start, run) == :repeated
+  }
+
+  expect bench.stages() == "recovered:a:b waiting"
+}
+
+test "a failure that isn't retried within the wait is failed, even after downtime" {
+  var bench = with_retries()
+  bench.finish(at("02:31:00"), "a", code: 1)
+  if each(false, true) {
+    bench.listen_until(at("02:35:00"))
+    bench.restart_at(at("02:50:00"))
+  } else {
+    expect bench.stages_at("02:45:55") == "retrying:a"
+    bench.listen_until(at("02:46:05"))
+  }
+
+  expect bench.stages() == "failed:a"
+  bench.start(at("02:51:00"), "b")
+  expect bench.extras() == "run=b start=2027-01-06T02:51:00Z finish=-"
+}
+
+fn on_last_try() -> Bench {
+  var bench = with_retries()
+  bench.finish(at("02:31:00"), "a", code: 1)
+  bench.start(at("02:32:00"), "b")
+  bench.finish(at("02:33:00"), "b", code: 1)
+  bench.start(at("02:47:00"), "c")
+  bench
+}
+
+test "the last try's failure gives the verdict at once" {
+  var bench = on_last_try()
+  bench.finish(at("02:48:00"), "c", code: 137)
+  expect bench.history()
+    == "2027-01-06T02:30:00Z failed run=c start=2027-01-06T02:47:00Z finish=2027-01-06T02:48:00Z exit=137 tries=3"
+  bench.start(at("02:49:00"), "d")
+  expect bench.extras() == "run=d start=2027-01-06T02:49:00Z finish=-"
+}
+
+test "if the last try never finishes, an earlier failure makes it failed" {
+  var bench = on_last_try()
+  expect bench.stages_at("03:56:55") == "running:a:b:c"
+  bench.listen_until(at("03:57:05"))
+  expect bench.history()
+    == "2027-01-06T02:30:00Z failed run=c start=2027-01-06T02:47:00Z finish=- tries=3"
+}
+
+test "a silent try is abandoned one wait after its longest run, unless there was downtime" {
+  restart = each("", "03:00:00", "03:45:00")
+  var bench = with_retries()
+  if restart == "03:00:00" { bench.restart_briefly(at(restart)) }
+  expect bench.stages_at("03:39:55") == "running:a"
+  expect bench.stages_at("03:40:05") == "retrying:a"
+  if restart == "03:45:00" { bench.restart_briefly(at(restart)) }
+  expect bench.stages_at("03:54:55") == "retrying:a"
+  expect bench.stages_at("03:55:05") == if restart == "" { "abandoned:a" } else { "unobserved:a" }
+}
+
+test "a try that outlasts its longest run still counts during the wait" {
+  var bench = with_retries()
+  bench.finish(at("03:50:00"), "a")
+  expect bench.history()
+    == "2027-01-06T02:30:00Z on_time run=a start=2027-01-06T02:30:01Z finish=2027-01-06T03:50:00Z"
+}
+
+test "a retry is taken while the first try may still be going" {
+  var bench = with_retries()
+  bench.start(at("02:35:00"), "b")
+  bench.finish(at("03:00:00"), "b", code: 0)
+  expect bench.history()
+    == "2027-01-06T02:30:00Z recovered run=b start=2027-01-06T02:35:00Z finish=2027-01-06T03:00:00Z exit=0 tries=2"
+
+  // An older try's success comes too late to be the one that's shown.
+  line = bench.history()
+  bench.finish(at("03:00:00"), "a", code: 0)
+  expect bench.history() == line
+}
+
+test "a first try that succeeds after a retry has started is overlapping" {
+  line = "2027-01-06T02:30:00Z overlapping run=a start=2027-01-06T02:30:01Z finish=2027-01-06T03:00:00Z exit=0 tries=2"
+  var bench = with_retries()
+  bench.start(at("02:35:00"), "b")
+  bench.finish(at("03:00:00"), "a", code: 0)
+  expect bench.history() == line
+  bench.finish(at("03:05:00"), "b", code: 1)
+  expect bench.history() == line
+}

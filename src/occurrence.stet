@@ -6,7 +6,7 @@
 //     |         a finish whose start was lost still counts       |
 import server/store
 import ./names { RunId }
-import ./schedule { Timing }
+import ./schedule { Retries, Timing, no_retries }
 
 part occurrence_v1
 
@@ -26,12 +26,14 @@ pub type Verdict =
   | missed       // No run was heard, though we were listening when it should have started.
   | unobserved   // We were down when the ping that would have decided it could have come.
   | failed       // A try reported a failure, and none succeeded.
+  | recovered    // It had several tries, and one succeeded.
 
 pub type Stage =
-  | waiting  // Nothing has been heard, and the grace period isn't over.
-  | overdue  // Nothing was heard in the grace period.
-  | unsure   // The same, but we were down for some of it.
-  | running  // It has started.
+  | waiting   // Nothing has been heard, and the grace period isn't over.
+  | overdue   // Nothing was heard in the grace period.
+  | unsure    // The same, but we were down for some of it.
+  | running   // A try has started, and is still within its longest run.
+  | retrying  // Each try so far has failed or run out of time, and another may come.
   | judged(Verdict)
 
 pub table Stage.label(self) -> Str {
@@ -39,6 +41,7 @@ pub table Stage.label(self) -> Str {
   :overdue         => "overdue"
   :unsure          => "unsure"
   :running         => "running"
+  :retrying        => "retrying"
   :judged(verdict) => verdict.name
 }
 
@@ -70,31 +73,45 @@ pub data Outages {
   downtime_count: Int,  // This shows that there has been another, even if the clock was set back.
 }
 
-// It keeps its own timing, so that changing the job doesn't change what was expected in the past.
+// It keeps its own terms, so that changing the job doesn't change what was expected in the past.
 pub type Occurrence {
   pub readonly due: Moment,
   pub readonly closes: Moment,  // From then on, a start belongs to the next occurrence.
   pub readonly timing: Timing,
   pub readonly stage: Stage = :waiting,
-  pub readonly tries: List<Run> = [],       // oldest first
-  pub readonly earlier_downtimes: Int = 0,  // the count when it opened, or when its run started
-  pub readonly was_unsure: Bool = false,    // when its run's start was heard
+  pub readonly retries: Retries = no_retries,
+  pub readonly tries: List<Run> = [],  // oldest first
+  pub readonly winner: Size? = none,  // the position of the try whose success gave the verdict
+  pub readonly earlier_downtimes: Int = 0,  // the count when it opened, or its first try started
+  pub readonly was_unsure: Bool = false,  // when its first try's start was heard
 }
-  // **Evidence.** A job that was heard isn't missed, and only a success earns credit.
+  // **It never has more tries than it was allowed.**
+  claim @tries.size <= 1 + @retries.count
+
+  // **Evidence.** A job that was heard isn't missed, and one that wasn't gets no credit.
+  claim every run in @tries { run.started is not none or run.finished is not none }
   claim match @stage {
     :waiting | :overdue | :unsure | :judged(:missed) => @tries.is_empty()
-    :running => @tries.size == 1 and @tries[0].started is not none and @tries[0].finished is none
-    :judged(:abandoned) => @tries.size == 1 and @tries[0].started is not none
-    :judged(:on_time) =>
-      @tries.size == 1 and @tries[0].started is not none and @tries[0].has_succeeded()
-    :judged(:late | :ran | :overlapping) => @tries.size == 1 and @tries[0].has_succeeded()
+    :running => @tries.any(run => run.finished is none)
+    :retrying => 1 <= @tries.size <= @retries.count
+    :judged(:on_time) => @tries.size == 1 and @tries[0].started is not none
+    :judged(:late | :ran) => @tries.size == 1
+    :judged(:overlapping) => @tries.size >= 1
+    :judged(:recovered) => @tries.size > 1
     :judged(:failed) => @tries.any(run => run.has_failed())
+    :judged(:abandoned) => @tries.size >= 1 and @tries.all(run => run.started is not none)
     :judged(:unobserved) => @tries.all(run => run.started is not none)
   }
 
+  // **A good verdict takes a success of its own,** and a success gives the verdict at once.
+  claim (@winner is not none)
+    == (@stage is :judged(:on_time | :late | :ran | :overlapping | :recovered))
+  claim if @winner is some(position) { position < @tries.size and @tries[position].has_succeeded() }
+  claim if @tries.any(run => run.has_succeeded()) { @stage is :judged(_) }
+
   // **A start that downtime may have held up is neither on time nor late.**
   claim if @was_unsure {
-    @stage is :running | :judged(:ran | :overlapping | :abandoned | :unobserved | :failed)
+    @stage is not :waiting | :overdue | :unsure | :judged(:missed | :on_time | :late)
   }
 
   // **One verdict.** It keeps that, and each of its tries.
@@ -111,23 +128,32 @@ pub fn Occurrence.new(
   next_due: Moment,
   timing: Timing,
   downtime_count: Int,
+  retries: Retries = no_retries,
 ) -> Occurrence {
-  Occurrence { due, closes: opening_time(next_due), timing, earlier_downtimes: downtime_count }
+  Occurrence {
+    due,
+    closes: opening_time(next_due),
+    timing,
+    retries,
+    earlier_downtimes: downtime_count,
+  }
 }
 
 pub fn Occurrence.verdict(self) -> Verdict? {
   if @stage is :judged(verdict) { verdict } else { none }
 }
 
-// Whether this is `earlier`, or a later stage of it: it has the same due time and timing, and any
+// Whether this is `earlier`, or a later stage of it: it has the same due time and terms, and any
 // verdict or tries. It may have been closed early.
 pub spec fn Occurrence.keeps_history(self, earlier: Occurrence) -> Bool {
   @due == earlier.due
     and @closes <= earlier.closes
     and @timing == earlier.timing
-    and (if earlier.stage is :judged(_) { @stage == earlier.stage })
+    and @retries == earlier.retries
+    and (if earlier.stage is :judged(_) { @stage == earlier.stage and @winner == earlier.winner })
     and @has_tries_of(earlier)
     and (if earlier.is_safe_from_late_start() { @is_safe_from_late_start() })
+    and (if earlier.has_counted_failure() { @has_counted_failure() })
 }
 
 // Returns whether each run that was a try of `earlier` is the same try here.
@@ -138,7 +164,14 @@ pub fn Occurrence.has_tries_of(self, earlier: Occurrence) -> Bool {
 
 // Whether no start can make it late. That's so for good, once it has been `:unsure`.
 spec fn Occurrence.is_safe_from_late_start(self) -> Bool {
-  @stage is :unsure or @was_unsure or (@stage is :judged(_) and @tries.first()?.started is none)
+  @stage is :unsure or @was_unsure or (not @is_vacant() and @tries.first()?.started is none)
+}
+
+// **A failure that comes before the verdict is never forgotten.** This holds for good from then on,
+// so the occurrence ends as `:failed`, unless another try succeeds.
+pub spec fn Occurrence.has_counted_failure(self) -> Bool {
+  @tries.any(run => run.has_failed())
+    and @stage is :running | :retrying | :judged(:failed | :recovered | :overlapping)
 }
 
 // The same, and it wasn't closed early.
@@ -148,6 +181,17 @@ pub spec fn Occurrence.continues(self, earlier: Occurrence) -> Bool {
 
 // Returns whether it still needs a run.
 pub fn Occurrence.is_vacant(self) -> Bool { @stage is :waiting | :overdue | :unsure }
+
+fn Occurrence.has_try_left(self) -> Bool { @tries.size <= @retries.count }
+
+fn Occurrence.can_take_start(self, now: Moment) -> Bool {
+  @verdict() is none and @has_try_left() and opening_time(@due) <= now < @closes
+}
+
+// Returns the try whose success gave the verdict, or else the newest.
+pub fn Occurrence.main_try(self) -> Run? {
+  if @winner is some(position) { @tries[position] } else { @tries.last() }
+}
 
 // Returns whether its job's team should be told about it.
 pub fn Occurrence.is_trouble(self) -> Bool {
@@ -160,8 +204,24 @@ pub fn Occurrence.expected_finish(self) -> Moment { @due + @timing.usual }
 
 fn Occurrence.grace_end(self) -> Moment { min(@due + @timing.grace, @closes) }
 
-fn Occurrence.start_time(self) -> Moment {
-  @tries.first()?.started else panic("a running job has started")
+fn Occurrence.first_start(self) -> Moment {
+  @tries.first()?.started else panic("a try that hasn't finished has started")
+}
+
+// Returns when a try finished, or else when it runs out of time.
+fn Occurrence.end_of(self, run: Run) -> Moment {
+  if run.finished is some(finished) { return finished }
+  (run.started else panic("a try that hasn't finished has started")) + @timing.longest_run()
+}
+
+fn Occurrence.running_until(self) -> Moment {
+  unfinished = @tries.filter(run => run.finished is none)
+  unfinished.map(run => @end_of(run)).max() else panic("a running job has an unfinished try")
+}
+
+fn Occurrence.retrying_until(self) -> Moment {
+  last_end = @tries.map(run => @end_of(run)).max() else panic("a retry follows a try")
+  min(last_end + @retries.wait, @closes)
 }
 
 // ## Deadlines
@@ -172,7 +232,8 @@ pub fn Occurrence.deadline(self) -> Moment? {
     :waiting => @grace_end()
     :overdue => @closes + @timing.longest_run()
     :unsure => @grace_end() + @timing.longest_run()
-    :running => @start_time() + @timing.longest_run()
+    :running => @running_until()
+    :retrying => @retrying_until()
     :judged(_) => none
   }
 }
@@ -209,15 +270,24 @@ pub fn Occurrence.pass_time(edit self, now: Moment, outages: Outages) {
     @stage is :waiting | :overdue | :judged(:missed)
   }
 
-  claim if old @stage is :running and old @tries.first()?.started is some(started) {
-    if now <= started + longest {
-      @stage is :running
+  // Each try gets its whole longest run, and each retry its whole wait, but no more.
+  claim (@stage is :running) == (old @stage is :running and @has_try_going(now))
+  claim if old @stage is :running | :retrying and @stage is not :running {
+    (@stage is :retrying) == @awaits_retry(now)
+  }
+
+  // **No outage excuses a failure.** A pause only excuses silence at the last deadline.
+  claim if old @stage is :running | :retrying and @stage is :judged(verdict) {
+    if @tries.any(run => run.has_failed()) {
+      verdict is :failed
     } else if stayed_up
+        and @tries[0].started is some(started)
         and outages.down_until < started
-        and outages.paused_until + 2s < started + longest {
-      @stage is :judged(:abandoned)
+        and ((old @stage is :running and @has_try_going(after_pause(outages)))
+          or @awaits_retry(after_pause(outages))) {
+      verdict is :abandoned
     } else {
-      @stage is :judged(:unobserved)
+      verdict is :unobserved
     }
   }
 
@@ -225,13 +295,18 @@ pub fn Occurrence.pass_time(edit self, now: Moment, outages: Outages) {
     @stage = if @is_excused(outages, opening_time(@due), @grace_end()) { :unsure } else { :overdue }
   }
 
-  if not @is_past_deadline(now) { return }
+  if @stage is :running and @has_try_left() and @running_until() < min(now, @closes) {
+    @stage = :retrying
+  }
+
+  deadline = @deadline() else return
+  if now <= deadline { return }
   match @stage {
     :overdue => @stage = :judged(:missed)
     :unsure => @stage = :judged(:unobserved)
-    :running => {
-      started = @start_time()
-      is_excused = @is_excused(outages, started, started + @timing.longest_run())
+    :running | :retrying if @tries.any(run => run.has_failed()) => @stage = :judged(:failed)
+    :running | :retrying => {
+      is_excused = @is_excused(outages, @first_start(), deadline)
       @stage = :judged(if is_excused { :unobserved } else { :abandoned })
     }
     :waiting | :judged(_) => {}
@@ -252,13 +327,35 @@ pub spec fn Occurrence.is_fair(self, earlier: Occurrence?, outages: Outages) -> 
       or (stayed_up
         and @tries.first()?.started is some(started)
         and outages.down_until < started
-        and outages.paused_until + 2s < started + @timing.usual * 2 + @timing.grace)
+        and (@has_try_going(after_pause(outages)) or @awaits_retry(after_pause(outages))))
     else => true
   }
 
   is_blame_fair
     and (if earlier is some(was) { @tries == was.tries } else { @tries.is_empty() })
     and @earlier_downtimes == (earlier?.earlier_downtimes else outages.downtime_count)
+}
+
+// The first moment at which a deadline isn't excused by the latest pause.
+spec fn after_pause(outages: Outages) -> Moment { outages.paused_until + 2s + 1us }
+
+// Whether an unfinished try is within its longest run at that moment.
+spec fn Occurrence.has_try_going(self, moment: Moment) -> Bool {
+  any run in @tries {
+    run.finished is none
+      and run.started is some(started)
+      and moment <= started + @timing.usual * 2 + @timing.grace
+  }
+}
+
+// Whether it has a try left, and that moment is neither after it closes, nor over one wait after
+// each try has finished or run out of time.
+spec fn Occurrence.awaits_retry(self, moment: Moment) -> Bool {
+  @tries.size <= @retries.count
+    and moment <= @closes
+    and (@has_try_going(moment - @retries.wait) or any run in @tries {
+      run.finished is some(finished) and moment <= finished + @retries.wait
+    })
 }
 
 // Returns whether a ping that was sent in this period may not have been heard by its end.
@@ -276,23 +373,37 @@ pub fn Occurrence.is_past_deadline(self, now: Moment) -> Bool {
 // Call `pass_time` before any of these. `rival` is when another run of the job was last heard, if
 // that was after anything that has been heard from this run.
 
-// Returns false if this occurrence can't take the run.
+// Returns false if this occurrence can't take the run as its next try.
 pub fn Occurrence.start(edit self, id: RunId, now: Moment, downtime_count: Int) -> Bool {
-  claim result == (old @stage is :waiting | :overdue | :unsure and @due - 10s <= now < @closes)
+  spec is_first = old @tries.is_empty()
+
+  claim result == (old self).is_open_to_try(now)
   claim if result {
     @stage is :running and @tries == old @tries + [Run { id, started: now }]
   }
 
-  claim if result { @earlier_downtimes == downtime_count }
-  claim if result { @was_unsure == (old @stage is :unsure) }
+  claim if result and is_first {
+    @earlier_downtimes == downtime_count and @was_unsure == (old @stage is :unsure)
+  } else {
+    @earlier_downtimes == old @earlier_downtimes and @was_unsure == old @was_unsure
+  }
+
   claim if not result { self == old self }
 
-  if not @is_vacant() or not (opening_time(@due) <= now < @closes) { return false }
-  @was_unsure = @stage is :unsure
+  if not @can_take_start(now) { return false }
+  if @tries.is_empty() {
+    @was_unsure = @stage is :unsure
+    @earlier_downtimes = downtime_count
+  }
+
   @tries.push(Run { id, started: now })
   @stage = :running
-  @earlier_downtimes = downtime_count
   true
+}
+
+// Whether it's open, with no verdict and a try left.
+pub spec fn Occurrence.is_open_to_try(self, now: Moment) -> Bool {
+  @due - 10s <= now < @closes and @stage is not :judged(_) and @tries.size < 1 + @retries.count
 }
 
 // Records the finish of a try that started here. If that comes too late, the verdict stands.
@@ -301,11 +412,14 @@ pub fn Occurrence.finish(edit self, position: Size, code: ExitCode?, now: Moment
 
   claim @tries
     == (old @tries).with_item_at(position, Run { ..old @tries[position], finished: now, code })
-  claim if old @stage is :running and @tries[position].started is some(started) {
-    if is_failure(code) {
-      @stage is :judged(:failed)
-    } else if rival is not none {
+  claim if old @stage is not :judged(_) { @has_counted_finish(position, now) }
+  claim if old @stage is not :judged(_)
+      and not is_failure(code)
+      and @tries[position].started is some(started) {
+    if rival is not none {
       @stage is :judged(:overlapping)
+    } else if @tries.size > 1 {
+      @stage is :judged(:recovered)
     } else if old @was_unsure {
       @stage is :judged(:ran)
     } else if started <= @due + @timing.grace {
@@ -315,23 +429,43 @@ pub fn Occurrence.finish(edit self, position: Size, code: ExitCode?, now: Moment
     }
   }
 
-  was_late = @start_time() > @due + @timing.grace
-  @tries[position].finished = now
-  @tries[position].code = code
-  if @stage is not :running { return }
-  verdict: Verdict = if is_failure(code) {
-    :failed
-  } else if rival is not none {
-    :overlapping
-  } else if @was_unsure {
-    :ran
-  } else if was_late {
-    :late
-  } else {
-    :on_time
+  var tries = @tries
+  tries[position] = Run { ..tries[position], finished: now, code }
+  if @verdict() is none and is_failure(code) {
+    @stage = @stage_after_failure(tries, now)
+  } else if @verdict() is none {
+    @stage = :judged(@verdict_on_success(rival))
+    @winner = position
   }
 
-  @stage = :judged(verdict)
+  @tries = tries
+}
+
+fn Occurrence.verdict_on_success(self, rival: Moment?) -> Verdict {
+  if rival is not none { return :overlapping }
+  if @tries.size > 1 { return :recovered }
+  if @was_unsure { return :ran }
+  if @first_start() > @due + @timing.grace { :late } else { :on_time }
+}
+
+// `tries` includes the one that has just failed.
+fn Occurrence.stage_after_failure(self, tries: [Run], now: Moment) -> Stage {
+  if tries.any(run => run.finished is none and now <= @end_of(run)) { return :running }
+  if tries.size <= @retries.count and now < @closes { :retrying } else { :judged(:failed) }
+}
+
+// Whether it stands as it should, now that this try has finished before the verdict. A success
+// gives the verdict, and so does a failure, unless another try is going or may come.
+pub spec fn Occurrence.has_counted_finish(self, position: Int, now: Moment) -> Bool {
+  if not is_failure(@tries.get(position)?.code) {
+    @winner is some(winner) and winner == position
+  } else if @has_try_going(now) {
+    @stage is :running
+  } else if @tries.size < 1 + @retries.count and now < @closes {
+    @stage is :retrying
+  } else {
+    @stage is :judged(:failed)
+  }
 }
 
 // Returns whether a run that finished now, and whose start wasn't heard, could be this one's.
@@ -347,32 +481,31 @@ pub fn Occurrence.finish_alone(edit self, id: RunId, code: ExitCode?, now: Momen
   require @can_take_lone_finish(now)
 
   // **A finish without a start proves that the job ran.**
-  claim if is_failure(code) {
-    @stage is :judged(:failed)
-  } else {
-    @stage is :judged(:ran | :late | :overlapping)
-  }
-
   claim @tries == old @tries + [Run { id, finished: now, code }]
+  claim @has_counted_finish(old @tries.size, now)
   claim if not is_failure(code) {
-    (@stage is :judged(:overlapping)) == (rival is some(heard) and heard >= @closes)
+    if rival is some(heard) and heard >= @closes {
+      @stage is :judged(:overlapping)
+    } else if now - (@timing.usual * 2 + @timing.grace) > @due + @timing.grace {
+      @stage is :judged(:late)
+    } else {
+      @stage is :judged(:ran)
+    }
   }
 
-  claim if not is_failure(code) and @stage is not :judged(:overlapping) {
-    (@stage is :judged(:late)) == (now - (@timing.usual * 2 + @timing.grace) > @due + @timing.grace)
-  }
-
-  earliest_start = now - @timing.longest_run()
-  verdict: Verdict = if is_failure(code) {
-    :failed
-  } else if rival is some(heard) and heard >= @closes {
-    :overlapping
-  } else if earliest_start > @due + @timing.grace {
-    :late
+  tries = @tries + [Run { id, finished: now, code }]
+  if is_failure(code) {
+    @stage = @stage_after_failure(tries, now)
   } else {
-    :ran
+    @stage = :judged(@verdict_on_lone_success(now, rival))
+    @winner = @tries.size
   }
 
-  @tries.push(Run { id, finished: now, code })
-  @stage = :judged(verdict)
+  @tries = tries
+}
+
+fn Occurrence.verdict_on_lone_success(self, now: Moment, rival: Moment?) -> Verdict {
+  if rival is some(heard) and heard >= @closes { return :overlapping }
+  earliest_start = now - @timing.longest_run()
+  if earliest_start > @due + @timing.grace { :late } else { :ran }
 }

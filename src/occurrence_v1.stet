@@ -17,7 +17,7 @@ type OccurrenceV1 {
     :judged(:on_time) => @run?.started is not none and @run?.finished is not none
     :judged(:late | :ran | :overlapping) => @run?.finished is not none
     :judged(:unobserved) => @run is none or @run?.started is not none
-    :judged(:failed) => false
+    :retrying | :judged(:failed | :recovered) => false
   }
 
   claim @run?.code is none
@@ -38,6 +38,7 @@ pub Occurrence is store.Row {
       timing: old.timing,
       stage: old.stage,
       tries: if old.run is some(run) { [run] } else { [] },
+      winner: if old.stage is :judged(:on_time | :late | :ran | :overlapping) { 0 } else { none },
       earlier_downtimes: old.earlier_downtimes,
       was_unsure: old.was_unsure,
     }

@@ -68,8 +68,10 @@ fn history(state: State, name: JobName, count: PageSize, before: Moment?) -> Lis
 }
 
 fn history_line(occurrence: Occurrence) -> Text {
-  line = "{show_time(occurrence.due)} {occurrence.stage.label()}"
-  if occurrence.tries.last() is some(run) { "{line} {show_run(run)}" } else { line }
+  var line = "{show_time(occurrence.due)} {occurrence.stage.label()}"
+  if occurrence.main_try() is some(run) { line.add(" {show_run(run)}") }
+  if occurrence.tries.size > 1 { line.add(" tries={occurrence.tries.size}") }
+  line
 }
 
 fn extras(state: State, name: JobName, count: PageSize) -> List<Text> {

@@ -134,7 +134,7 @@ fn open_next(edit state: State, name: JobName, now: Moment) {
 
   // A schedule only runs out in the year 9999. Its last occurrence then closes after its grace.
   next_due = job.next_due else (due + job.timing.grace + early_allowance)
-  opened = Occurrence(due, next_due, job.timing, state.downtime_count)
+  opened = Occurrence(due, next_due, job.timing, state.downtime_count, job.retries)
   state.jobs.put(name, job)
   save_as_of(edit state, name, opened, now)
 }
@@ -233,6 +233,7 @@ spec fn each_series_begins(state: State, earlier: State) -> Bool {
       some(was) => state.jobs.row(name) is some(job)
         and job.schedule == was.schedule
         and job.timing == was.timing
+        and job.retries == was.retries
         and (if job.next_due is some(next) { was.next_due is some(first) and first <= next })
         and is_opened_or_next(state, name, was.next_due)
     }
@@ -246,6 +247,7 @@ spec fn each_series_goes_on(state: State, earlier: State, now: Moment) -> Bool {
         and job.next_due is some(first)
         and first <= key.1 <= now + 10s
         and opened.timing == job.timing
+        and opened.retries == job.retries
         and is_followed_by(state, key, job.schedule.next_after(key.1))
     }
   }
@@ -304,9 +306,11 @@ spec fn has_opened_next(state: State, earlier: State, name: JobName) -> Bool {
     and state.jobs.row(name) is some(job)
     and job.schedule == was.schedule
     and job.timing == was.timing
+    and job.retries == was.retries
     and job.next_due == was.schedule.next_after(due)
     and state.occurrences.row((name, due)) is some(opened)
     and opened.timing == was.timing
+    and opened.retries == was.retries
     and (if job.next_due is some(next) { next > due and opened.closes == next - 10s })
     and state.occurrences.differs_only_at(earlier.occurrences, (name, due))
     and every other: JobName {
