@@ -126,21 +126,51 @@ fn match_new_run(state: State, ping: Ping, now: Moment, rival: Moment?) -> Occur
 
   match ping.kind {
     :start => {
-      opened = state.occurrences.all().under(ping.job).through((ping.job, now + early_allowance))
-      var (key, latest) = try opened.reversed().limit(1).to_list().pop()
-      prove key.0 == ping.job and key.1 <= now + 10s
-      prove every due: Moment {
-        if due <= now + 10s and state.occurrences.row((ping.job, due)) is not none { due <= key.1 }
-      }
-
+      var latest = try newest_opened(state, ping.job, now)
       if latest.start(ping.run, now, state.downtime_count) { latest } else { none }
     }
     :finish(code) => {
-      var chosen = try likeliest_owner(nearest_vacancies(state, ping.job, now), now)
+      var chosen = try likeliest_owner(candidates_for_finish(state, ping.job, now), now)
       chosen.finish_alone(ping.run, code, now, rival)
       chosen
     }
   }
+}
+
+// Returns the job's newest occurrence that had opened by `now`.
+fn newest_opened(state: State, name: JobName, now: Moment) -> Occurrence? {
+  claim if state.is_valid() and result is some(latest) {
+    state.occurrences.row((name, latest.due)) == latest and latest.due <= now + 10s
+  }
+
+  claim if state.is_valid() {
+    every due: Moment {
+      if due <= now + 10s and state.occurrences.row((name, due)) is not none {
+        result is some(latest) and due <= latest.due
+      }
+    }
+  }
+
+  opened = state.occurrences.all().under(name).through((name, now + early_allowance))
+  (key, latest) = try opened.reversed().limit(1).to_list().pop()
+  prove key.0 == name and key.1 <= now + 10s
+  prove every due: Moment {
+    if due <= now + 10s and state.occurrences.row((name, due)) is not none { due <= key.1 }
+  }
+
+  latest
+}
+
+// One that could take a retry isn't in the index of vacancies. It stops taking them when it closes,
+// with no change to its row, and would then hide the vacancies behind it.
+fn candidates_for_finish(state: State, name: JobName, now: Moment) -> List<Occurrence> {
+  claim if state.is_valid() {
+    every found in result { state.occurrences.row((name, found.due)) == found }
+  }
+
+  var candidates = nearest_vacancies(state, name, now)
+  if newest_opened(state, name, now) is some(latest) { candidates.push(latest) }
+  candidates
 }
 
 // Returns the vacant occurrences that were expected to finish just before and just after `now`.
@@ -158,10 +188,12 @@ fn nearest_vacancies(state: State, name: JobName, now: Moment) -> List<Occurrenc
 
 // Chooses the occurrence for a finish whose start wasn't heard.
 fn likeliest_owner(candidates: [Occurrence], now: Moment) -> Occurrence? {
-  // The finish isn't wasted if any of them could use it, and it never goes to one that has a run.
+  // The finish isn't wasted if any of them could use it, and it's only a retry of one that's open.
   claim (result is not none) == candidates.any(it => it.can_take_lone_finish(now))
   claim if result is some(chosen) {
-    candidates.has(chosen) and chosen.tries.is_empty() and chosen.due - 10s <= now
+    candidates.has(chosen)
+      and (chosen.tries.is_empty() or chosen.is_open_to_try(now))
+      and chosen.due - 10s <= now
   }
 
   // No other was expected to finish nearer to this time.
@@ -176,7 +208,7 @@ fn likeliest_owner(candidates: [Occurrence], now: Moment) -> Occurrence? {
 
   candidates
     .filter(it => it.can_take_lone_finish(now))
-    .min_by(it => (it.expected_finish() - now).abs())
+    .min_by(it => ((it.expected_finish() - now).abs(), it.expected_finish()))
 }
 
 // An extra run is remembered, so that its other ping can't satisfy a later occurrence.

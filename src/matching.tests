@@ -161,3 +161,22 @@ test "a failure whose start was lost still fails its occurrence" {
   bench.finish(12m, "a", code: 1)
   expect bench.stages() == "failed:a"
 }
+
+test "a lone finish goes to the nearer of a vacancy and a retry, or to the earlier in a tie" {
+  (finish, expected) = each((21m, "overlapping:b running:a"), (21m + 1s, "overdue recovered:a:b"))
+  var bench = Bench("*/10 * * * *", grace: 1m, usual: 6m)
+  bench.set_retries(1, 1m)
+  bench.start(20m, "a")
+  bench.finish(finish, "b")
+  expect bench.stages() == expected
+}
+
+test "an occurrence that has closed takes no retry, and hides no vacancy from a lone finish" {
+  var bench = long_job()
+  bench.set_retries(1, 1m)
+  bench.start(20m, "a")
+  bench.retire("job")
+  bench.finish(35m, "b")
+  bench.finish(35m, "c")
+  expect bench.stages() == "overlapping:b running:a"
+}

@@ -239,3 +239,10 @@ test "a first try that succeeds after a retry has started is overlapping" {
   bench.finish(at("03:05:00"), "b", code: 1)
   expect bench.history() == line
 }
+
+test "a retry counts even if its start is lost" {
+  var bench = with_retries()
+  bench.finish(at("03:00:00"), "b", code: 0)
+  expect bench.history()
+    == "2027-01-06T02:30:00Z recovered run=b start=- finish=2027-01-06T03:00:00Z exit=0 tries=2"
+}

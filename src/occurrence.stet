@@ -470,9 +470,11 @@ pub spec fn Occurrence.has_counted_finish(self, position: Int, now: Moment) -> B
 
 // Returns whether a run that finished now, and whose start wasn't heard, could be this one's.
 pub fn Occurrence.can_take_lone_finish(self, now: Moment) -> Bool {
-  claim result == (@tries.is_empty() and @stage is not :judged(_) and @due - 10s <= now)
+  claim result
+    == (@is_open_to_try(now)
+      or (@tries.is_empty() and @stage is not :judged(_) and @due - 10s <= now))
 
-  @is_vacant() and opening_time(@due) <= now
+  @can_take_start(now) or (@is_vacant() and opening_time(@due) <= now)
 }
 
 // We don't know when this run began, so it's only called late or overlapping if that's so for every
@@ -486,6 +488,8 @@ pub fn Occurrence.finish_alone(edit self, id: RunId, code: ExitCode?, now: Momen
   claim if not is_failure(code) {
     if rival is some(heard) and heard >= @closes {
       @stage is :judged(:overlapping)
+    } else if @tries.size > 1 {
+      @stage is :judged(:recovered)
     } else if now - (@timing.usual * 2 + @timing.grace) > @due + @timing.grace {
       @stage is :judged(:late)
     } else {
@@ -506,6 +510,7 @@ pub fn Occurrence.finish_alone(edit self, id: RunId, code: ExitCode?, now: Momen
 
 fn Occurrence.verdict_on_lone_success(self, now: Moment, rival: Moment?) -> Verdict {
   if rival is some(heard) and heard >= @closes { return :overlapping }
+  if not @tries.is_empty() { return :recovered }
   earliest_start = now - @timing.longest_run()
   if earliest_start > @due + @timing.grace { :late } else { :ran }
 }
