@@ -9,6 +9,7 @@ type Seconds = Int where 1 <= it <= 100
 type ShortSeconds = Int where 1 <= it <= 13
 type Minutes = Int where 1 <= it <= 3
 type RunNumber = Int where 0 <= it <= 7
+type RetryCount = Int where 0 <= it <= 3
 type JobNumber = Int where 0 <= it <= 1
 
 // One name begins with the other, and both jobs use the same run ids.
@@ -16,21 +17,26 @@ const job_names: List<JobName> = ["job", "job2"]
 
 data Terms { period: Minutes, grace: Seconds, usual: Seconds }
 
+data Retries { count: RetryCount = 0, wait: Seconds = 1 }
+
 type Step =
   | listen(Seconds)
   | restart(after: Seconds)
   | pause(ShortSeconds)
   | register(job: JobNumber, terms: Terms)
   | retire(job: JobNumber)
+  | retries(job: JobNumber, retries: Retries)
   | ping(after: Seconds, job: JobNumber, kind: PingKind, run: RunNumber)
   | ping_at_once(job: JobNumber, kind: PingKind, run: RunNumber)
 
 data Heard { at: Int, kind: PingKind, run: Int }
 
+fn Heard.is_success(self) -> Bool { @kind is :finish(none | some(0)) }
+
 fn Heard.is_failure(self) -> Bool { @kind is :finish(some(1..=255)) }
 
 // An occurrence.
-data Slot { due: Int, closes: Int, terms: Terms, run: Int? = none }
+data Slot { due: Int, closes: Int, terms: Terms, retries: Retries, runs: List<Int> = [] }
 
 fn Slot.longest(self) -> Int { 2 * @terms.usual + @terms.grace }
 
@@ -40,6 +46,7 @@ fn Slot.grace_end(self) -> Int { min(@due + @terms.grace, @closes) }
 data Model {
   name: JobName,
   terms: Terms? = none,  // or none if it's retired
+  retries: Retries = Retries {},
   registered: Int = 0,
   now: Int = 1,
   downtimes: List<(Int, Int)> = [],
@@ -56,12 +63,12 @@ fn Model.open_slots(edit self) {
     due = 60 * minute
     if minute % terms.period == 0 and due > @registered and not @slots.any(it => it.due == due) {
       for edit earlier in @slots {
-        if earlier.run is none {
+        if not @heard.any(it => earlier.runs.has(it.run) and it.is_success()) {
           earlier.closes = min(earlier.closes, max(due - 10, @registered))
         }
       }
 
-      @slots.push(Slot { due, closes: due + 60 * terms.period - 10, terms })
+      @slots.push(Slot { due, closes: due + 60 * terms.period - 10, terms, retries: @retries })
     }
   }
 }
@@ -89,32 +96,62 @@ fn Model.stage_without_run(self, slot: Slot) -> Text {
   if @now <= slot.closes + slot.longest() { "overdue" } else { "missed" }
 }
 
-fn Model.stage_with_run(self, slot: Slot, run: Int) -> Text {
+// Returns the verdict that's given by the success at `last` in `heard`.
+fn Model.success(self, slot: Slot, last: Int) -> Text {
   latest_start = slot.due + slot.terms.grace
-  finish = @finish_of(run)
-  start = @start_of(run) else {
-    last = finish else panic("a run has a ping")
-    if @heard[last].is_failure() { return "failed" }
+  start = @start_of(@heard[last].run) else {
     if @heard[..last].any(it => it.at >= slot.closes) { return "overlapping" }
+    if slot.runs.size > 1 { return "recovered" }
     return if @heard[last].at - slot.longest() > latest_start { "late" } else { "ran" }
   }
 
   started = @heard[start].at
-  limit = started + slot.longest()
-  if finish is some(last) and @heard[last].at <= limit {
-    if @heard[last].is_failure() { return "failed" }
-    if last > start + 1 { return "overlapping" }
-    if started > slot.grace_end() and @was_down(slot.due - 10, slot.grace_end()) { return "ran" }
-    return if started > latest_start { "late" } else { "on_time" }
+  if last > start + 1 { return "overlapping" }
+  if slot.runs.size > 1 { return "recovered" }
+  if started > slot.grace_end() and @was_down(slot.due - 10, slot.grace_end()) { return "ran" }
+  if started > latest_start { "late" } else { "on_time" }
+}
+
+// Returns what it reads after these pings of its tries, or none if it's time for a verdict.
+fn Slot.reading(self, pings: [Heard], now: Int) -> Text? {
+  var ends = Map<Int, Int>()
+  for ping in pings {
+    ends[ping.run] = if ping.kind is :start { ping.at + @longest() } else { ping.at }
   }
 
-  if @now <= limit { return "running" }
-  if @was_down(started, limit) { "unobserved" } else { "abandoned" }
+  for run, end in ends {
+    if now <= end and not pings.any(it => it.run == run and it.is_failure()) { return "running" }
+  }
+
+  last_end = ends.values().max() else panic("a try has a ping")
+  could_retry = ends.size <= @retries.count and last_end < @closes
+  if could_retry and now <= min(@closes, last_end + @retries.wait) { "retrying" } else { none }
+}
+
+fn Model.stage_without_success(self, slot: Slot, pings: [Heard], now: Int) -> Text {
+  if slot.reading(pings, now) is some(reading) { return reading }
+  if pings.any(it => it.is_failure()) { return "failed" }
+  var deadline = pings[pings.size - 1].at
+  while slot.reading(pings, deadline + 1) is not none { deadline += 1 }
+  if @was_down(pings[0].at, deadline) { "unobserved" } else { "abandoned" }
+}
+
+// Goes through the pings of its tries, as far as the verdict.
+fn Model.stage_with_runs(self, slot: Slot) -> Text {
+  var pings = List<Heard>()
+  for i, ping in @heard {
+    if not slot.runs.has(ping.run) { continue }
+    if not pings.is_empty() and slot.reading(pings, ping.at) is none { break }
+    if ping.is_success() { return @success(slot, i) }
+    pings.push(ping)
+  }
+
+  @stage_without_success(slot, pings, @now)
 }
 
 fn Model.stage(self, slot: Slot) -> Text {
-  run = slot.run else return @stage_without_run(slot)
-  "{@stage_with_run(slot, run)}:r{run}"
+  if slot.runs.is_empty() { return @stage_without_run(slot) }
+  @stage_with_runs(slot) + slot.runs.map(run => ":r{run}").join("")
 }
 
 // Returns none for a retired job, which JOBS leaves out.
@@ -131,14 +168,23 @@ fn Model.trouble(self) -> Text? {
   "-"
 }
 
+fn Model.is_vacant(self, slot: Slot) -> Bool { @stage(slot) is "waiting" | "overdue" | "unsure" }
+
+fn Model.takes_retry(self, slot: Slot) -> Bool {
+  stage = @stage(slot)
+  stage.cut(':').0 is "running" | "retrying"
+    and @now < slot.closes
+    and slot.runs.size <= slot.retries.count
+}
+
 fn Model.owner(self, kind: PingKind) -> Slot? {
   match kind {
     :start => {
       newest = try @slots.last()
-      is_vacant = @stage(newest) is "waiting" | "overdue" | "unsure"
-      if @now < newest.closes and is_vacant { newest } else { none }
+      takes_first = @now < newest.closes and @is_vacant(newest)
+      if takes_first or @takes_retry(newest) { newest } else { none }
     }
-    :finish(_) => @slots.filter(it => @stage(it) is "waiting" | "overdue" | "unsure").min_by(it => {
+    :finish(_) => @slots.filter(it => @is_vacant(it) or @takes_retry(it)).min_by(it => {
       early_by = it.due + it.terms.usual - @now
       (early_by.abs(), early_by, if early_by > 0 { it.due } else { -it.due })
     })
@@ -150,7 +196,7 @@ fn Model.hear(edit self, kind: PingKind, run: Int) -> Bool {
   if (kind is :start and @start_of(run) is not none) or @finish_of(run) is not none { return false }
   if @start_of(run) is none and @owner(kind)?.due is some(due) {
     for edit slot in @slots {
-      if slot.due == due { slot.run = run }
+      if slot.due == due { slot.runs.push(run) }
     }
   }
 
@@ -195,15 +241,19 @@ fn Pair.play(edit self, step: Step) {
       @bench.retire(job_names[job])
       @models[job].terms = none
     }
+    :retries(job, retries) => {
+      @bench.set_retries(retries.count, 1s * retries.wait, job_names[job])
+      @models[job].retries = retries
+    }
     :ping(after, job, kind, run) => @ping(after, job, kind, run)
     :ping_at_once(job, kind, run) => @ping(0, job, kind, run)
   }
 }
 
-fn expect_agreement(first: Terms, second: Terms, steps: [Step]) {
+fn expect_agreement(first: Terms, second: Terms, steps: [Step], quiet_steps: Size = 5) {
   var pair = Pair { models: job_names.map(name => Model { name }) }
   opening: List<Step> = [:restart(1), :register(0, first), :register(1, second)]
-  for step in opening + steps + List.filled(5, Step.listen(100)) {
+  for step in opening + steps + List.filled(quiet_steps, Step.listen(100)) {
     pair.play(step)
     for model in pair.models {
       expect pair.bench.state.occurrences.all().under(model.name).keys()
@@ -238,6 +288,59 @@ test "a job that's changed while an occurrence is open agrees with the model" (
 ) {
   change: List<Step> = [:listen(100), :listen(68), :listen(wait), :register(0, after)]
   expect_agreement(Terms { ..before, period: 3 }, before, change + steps)
+}
+
+type BusyStep =
+  | start(after: ShortSeconds, run: RunNumber)
+  | failure(after: ShortSeconds, run: RunNumber)
+  | success(after: ShortSeconds, run: RunNumber)
+  | pause(ShortSeconds)
+  | other(Step)
+
+fn BusyStep.step(self) -> Step {
+  match self {
+    :start(after, run) => :ping(after, 0, :start, run)
+    :failure(after, run) => :ping(after, 0, :finish(1), run)
+    :success(after, run) => :ping(after, 0, :finish(0), run)
+    :pause(seconds) => :pause(seconds)
+    :other(step) => step
+  }
+}
+
+// Nor do they often give one occurrence several tries.
+test "a job that's retried agrees with the model" (
+  period: Minutes,
+  grace: ShortSeconds,
+  usual: ShortSeconds,
+  retries: Retries,
+  steps: List<BusyStep>,
+) {
+  terms = Terms { period, grace, usual }
+  opening: List<Step> =
+    [:retries(0, retries), :listen(49)] + List.filled(period - 1, Step.listen(60))
+  expect_agreement(terms, terms, opening + steps.map(it => it.step()))
+}
+
+// The first try starts at 60, and runs out of time at 75. The occurrence closes at 110.
+test "whatever comes around a first try's deadlines agrees with the model" {
+  terms = Terms { period: 1, grace: 5, usual: 5 }
+  steps: List<Step> = [
+    :retries(0, Retries { count: 2, wait: each(10, 60) }),
+    :ping(59, 0, :start, 0),
+    :listen(each(1, 5, 9, 10, 15, 16, 19, 20, 25, 26, 35, 44, 45, 49, 50, 51)),
+    each(
+      Step.pause(3),
+      Step.restart(1),
+      Step.ping_at_once(0, :start, 1),
+      Step.ping_at_once(0, :finish(0), 0),
+      Step.ping_at_once(0, :finish(1), 0),
+      Step.ping_at_once(0, :finish(0), 1),
+      Step.ping_at_once(0, :finish(1), 1),
+    ),
+    :listen(10),
+    :listen(1),
+  ]
+  expect_agreement(terms, terms, steps, quiet_steps: 1)
 }
 
 // This doesn't use the model, so it doesn't share a mistake in README.md's rules.
