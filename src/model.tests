@@ -321,6 +321,22 @@ test "a job that's retried agrees with the model" (
   expect_agreement(terms, terms, opening + steps.map(it => it.step()))
 }
 
+test "a job that's changed while it may be retried agrees with the model" (
+  before: Terms,
+  after: Terms,
+  wait: Seconds,
+  first: PingKind,
+  steps: List<BusyStep>,
+) {
+  change: List<Step> = [
+    :retries(0, Retries { count: 2, wait }),
+    :listen(100),
+    :ping(79, 0, first, 0),
+    :register(0, after),
+  ]
+  expect_agreement(Terms { ..before, period: 3 }, before, change + steps.map(it => it.step()))
+}
+
 // The first try starts at 60, and runs out of time at 75. The occurrence closes at 110.
 test "whatever comes around a first try's deadlines agrees with the model" {
   terms = Terms { period: 1, grace: 5, usual: 5 }

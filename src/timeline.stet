@@ -114,7 +114,7 @@ fn close_latest(edit state: State, name: JobName) {
   due = state.jobs.get(name)?.next_due else panic("only a job that's due is in that index")
   closing = max(opening_time(due), state.recorded_until)
   var latest = state.latest_occurrence(name) else return
-  if not latest.is_vacant() or latest.closes <= closing { return }
+  if latest.verdict() is not none or latest.closes <= closing { return }
   latest.close_by(closing)
   state.save_occurrence(name, latest)
 }

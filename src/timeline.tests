@@ -97,3 +97,13 @@ test "the last occurrence before the year 10000 gets a verdict too" {
   bench.listen_until(last_night + 10m)
   expect bench.stages() == "missed"
 }
+
+test "an occurrence stops waiting for a retry when the first one of a new schedule opens" {
+  var bench = Bench("10 * * * *", grace: 1m, usual: 5m)
+  bench.set_retries(1, 1h)
+  bench.start(10m, "a")
+  bench.register("*/10 * * * *", grace: 5m, usual: 5m)
+  bench.finish(each(11m, 20m), "a", code: 1)
+  bench.listen_until(20m)
+  expect bench.stages() == "failed:a waiting"
+}
