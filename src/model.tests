@@ -73,9 +73,11 @@ fn Model.open_slots(edit self) {
   }
 }
 
-fn Model.was_down(self, from: Int, to: Int) -> Bool {
+// With `is_whole_second`, the deadline is the last moment of the second that begins at `to`.
+fn Model.was_down(self, from: Int, to: Int, is_whole_second: Bool = false) -> Bool {
+  rounded_up = if is_whole_second { to + 1 } else { to }
   @downtimes.any(((began, ended)) => began <= to and ended >= from)
-    or @pauses.any(((began, ended)) => began <= to <= ended + 2)
+    or @pauses.any(((began, ended)) => began <= to and rounded_up <= ended + 2)
 }
 
 fn Model.start_of(self, run: Int) -> Int? {
@@ -124,8 +126,8 @@ fn Slot.reading(self, pings: [Heard], now: Int) -> Text? {
   }
 
   last_end = ends.values().max() else panic("a try has a ping")
-  could_retry = ends.size <= @retries.count and last_end < @closes
-  if could_retry and now <= min(@closes, last_end + @retries.wait) { "retrying" } else { none }
+  could_retry = ends.size <= @retries.count and now < @closes
+  if could_retry and now <= last_end + @retries.wait { "retrying" } else { none }
 }
 
 fn Model.stage_without_success(self, slot: Slot, pings: [Heard], now: Int) -> Text {
@@ -133,7 +135,8 @@ fn Model.stage_without_success(self, slot: Slot, pings: [Heard], now: Int) -> Te
   if pings.any(it => it.is_failure()) { return "failed" }
   var deadline = pings[pings.size - 1].at
   while slot.reading(pings, deadline + 1) is not none { deadline += 1 }
-  if @was_down(pings[0].at, deadline) { "unobserved" } else { "abandoned" }
+  is_closing = Slot { ..slot, closes: slot.closes + 1 }.reading(pings, deadline + 1) is not none
+  if @was_down(pings[0].at, deadline, is_closing) { "unobserved" } else { "abandoned" }
 }
 
 // Goes through the pings of its tries, as far as the verdict.

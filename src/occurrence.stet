@@ -221,7 +221,8 @@ fn Occurrence.running_until(self) -> Moment {
 
 fn Occurrence.retrying_until(self) -> Moment {
   last_end = @tries.map(run => @end_of(run)).max() else panic("a retry follows a try")
-  min(last_end + @retries.wait, @closes)
+  last_open = @closes - 1us
+  min(last_end + @retries.wait, last_open)
 }
 
 // ## Deadlines
@@ -348,11 +349,11 @@ spec fn Occurrence.has_try_going(self, moment: Moment) -> Bool {
   }
 }
 
-// Whether it has a try left, and that moment is neither after it closes, nor over one wait after
+// Whether it has a try left, and that moment is before it closes, and at most one wait after
 // each try has finished or run out of time.
 spec fn Occurrence.awaits_retry(self, moment: Moment) -> Bool {
   @tries.size <= @retries.count
-    and moment <= @closes
+    and moment < @closes
     and (@has_try_going(moment - @retries.wait) or any run in @tries {
       run.finished is some(finished) and moment <= finished + @retries.wait
     })

@@ -107,3 +107,12 @@ test "an occurrence stops waiting for a retry when the first one of a new schedu
   bench.listen_until(20m)
   expect bench.stages() == "failed:a waiting"
 }
+
+test "an occurrence isn't retrying at the very moment that it closes" {
+  var bench = Bench("*/2 * * * *", grace: 22s, usual: 3s)
+  bench.set_retries(1, 1s)
+  bench.finish(170s, "a", code: 1)
+  bench.register("* * * * *", grace: 1s, usual: 1s)
+  bench.set_clock(170s)
+  expect bench.stages() == "failed:a waiting"
+}
