@@ -80,6 +80,7 @@ A command is one line over TCP:
 | `JOBS [after]` | Up to 1,000 jobs by name, each with when it's `next` due, its `latest` occurrence's stage, its last `verdict`, its newest `trouble` and its terms. Those include a field such as `retries=2/15m0s` while the count is above 0. |
 | `HISTORY job [count [before]]` | Its occurrences, newest first: 20, or up to 1,000. For more, pass the oldest time that you got. |
 | `EXTRAS job [count]` | Its latest extra runs. |
+| `TRIES job due` | That occurrence's tries, oldest first, or `ERR time` if the job has none that's due then. |
 
 A listing begins with its number of lines, and the time that it's true of. Times are in UTC.
 

@@ -579,6 +579,7 @@ test "the runs that an older version saved are kept, and can finish" {
       ("HISTORY unsure", "16:19:00 ran run=a start=16:19:02 finish=16:19:20"),
       ("HISTORY dead", "16:19:00 abandoned run=a start=16:19:02 finish=-"),
       ("HISTORY lone", "16:19:00 ran run=a start=- finish=16:19:02"),
+      ("TRIES dead 2027-01-06T16:19:00Z", "run=a start=16:19:02 finish=-"),
       ("EXTRAS lone", "run=b start=16:19:02 finish=-"),
     ] {
       expect list(request).join("\n").replace("{january_6}T", "") == line
@@ -678,5 +679,42 @@ test "an occurrence stops waiting for a retry when it closes" {
     ping_at("14:21:03", "FINISH sync b 0")
     expect job_line()
       .contains(" latest=on_time verdict=on_time trouble=failed@2027-01-06T14:20:00Z ")
+  })
+}
+
+test "an occurrence's tries are listed oldest first, and survive a power loss" {
+  request = "TRIES backup 2027-01-06T02:30:00Z"
+  with_server(() => {
+    expect send("reader", request) == "ERR job"
+    await_backup()
+    expect send("team", "RETRIES backup 2 15m") == "OK"
+    expect send("reader", request) == "ERR time"
+    wait_until("02:29:55", day: january_6)
+    expect list(request).is_empty()
+
+    ping_at("02:30:01", "START backup a")
+    ping_at("02:31:00", "FINISH backup a 1")
+    power_loss()
+    start([])
+    ping_at("02:31:10", "START backup b")
+    expect list(request) == [
+      "run=a start=2027-01-06T02:30:01 finish=2027-01-06T02:31:00 exit=1",
+      "run=b start=2027-01-06T02:31:10 finish=-",
+    ]
+    expect send("reader", "TRIES backup 2027-01-06T02:31:00Z") == "ERR time"
+  })
+}
+
+test "of several runs that start at once, only as many as are allowed are tries" {
+  with_server(() => {
+    register_minutely("sync")
+    expect send("team", "RETRIES sync 1 10s") == "OK"
+    move_clock(46s)
+    wait_until("09:00:51")
+    answers = simulate(only: [], () => tasks.map_index(3, i => ping("START sync r{i}", "host{i}")))
+    expect answers == ["OK", "OK", "OK"]
+    tries = list("TRIES sync 2027-03-01T09:01:00Z")
+    runs = (tries + list("EXTRAS sync")).map(line => Text(line.cut(' ').0))
+    expect tries.size == 2 and runs.sorted() == ["run=r0", "run=r1", "run=r2"]
   })
 }

@@ -35,6 +35,8 @@ fn Bench.listing(self, query: reports.Query) -> Text {
 
 fn Bench.history(self) -> Text { @listing(:history("job", 20, none)) }
 
+fn Bench.tries(self) -> Text { @listing(:tries("job", origin + at("02:30:00"))) }
+
 fn Bench.extras(self) -> Text { @listing(:extras("job", 20)) }
 
 test "a start that's sent again after an outage gets the occurrence" {
@@ -148,6 +150,9 @@ test "a retry that succeeds makes its occurrence recovered" {
   bench.finish(at("03:10:00"), "b", code: 0)
   expect bench.history()
     == "2027-01-06T02:30:00Z recovered run=b start=2027-01-06T02:45:00Z finish=2027-01-06T03:10:00Z exit=0 tries=2"
+  expect bench.tries()
+    == "run=a start=2027-01-06T02:30:01Z finish=2027-01-06T02:31:00Z exit=1\n"
+      + "run=b start=2027-01-06T02:45:00Z finish=2027-01-06T03:10:00Z exit=0"
   expect bench.extras() == "" and bench.trouble() == "-"
 
   for run in ["a", "b"] {
@@ -238,6 +243,8 @@ test "a first try that succeeds after a retry has started is overlapping" {
   expect bench.history() == line
   bench.finish(at("03:05:00"), "b", code: 1)
   expect bench.history() == line
+  expect bench.tries().lines()[1]
+    == "run=b start=2027-01-06T02:35:00Z finish=2027-01-06T03:05:00Z exit=1"
 }
 
 test "a retry counts even if its start is lost" {

@@ -51,7 +51,8 @@ pub fn parse_request(line: [u8]) -> Request fails Rejection {
       :query(:history(parse_name(name), parse_count(count), parse_time(before)))
     ["EXTRAS", name] => :query(:extras(parse_name(name), default_page_size))
     ["EXTRAS", name, count] => :query(:extras(parse_name(name), parse_count(count)))
-    ["REGISTER" | "RETIRE" | "RETRIES" | "JOBS" | "HISTORY" | "EXTRAS", ..] => fail :args
+    ["TRIES", name, due] => :query(:tries(parse_name(name), parse_time(due)))
+    ["REGISTER" | "RETIRE" | "RETRIES" | "JOBS" | "HISTORY" | "EXTRAS" | "TRIES", ..] => fail :args
     else => fail :command
   }
 }

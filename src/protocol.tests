@@ -19,6 +19,8 @@ expect parse_request("HISTORY") fails :args
 expect parse_request("HISTORY a 0") fails :count
 expect parse_request("HISTORY a 1001") fails :count
 expect parse_request("HISTORY a 5 yesterday") fails :time
+expect parse_request("TRIES a") fails :args
+expect parse_request("TRIES a today") fails :time
 
 test "a ping reads back, with or without a line ending" (ping: Ping) {
   text = match ping.kind {

@@ -13,12 +13,14 @@ pub type Query =
   | jobs(after: JobName?)
   | history(name: JobName, count: PageSize, before: Moment?)
   | extras(name: JobName, count: PageSize)
+  | tries(name: JobName, due: Moment)
 
 pub fn answer(state: State, query: Query) -> Text {
   lines = match query {
     :jobs(after) => jobs(state, after)
     :history(name, count, before) => history(state, name, count, before)
     :extras(name, count) => extras(state, name, count)
+    :tries(name, due) => tries(state, name, due)
   }
 
   // The time tells a reader when the collector has fallen behind, as it does if it can't save.
@@ -78,6 +80,12 @@ fn extras(state: State, name: JobName, count: PageSize) -> List<Text> {
   if not state.jobs.has(name) { fail Rejection.job }
   runs = state.extra_runs.all_by(it => it.first_heard).under(name)
   runs.reversed().limit(count).values().map(show_run)
+}
+
+fn tries(state: State, name: JobName, due: Moment) -> List<Text> {
+  if not state.jobs.has(name) { fail Rejection.job }
+  occurrence = state.occurrences.get((name, due)) else fail Rejection.time
+  occurrence.tries.map(show_run)
 }
 
 fn show_run(run: Run) -> Text {
