@@ -233,6 +233,7 @@ spec fn has_taken(taken: Occurrence, was: Occurrence, ping: Ping, now: Moment) -
       and taken.stage is :running
       and taken.was_unsure == (was.was_unsure or was.stage is :unsure)
     :finish(code) if taken.tries.size > was.tries.size => was.due - 10s <= now
+      and (was.is_vacant() or was.is_open_to_try(now))
       and taken.tries == was.tries + [Run { id: ping.run, finished: now, code }]
       and taken.has_counted_finish(was.tries.size, now)
     :finish(code) => any i in 0..was.tries.size {

@@ -4,6 +4,8 @@
 //     |-------|-----------|---------------------|----------------|
 //     |  start is on time |    start is late    |                |
 //     |         a finish whose start was lost still counts       |
+//
+// That's for its first try. If it's allowed more, it takes them until it closes or has a verdict.
 import server/store
 import ./names { RunId }
 import ./schedule { Retries, Timing, no_retries }
@@ -179,7 +181,7 @@ pub spec fn Occurrence.continues(self, earlier: Occurrence) -> Bool {
   @keeps_history(earlier) and @closes == earlier.closes
 }
 
-// Returns whether it still needs a run.
+// Returns whether it still needs its first try.
 pub fn Occurrence.is_vacant(self) -> Bool { @stage is :waiting | :overdue | :unsure }
 
 fn Occurrence.has_try_left(self) -> Bool { @tries.size <= @retries.count }
@@ -271,9 +273,10 @@ pub fn Occurrence.pass_time(edit self, now: Moment, outages: Outages) {
     @stage is :waiting | :overdue | :judged(:missed)
   }
 
-  // Each try gets its whole longest run, and each retry its whole wait, but no more.
+  // Each try gets its whole longest run, and each retry its whole wait, but no more. The last test
+  // only leaves out the earliest Moment, 18,000 years ago, from which nothing can be subtracted.
   claim (@stage is :running) == (old @stage is :running and @has_try_going(now))
-  claim if old @stage is :running | :retrying and @stage is not :running {
+  claim if old @stage is :running | :retrying and @stage is not :running and now - 1us < now {
     (@stage is :retrying) == @awaits_retry(now)
   }
 
