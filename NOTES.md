@@ -51,10 +51,12 @@ None.
 - A start that arrives after its own finish is ignored.
 - A job's run ids are remembered forever, so a run that reuses one isn't counted.
 - A try that runs out of time, and then reports a failure before the verdict, begins a new wait.
-- Tries are in the order in which they were first heard, so the newest needn't be the last to finish.
+- Tries are in the order in which they were first heard, so the newest needn't finish last.
 - A code may have leading zeros. A bad one gets `ERR code` even if the job is unknown or the finish
   is a repeat. A start with a fourth word, or a finish with a fifth, isn't a ping.
 - A retired job keeps its retries, and RETRIES can change them.
+- An occurrence is opened by the next heartbeat or ping that's saved. So a change to its job still
+  applies to it until then, which is usually up to a second after its opening time.
 - A job may have 1,000 extra runs before it's next due. More get `ERR full`.
 - An occurrence keeps the terms and retries that it opened with, even if the job is changed or
   retired. It then closes when the old schedule's next one would have opened, or when the new

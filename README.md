@@ -38,19 +38,20 @@ when the next one opens. A job's *longest run* is twice its usual length plus it
 |-|-|
 | `on_time` | It started by the end of its grace period, and succeeded. |
 | `late` | It started after that, but before the occurrence closed, and succeeded. The collector was up throughout the grace period. |
-| `overlapping` | It succeeded, and another run of the job started or finished while it was going. This outranks `on_time`, `late` and `ran`. |
+| `overlapping` | It succeeded, and another run of the job started or finished while it was going. This outranks `on_time`, `late`, `ran` and `recovered`. |
 | `ran` | It succeeded, but we can't know if it started in time. Its start wasn't heard, or only after a grace period in which the collector was down. |
-| `failed` | It reported a failure, whatever the overlap, lateness or downtime. |
-| `abandoned` | It started, and hadn't finished within the longest run, which counts from when its start was heard. |
+| `recovered` | It had several tries, and one succeeded. |
+| `failed` | A try reported a failure, and none succeeded, whatever the overlap, lateness or downtime. |
+| `abandoned` | It started, and no try finished within its longest run, which counts from when its start was heard, or in the wait for a retry. |
 | `missed` | No run was heard by one longest run after the occurrence closed. |
-| `unobserved` | It would be missed, but the collector was down between its opening and the end of its grace period. Or it would be abandoned, but the collector was down during the longest run. |
+| `unobserved` | It would be missed, but the collector was down between its opening and the end of its grace period. Or it would be abandoned, but the collector was down after its first try's start was heard. |
 
 Other downtime is no excuse. NOTES.md says what counts as down, including short pauses.
 
 A verdict is final, so it waits for a finish or for the last deadline. Until then the occurrence is
-`waiting`, `running`, `overdue` (its grace period passed in silence) or `unsure` (the same, but the
-collector was down for some of it). So a silent job is `overdue` at once, and only `missed` after
-it's next due.
+`waiting`, `running`, `retrying`, `overdue` (its grace period passed in silence) or `unsure` (the
+same, but the collector was down for some of it). So a silent job is `overdue` at once, and only
+`missed` after it's next due.
 
 **Alert on the field `trouble` in JOBS.** It names the job's newest occurrence, by due time, that
 reads `overdue`, `missed`, `abandoned` or `failed`, as in `trouble=missed@2027-03-04T01:30:00Z`, or
@@ -58,10 +59,21 @@ is `-` if there's none. Neither good runs nor registering the job again clear it
 names a time that you haven't dealt with. If an `overdue` occurrence gets a run, the field goes back
 to the trouble before it. JOBS leaves out a retired job, and so its trouble too.
 
-A start goes to the occurrence that's open, if that's `waiting`, `overdue` or `unsure`. A finish
-goes to the run with its id. If there's none, it goes to an occurrence that has no run or verdict
-yet, choosing the one whose due time plus usual length is nearest. Any other run is *extra*, and
-satisfies nothing.
+A start goes to the occurrence that's open, if that has no verdict and a try left. A finish goes to
+the run with its id. If there's none, it goes to an occurrence that could take a start, or that has
+no run or verdict yet, choosing the one whose due time plus usual length is nearest. Any other run
+is *extra*, and satisfies nothing.
+
+### Retries
+Each run that an occurrence takes is a *try*. It gets one, unless RETRIES allows more, and it takes
+a retry even while an earlier try is going, since that may have died.
+
+It's `running` while any unfinished try is within its own longest run. Otherwise, if it's open and
+has a try left, it's `retrying`. That ends when it closes, or one wait after a try last finished or
+ran out of time, whichever is sooner.
+
+The first success gives the verdict at once. With none, the verdict comes once the occurrence is
+neither `running` nor `retrying`. Any try's finish counts until then, and is only shown after.
 
 ## The protocol
 A ping is one datagram, `START job run` or `FINISH job run [code]`. The exit code is from 0 to 255,
@@ -82,10 +94,13 @@ A command is one line over TCP:
 | `EXTRAS job [count]` | Its latest extra runs. |
 | `TRIES job due` | That occurrence's tries, oldest first, or `ERR time` if the job has none that's due then. |
 
-A listing begins with its number of lines, and the time that it's true of. Times are in UTC.
+A listing begins with its number of lines, and the time that it's true of. Times are in UTC. A run
+has `exit=` if it sent a code. A HISTORY line shows the try whose success gave the verdict, or else
+the newest, and ends in `tries=` if there's more than one.
 
-    OK 3 as_of=2027-03-04T09:00:00Z
-    2027-03-04T01:30:00Z overdue
+    OK 4 as_of=2027-03-05T09:00:00Z
+    2027-03-05T01:30:00Z overdue
+    2027-03-04T01:30:00Z failed run=d start=2027-03-04T01:40:00Z finish=2027-03-04T01:41:00Z exit=1 tries=2
     2027-03-03T01:30:00Z ran run=b start=- finish=2027-03-03T02:01:12Z
     2027-03-02T01:30:00Z on_time run=a start=2027-03-02T01:30:01Z finish=2027-03-02T01:58:40Z exit=0
 
@@ -107,21 +122,27 @@ have happened, and it's safe to repeat.
   happened, and Tuesday's is tried again with its start lost, Monday reads `overlapping`, and is no
   longer trouble. A lone finish also takes an occurrence that has only just opened, and the real run
   is then extra.
+- **Any new run can be a retry.** While an occurrence can take one, a run by hand counts as its
+  next try. So can the next occurrence's run if it starts early, or the last one's if its start was
+  lost. If that run succeeds, the occurrence is `recovered`, even if its own run fails.
 
 ## What's proved, and what's tested
 The proofs take the store's tables, the clock and the system's stamps at their word, and cover the
 calls that don't panic.
 
 **Proved of every change that's saved** (src/state.stet), starting from an empty store: no
-occurrence is removed, and each keeps its due time, grace period and usual length, and its verdict
-and its run once it has them. One that has been `unsure` is never `on_time`, or `late` with a start.
-One closes early only in the change that opens its job's next, and never before that opening. A job
-is never due again at a time that it already has an occurrence for.
+occurrence is removed, and each keeps its due time, grace period, usual length and retries, and its
+verdict and its tries once it has them. One with a failure before its verdict can only become
+`failed`, or `recovered` or `overlapping` by another try's success. One that has been `unsure` is
+never `on_time`, or `late` with a start. One closes early only in the change that opens its job's
+next, and never before that opening. A job is never due again at a time that it already has an
+occurrence for.
 
 **Proved as time passes** (`advance` in src/timeline.stet):
 - Each time that a job's schedule gives opens exactly one occurrence, by the first heartbeat or ping
   that's recorded from 10 seconds before it's due. No other time opens one. Changing or retiring a
   job skips none that has passed. That the schedule gives the right times is only tested.
+- An occurrence opens with the retries that its job has then.
 - A heartbeat or a ping that's missing from their numbering, or a gap of over 10 seconds, is recorded
   as downtime. A gap of over 2 seconds is recorded as a pause. Nothing else is either. That a restart
   or a lost ping skips a number is only tested.
@@ -131,7 +152,7 @@ is never due again at a time that it already has an occurrence for.
   and so is that one does close early when a new schedule's first one opens.
 
 **Proved of a registration** (src/jobs.stet): it answers with the first time to come at which a run
-is expected.
+is expected, and keeps the job's retries.
 
 **Proved of a ping's time** (`listen` in src/collector.stet): it's never later than the clock at
 which the ping is read, whatever the system stamped on it.
@@ -141,36 +162,43 @@ which the ping is read, whatever the system stamped on it.
   a repeat, it changes nothing. Otherwise it's kept, in an occurrence or as an extra run.
 - It's only refused for an unknown job or too many extra runs, and only called a repeat if its run
   is known. A finish is only called a repeat if that run has already finished.
-- A new run's start goes to the job's newest occurrence, if that's open and has no run or verdict.
-- A finish that goes to an occurrence with no verdict makes it `on_time`, `late`, `ran` or
-  `overlapping`. Among the candidates that were found, a finish without a start goes to the nearest
-  one that's free. Finding them, and finding the occurrence that a run already has, is only tested.
+- A new run's start goes to the job's newest occurrence, if that's open, with no verdict and a try
+  left.
+- A success that goes to an occurrence with no verdict makes it `on_time`, `late`, `ran`,
+  `overlapping` or `recovered`. A failure leaves it `running` if another try is going, or else
+  `retrying` if it's open with a try left, and otherwise makes it `failed`.
+- Among the candidates that were found, a finish without a start goes to the nearest one that can
+  take it. Finding them, and finding the occurrence that a run already has, is only tested.
 - An extra run never satisfies an occurrence. But a second run whose start was lost isn't known to
   be extra, and may satisfy an earlier occurrence, as the limits above say.
 
 **Proved of one occurrence** (src/occurrence.stet), given the time and the recorded outages:
-- It's never `missed` if it has a run, and never `on_time`, `late`, `ran` or `overlapping` without a
-  finish.
+- It's never `missed` if it has a try, and only `on_time`, `late`, `ran`, `overlapping` or
+  `recovered` if one of its own tries succeeded. It never has more tries than it was allowed.
+- Each try gets its whole longest run, and each retry its whole wait unless the occurrence closes.
+  If no success comes by then, it's `failed` exactly when a try has reported a failure.
 - It isn't `overdue` before its grace period ends, or `missed` while a finish could still come, and
   it has a verdict once its last deadline has passed.
 - Silence makes it `unobserved` only if an outage excuses it.
-- A run that doesn't overlap, and finishes before its verdict, is `ran` if the occurrence was
-  `unsure` at its start, and is otherwise `on_time` exactly when it started in time. Without a
-  start, it's `late` exactly when even its longest run would have begun late.
+- A success that doesn't overlap, and comes before the verdict, is `recovered` if there are several
+  tries. An only try is `ran` if the occurrence was `unsure` at its start, and is otherwise
+  `on_time` exactly when it started in time. Without a start, it's `late` exactly when even its
+  longest run would have begun late.
 
 **Checked as it runs:** a save is refused if a run would belong to two occurrences. That rests on a
 unique index on disk, which a proof can't see into. For the same reason, the rows that a ping finds
 by an index are checked to be its job's. So is that a schedule's next time is later than its last.
 
 **Only tested:**
-- Every due time and stage of two jobs that are paused, restarted, changed and retired, against a
-  slow model. That covers the lookups above, and spotting overlaps.
+- Every due time and stage of two jobs that are paused, restarted, retried, changed and retired,
+  against a slow model. That covers the lookups above, and spotting overlaps.
 - That `trouble` names the right occurrence, against the same model, and in a history that an older
   version saved. It's found by an index on disk.
-- Schedules when the clocks change, and the protocol.
+- Schedules when the clocks change, and the protocol, including which try HISTORY shows.
+- That runs which an older version saved are read as they were.
 - That a restart, a failed save, a full queue or a dropped datagram counts as downtime.
 - That pausing the collector doesn't change a ping's time. test/outages.py pauses the real server,
   and has the real system drop a ping.
 - That what's acknowledged survives a crash, a power loss or a bad disk.
 - slow/overload.py, which is run by hand, has 100,000 jobs ping at once, and checks that none is
-  blamed for the pings that are lost.
+  blamed for the pings that are lost. slow/retries.py gives 1,000 jobs 11 tries each.

@@ -67,7 +67,9 @@ def register(number):
     minutes = ",".join(str(minute) for minute in range(0, 60, 2))
     terms = f"366d 366d America/Argentina/ComodRivadavia {minutes} 3 29 2 *"
     with connect() as connection:
-        return ask(connection, f"REGISTER {name(number)} {terms}")
+        reply = ask(connection, f"REGISTER {name(number)} {terms}")
+        assert ask(connection, f"RETRIES {name(number)} 10 366d") == "OK"
+        return reply
 
 
 server = start()
@@ -81,6 +83,9 @@ try:
     server = start()
     jobs = listing("JOBS") + listing(f"JOBS {name(999)}")
     assert [line.split()[0] for line in jobs] == [name(i) for i in range(1500)]
+    assert all(" retries=10/8784h0m0s " in line for line in jobs)
+    assert ping(f"FINISH {name(0)} {name(1)} {'9' * 375}") == "ERR code"
+    assert ping(f"FINISH {name(0)} {name(1)} 255") == "OK"
     assert len(listing(f"EXTRAS {name(0)} 1000")) == 1000
     assert ping(f"START {name(0)} one-more") == "ERR full"
     assert ping(f"START {name(0)} {name(7)}") == "OK again"
