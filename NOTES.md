@@ -28,8 +28,8 @@ None.
 
 ## Other rules
 - Downtime is any time in which a ping could have been lost here: a restart, however short; a failed
-  save; a datagram that the system or our queue had no room for; and a gap of over 10 seconds with no
-  heartbeat or datagram, as in a pause or a clock step. After a crash it counts from the last
+  save; a datagram that the system or our queue had no room for; and a gap of over 10 seconds with
+  no heartbeat or datagram, as in a pause or a clock step. After a crash it counts from the last
   heartbeat that was saved, which is once a second.
 - A punctual run is `missed` if the network loses its start, and its finish falls in a restart after
   the grace period (rule 4).

@@ -143,9 +143,9 @@ occurrence for.
   that's recorded from 10 seconds before it's due. No other time opens one. Changing or retiring a
   job skips none that has passed. That the schedule gives the right times is only tested.
 - An occurrence opens with the retries that its job has then.
-- A heartbeat or a ping that's missing from their numbering, or a gap of over 10 seconds, is recorded
-  as downtime. A gap of over 2 seconds is recorded as a pause. Nothing else is either. That a restart
-  or a lost ping skips a number is only tested.
+- A heartbeat or a ping that's missing from their numbering, or a gap of over 10 seconds, is
+  recorded as downtime. A gap of over 2 seconds is recorded as a pause. Nothing else is either. That
+  a restart or a lost ping skips a number is only tested.
 - Time alone gives no occurrence a run. It makes none `overdue`, `missed` or `abandoned` if the
   recorded outages excuse it, as rule 4 in NOTES.md says.
 - Each occurrence that's found to be past a deadline is moved on. Finding them all is only tested,
@@ -157,7 +157,8 @@ is expected, and keeps the job's retries.
 **Proved of a ping's time** (`listen` in src/collector.stet): it's never later than the clock at
 which the ping is read, whatever the system stamped on it.
 
-**Proved of a ping** (`record` in src/matching.stet):
+**Proved of a well-formed ping** (`record` in src/matching.stet). Reading its code, and refusing a
+bad one, is only tested.
 - It changes one occurrence at most, of its own job, and adds only itself. If it's refused or called
   a repeat, it changes nothing. Otherwise it's kept, in an occurrence or as an extra run.
 - It's only refused for an unknown job or too many extra runs, and only called a repeat if its run
