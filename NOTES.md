@@ -1,7 +1,12 @@
 # Notes
 
 ## Open questions
-None.
+- **Should a SKIP for the past clear an occurrence that's already `missed` or `unobserved`?** The
+  ticket skips each one that has no try, but rule 1 says that a verdict never changes, so those two
+  stand. A `missed` one is still trouble. For a nightly job, that leaves about a day to send the SKIP.
+- **Should a lone finish on a skipped night still go to the night before?** It does, if that has no
+  run or verdict yet, as any spare run's does (README.md's limits). That can hide the earlier miss.
+  The alternative is to call it extra whenever a skipped occurrence was expected to finish nearer.
 
 ## What must always hold
 1. Every time that my job is due gets exactly one verdict, and that verdict never changes.
@@ -25,6 +30,9 @@ None.
 11. An occurrence is only `on_time`, `late`, `ran`, `overlapping` or `recovered` if one of its own
     tries succeeded.
 12. An occurrence never has more tries than it was allowed when it opened.
+13. An occurrence is only `skipped` if it has no try, and a SKIP for its own job covered its due
+    time.
+14. Once a SKIP's period is over, the job is watched again without my doing anything.
 
 ## Other rules
 - Downtime is any time in which a ping could have been lost here: a restart, however short; a failed
@@ -54,7 +62,12 @@ None.
 - Tries are in the order in which they were first heard, so the newest needn't finish last.
 - A code may have leading zeros. A bad one gets `ERR code` even if the job is unknown or the finish
   is a repeat. A start with a fourth word, or a finish with a fifth, isn't a ping.
-- A retired job keeps its retries, and RETRIES can change them.
+- A retired job keeps its retries and its period to skip, and RETRIES and SKIP can change them.
+- Replacing or canceling a SKIP brings back no occurrence that's already `skipped` (rule 1).
+- A period to skip is over once a listing's `as_of` has reached its `until`.
+- SKIP takes any time that HISTORY does. A fraction of a second counts, though JOBS doesn't show it.
+  A bad time gets `ERR time` even if the job's name is bad or unknown.
+- A SKIP doesn't wait for pings that aren't saved yet, so a start that's still unanswered is extra.
 - An occurrence is opened by the next heartbeat or ping that's saved. So a change to its job still
   applies to it until then, which is usually up to a second after its opening time.
 - A job may have 1,000 extra runs before it's next due. More get `ERR full`.
