@@ -23,6 +23,7 @@ with Stamps = NoStamps {}
 
 const settings: [Str] = ["--listen", "127.0.0.1:8090", "--pings", "127.0.0.1:8091"]
 const january_6 = "2027-01-06"
+const january_7 = "2027-01-07"
 
 fn with_server(scene: fn()) { scenarios.run(main, settings: settings, scene) }
 
@@ -584,6 +585,23 @@ test "the runs that an older version saved are kept, and can finish" {
     ] {
       expect list(request).join("\n").replace("{january_6}T", "") == line
     }
+  })
+}
+
+// The data folder that the last version without SKIP left at 04:31:03, less its padding. Both of
+// its jobs were due at 04:31.
+const old_retries = embed "../test/old_retries/"
+
+test "the jobs that a version without SKIP saved read as they did" {
+  scenarios.run(main, autostart: false, settings: settings, () => {
+    for (name, contents) in old_retries { write_file("data/{name}", contents) }
+    move_clock(time_until(january_7, "04:31:10"))
+    start([])
+    wait(1s)
+    expect listing("JOBS").lines() == [
+      "retried next=2027-01-08T04:31:00Z latest=retrying verdict=- trouble=- grace=1s usual=30m0s retries=2/15m0s zone=UTC schedule=31 4 * * *",
+      "silent next=2027-01-08T04:31:00Z latest=overdue verdict=- trouble=overdue@2027-01-07T04:31:00Z grace=1s usual=30m0s zone=UTC schedule=31 4 * * *",
+    ]
   })
 }
 

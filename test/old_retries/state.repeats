@@ -1,0 +1,1 @@
+!ฑ]๔ฦั{ศึu)•+“JQw!XFฯ๔r๐โ\จXþ๓E
