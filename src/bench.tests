@@ -4,7 +4,7 @@ import ./matching { Ping, PingKind, Receipt }
 import ./names { JobName, RunId }
 import ./occurrence { ExitCode }
 import ./reports
-import ./schedule { Length, Retries, RetryCount, Schedule, Timing }
+import ./schedule { Length, Period, Retries, RetryCount, Schedule, Timing }
 import ./state { State }
 import ./timeline { Event }
 
@@ -30,6 +30,10 @@ pub fn Bench.retire(edit self, job: JobName) { jobs.retire(edit @state, job, ori
 
 pub fn Bench.set_retries(edit self, count: RetryCount, wait: Length, job: JobName = "job") {
   jobs.set_retries(edit @state, job, Retries { count, wait }, origin + @now)
+}
+
+pub fn Bench.skip(edit self, from: Duration, until: Duration, job: JobName = "job") {
+  jobs.skip(edit @state, job, Period { from: origin + from, until: origin + until }, origin + @now)
 }
 
 // The budget is tiny, so that tests also cover an event that takes several changes.

@@ -1,7 +1,7 @@
 // Changes to the list of jobs.
 import ./names { JobName }
 import ./rejection { Rejection }
-import ./schedule { Retries, Schedule, Timing }
+import ./schedule { Period, Retries, Schedule, Timing }
 import ./state { Job, State }
 
 const max_jobs = 100_000
@@ -34,12 +34,12 @@ pub fn register(
     }
   }
 
-  // A job keeps its retries, and a new one has none.
+  // A job keeps its retries and its period to skip, and a new one has neither.
   claim if succeeds and state.jobs.row(name) is some(job) {
     if old state.jobs.row(name) is some(was) {
-      job.retries == was.retries
+      job.retries == was.retries and job.skip == was.skip
     } else {
-      job.retries.count == 0
+      job.retries.count == 0 and job.skip is none
     }
   }
 
@@ -86,6 +86,21 @@ pub fn set_retries(edit state: State, name: JobName, retries: Retries, now: Mome
   if not state.jobs.has(name) { fail :job }
   check_caught_up(state, name, now)
   state.update_job(name, job => { job.retries = retries })
+}
+
+// Calls off the occurrences that are due in this period, which replaces the job's last one.
+pub fn skip(edit state: State, name: JobName, period: Period, now: Moment) fails Rejection {
+  claim succeeds
+    == (old state.jobs.row(name) is some(job) and (if job.next_due is some(due) { due > now }))
+  claim if succeeds and old state.jobs.row(name) is some(job) {
+    state.jobs.row(name) == Job { ..job, skip: period }
+  }
+
+  claim if fails { identical(state, old state) }
+
+  if not state.jobs.has(name) { fail :job }
+  check_caught_up(state, name, now)
+  state.update_job(name, job => { job.skip = period })
 }
 
 // After downtime, a job's past occurrences have to be opened before its terms can change.

@@ -736,3 +736,56 @@ test "of several runs that start at once, only as many as are allowed are tries"
     expect tries.size == 2 and runs.sorted() == ["run=r0", "run=r1", "run=r2"]
   })
 }
+
+const skip_backup = "SKIP backup 2027-01-07T02:00:00Z 2027-01-09T02:30:00Z"
+const skip_field = "skip=2027-01-07T02:00:00Z/2027-01-09T02:30:00Z"
+
+// Registers the job at 01:00 on the 7th, and calls off that night and the next.
+fn skip_two_nights() {
+  move_clock(time_until(january_7, "01:00:00"))
+  expect send("team", register_backup) == "OK next=2027-01-07T02:30:00Z"
+  expect send("team", skip_backup) == "OK"
+  wait(2s)  // A heartbeat brings the listings to the new date.
+}
+
+test "a period to skip is listed until it's canceled, and a refusal leaves it alone" {
+  with_server(() => {
+    skip_two_nights()
+    line = "backup next=2027-01-07T02:30:00Z latest=- verdict=- trouble=- grace=10m0s"
+      + " usual=30m0s {skip_field} zone=UTC schedule=30 2 * * *"
+    expect job_line() == line
+    for (request, reply) in [
+      ("SKIP backup 2027-01-08T00:00:00Z 2027-01-07T00:00:00Z", "ERR time"),
+      ("SKIP backup tonight tomorrow", "ERR time"),
+      ("SKIP backup 2027-01-08T00:00:00Z", "ERR args"),
+      ("SKIP a/b 2027-01-07T00:00:00Z 2027-01-08T00:00:00Z", "ERR name"),
+      ("SKIP nobody 2027-01-07T00:00:00Z 2027-01-08T00:00:00Z", "ERR job"),
+    ] {
+      expect send("team", request) == reply
+      expect job_line() == line
+    }
+
+    expect send("team", "SKIP backup 2027-01-07T02:00:00Z 2027-01-07T02:00:00Z") == "OK"
+    expect job_line().contains(" usual=30m0s zone=UTC ")
+  })
+}
+
+test "a period to skip lasts through a new registration, and applies during downtime" {
+  with_server(() => {
+    skip_two_nights()
+    expect send("team", "RETRIES backup 2 15m") == "OK"
+    expect send("team", register_backup) == "OK next=2027-01-07T02:30:00Z"
+    expect job_line().contains(" retries=2/15m0s {skip_field} zone=UTC ")
+
+    move_clock(time_until(january_7, "02:00:00"))
+    power_loss()
+    move_clock(time_until("2027-01-09", "03:00:00"))
+    start([])
+    wait(1s)
+    expect listing("HISTORY backup").lines() == [
+      "2027-01-09T02:30:00Z unsure",
+      "2027-01-08T02:30:00Z skipped",
+      "2027-01-07T02:30:00Z skipped",
+    ]
+  })
+}

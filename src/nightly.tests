@@ -253,3 +253,75 @@ test "a retry counts even if its start is lost" {
   expect bench.history()
     == "2027-01-06T02:30:00Z recovered run=b start=- finish=2027-01-06T03:00:00Z exit=0 tries=2"
 }
+
+// It's registered at 01:00 on the 7th.
+fn on_thursday() -> Bench { registered_at(at("01:00:00", day: 7)) }
+
+// Calls off the 7th and the 8th. The period ends just as the job is due on the 9th.
+fn Bench.skip_two_nights(edit self) { @skip(at("02:00:00", day: 7), at("02:30:00", day: 9)) }
+
+fn Bench.jobs(self) -> Text { @listing(:jobs(none)) }
+
+test "skipped nights are no trouble, and the job is then watched again" {
+  var bench = on_thursday()
+  bench.skip_two_nights()
+  bench.listen_until(at("03:00:00", day: 8))
+  expect bench.jobs().contains(" latest=skipped verdict=skipped trouble=- ")
+  bench.listen_until(at("02:29:59", day: 9))
+  expect bench.jobs().contains(" skip=")
+  bench.listen_until(at("02:30:00", day: 9))
+  expect not bench.jobs().contains("skip=")
+
+  bench.listen_until(at("03:00:00", day: 9))
+  expect bench.history().lines() == [
+    "2027-01-09T02:30:00Z overdue",
+    "2027-01-08T02:30:00Z skipped",
+    "2027-01-07T02:30:00Z skipped",
+  ]
+  expect bench.trouble() == "overdue@2027-01-09T02:30:00Z" and not bench.jobs().contains("skip=")
+}
+
+test "a run on a skipped night is extra" {
+  var bench = on_thursday()
+  bench.skip_two_nights()
+  bench.start(at("02:30:01", day: 7), "a")
+  bench.finish(at("02:31:00", day: 7), "a", code: 1)
+  expect bench.history() == "2027-01-07T02:30:00Z skipped"
+  expect bench.listing(:tries("job", origin + at("02:30:00", day: 7))) == ""
+  expect bench.extras() == "run=a start=2027-01-07T02:30:01Z finish=2027-01-07T02:31:00Z exit=1"
+
+  bench.finish(at("03:00:00", day: 7), "b")
+  expect bench.stages() == "skipped" and bench.extras().starts_with("run=b start=- ")
+}
+
+test "an occurrence that has a try goes on, and the next is skipped as it opens" {
+  var bench = on_thursday()
+  bench.start(at("02:30:01", day: 7), "a")
+  bench.listen_until(at("02:35:00", day: 7))
+  bench.skip_two_nights()
+  expect bench.stages() == "running:a"
+  bench.finish(at("03:00:00", day: 7), "a", code: 0)
+  expect bench.stages() == "on_time:a"
+  bench.listen_until(at("02:29:55", day: 8))
+  expect bench.stages() == "on_time:a skipped"
+  expect bench.jobs().contains(" next=2027-01-08T02:30:00Z ")
+}
+
+test "two equal times cancel a SKIP, but bring back no occurrence that has opened" {
+  (time_of_day, stage) = each(("01:05:00", "overdue"), ("02:29:55", "skipped"))
+  var bench = on_thursday()
+  bench.skip_two_nights()
+  bench.listen_until(at(time_of_day, day: 7))
+  bench.skip(at("02:00:00", day: 7), at("02:00:00", day: 7))
+  expect bench.jobs().contains(" usual=30m0s zone=UTC ")
+  bench.listen_until(at("03:00:00", day: 7))
+  expect bench.stages() == stage
+}
+
+// README.md gives this as a limit.
+test "a lone finish on a skipped night is taken for a very late run of the night before" {
+  var bench = registered_at(at("01:00:00"))
+  bench.skip_two_nights()
+  bench.finish(at("03:00:00", day: 7), "a")
+  expect bench.stages() == "late:a skipped"
+}

@@ -29,6 +29,7 @@ pub type Verdict =
   | unobserved   // We were down when the ping that would have decided it could have come.
   | failed       // A try reported a failure, and none succeeded.
   | recovered    // It had several tries, and one succeeded.
+  | skipped      // It was called off before it had a try.
 
 pub type Stage =
   | waiting   // Nothing has been heard, and the grace period isn't over.
@@ -93,7 +94,7 @@ pub type Occurrence {
   // **Evidence.** A job that was heard isn't missed, and one that wasn't gets no credit.
   claim every run in @tries { run.started is not none or run.finished is not none }
   claim match @stage {
-    :waiting | :overdue | :unsure | :judged(:missed) => @tries.is_empty()
+    :waiting | :overdue | :unsure | :judged(:missed | :skipped) => @tries.is_empty()
     :running => @tries.any(run => run.finished is none)
     :retrying => 1 <= @tries.size <= @retries.count
     :judged(:on_time) => @tries.size == 1 and @tries[0].started is not none
@@ -201,6 +202,15 @@ pub fn Occurrence.is_trouble(self) -> Bool {
 }
 
 pub fn Occurrence.close_by(edit self, moment: Moment) { @closes = min(@closes, moment) }
+
+// Calls it off. Like any other verdict, that stops it from taking a run.
+pub fn Occurrence.skip(edit self) {
+  require @is_vacant()
+
+  claim self == Occurrence { ..old self, stage: :judged(:skipped) }
+
+  @stage = :judged(:skipped)
+}
 
 pub fn Occurrence.expected_finish(self) -> Moment { @due + @timing.usual }
 

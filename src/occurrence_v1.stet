@@ -17,7 +17,7 @@ type OccurrenceV1 {
     :judged(:on_time) => @run?.started is not none and @run?.finished is not none
     :judged(:late | :ran | :overlapping) => @run?.finished is not none
     :judged(:unobserved) => @run is none or @run?.started is not none
-    :retrying | :judged(:failed | :recovered) => false
+    :retrying | :judged(:failed | :recovered | :skipped) => false
   }
 
   claim @run?.code is none

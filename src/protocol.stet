@@ -5,7 +5,7 @@ import ./names { JobName, RunId }
 import ./occurrence { ExitCode }
 import ./rejection { Rejection }
 import ./reports { PageSize, Query }
-import ./schedule { Length, Retries, RetryCount, Schedule, Timing }
+import ./schedule { Length, Period, Retries, RetryCount, Schedule, Timing }
 
 const default_page_size = 20
 
@@ -13,6 +13,7 @@ pub type Request =
   | register(name: JobName, schedule: Schedule, timing: Timing)
   | retire(name: JobName)
   | retries(name: JobName, retries: Retries)
+  | skip(name: JobName, period: Period)
   | query(Query)
 
 // Returns none if it isn't a ping, and fails if only its exit code is wrong.
@@ -43,6 +44,10 @@ pub fn parse_request(line: [u8]) -> Request fails Rejection {
       count: parse_retry_count(count),
       wait: parse_length(wait),
     })
+    ["SKIP", name, from, until] => {
+      period = parse_period(from, until)  // A bad time outranks a bad name.
+      :skip(parse_name(name), period)
+    }
     ["JOBS"] => :query(:jobs(none))
     ["JOBS", after] => :query(:jobs(parse_name(after)))
     ["HISTORY", name] => :query(:history(parse_name(name), default_page_size, none))
@@ -52,7 +57,8 @@ pub fn parse_request(line: [u8]) -> Request fails Rejection {
     ["EXTRAS", name] => :query(:extras(parse_name(name), default_page_size))
     ["EXTRAS", name, count] => :query(:extras(parse_name(name), parse_count(count)))
     ["TRIES", name, due] => :query(:tries(parse_name(name), parse_time(due)))
-    ["REGISTER" | "RETIRE" | "RETRIES" | "JOBS" | "HISTORY" | "EXTRAS" | "TRIES", ..] => fail :args
+    ["REGISTER" | "RETIRE" | "RETRIES" | "SKIP" | "JOBS" | "HISTORY" | "EXTRAS" | "TRIES", ..] =>
+      fail :args
     else => fail :command
   }
 }
@@ -80,3 +86,9 @@ fn parse_code(word: [u8]) -> ExitCode {
 }
 
 fn parse_time(word: Str) -> Moment { time.parse(word) else fail Rejection.time }
+
+fn parse_period(from_word: Str, until_word: Str) -> Period {
+  (from, until) = (parse_time(from_word), parse_time(until_word))
+  if until < from { fail Rejection.time }
+  Period { from, until }
+}

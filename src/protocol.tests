@@ -21,6 +21,8 @@ expect parse_request("HISTORY a 1001") fails :count
 expect parse_request("HISTORY a 5 yesterday") fails :time
 expect parse_request("TRIES a") fails :args
 expect parse_request("TRIES a today") fails :time
+expect parse_request("SKIP a/b tonight tomorrow") fails :time
+expect parse_request("SKIP a 2027-01-07T00:00:00Z 9999-12-31T23:59:59-01:00") fails :time
 
 test "a ping reads back, with or without a line ending" (ping: Ping) {
   text = match ping.kind {

@@ -7,7 +7,7 @@ pub type Rejection =
   | zone      // There's no such time zone.
   | schedule  // The schedule is malformed, or is never due.
   | count     // The number of lines or of retries is malformed or out of range.
-  | time      // The time is malformed, or the job has no occurrence that's due then.
+  | time      // The time is malformed or out of order, or the job has no occurrence due then.
   | code      // The exit code is malformed or out of range.
   | job       // There's no such job.
   | full      // A quota is used up.

@@ -54,6 +54,10 @@ fn job_line(state: State, name: JobName, job: Job) -> Text {
     fields.push("retries={job.retries.count}/{time.format_duration(job.retries.wait)}")
   }
 
+  if job.skip is some(period) and max(period.from, state.recorded_until) < period.until {
+    fields.push("skip={show_time(period.from)}/{show_time(period.until)}")
+  }
+
   fields.append(["zone={job.schedule.zone_name}", "schedule={job.schedule.cron}"])
   fields.join(" ")
 }

@@ -20,6 +20,15 @@ pub data Retries { count: RetryCount, wait: Length }
 
 pub const no_retries = Retries { count: 0, wait: 1s }
 
+// The times from `from`, up to but not including `until`.
+pub data Period { from: Moment, until: Moment } where from <= until
+
+pub fn Period.covers(self, moment: Moment) -> Bool {
+  claim result == (@from <= moment and moment < @until)
+
+  @from <= moment < @until
+}
+
 // A cron schedule in a time zone. Only the zone's name is saved, since its rules can change.
 pub type Schedule { pub readonly cron: zone.Cron, pub readonly zone_name: Text }
 

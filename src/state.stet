@@ -4,7 +4,7 @@ import server/store
 import ./names { JobName, RunId }
 import ./occurrence { Occurrence, Outages, Run, Verdict }
 import ./rejection { Rejection }
-import ./schedule { Retries, Schedule, Timing, no_retries }
+import ./schedule { Period, Retries, Schedule, Timing, no_retries }
 
 pub data LastPing { run: RunId, at: Moment }
 
@@ -18,6 +18,7 @@ pub data Job {
   last_verdict: LastVerdict? = none,  // of the latest occurrence that has one
   recent_extra_runs: Size = 0,        // since its latest occurrence opened
   retries: Retries = no_retries,
+  skip: Period? = none,  // the due times that its latest SKIP called off
 }
 
 pub data JobIndexes { next_due: store.Index<Moment>, active: store.Index<JobName> }
@@ -165,6 +166,7 @@ pub spec fn State.has_same_plans(self, earlier: State) -> Bool {
         and now.schedule == was.schedule
         and now.timing == was.timing
         and now.retries == was.retries
+        and now.skip == was.skip
     }
   }
 }

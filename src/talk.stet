@@ -57,6 +57,10 @@ fn respond(line: [u8]) -> Text {
       )
       "OK"
     }
+    :skip(name, period) => {
+      database.change(rules.no_caller(), (state, tx) => jobs.skip(edit state, name, period, tx.now))
+      "OK"
+    }
     :query(query) => store.read_state(database.state(), state => reports.answer(state, query))
   }
 }

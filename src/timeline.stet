@@ -134,7 +134,8 @@ fn open_next(edit state: State, name: JobName, now: Moment) {
 
   // A schedule only runs out in the year 9999. Its last occurrence then closes after its grace.
   next_due = job.next_due else (due + job.timing.grace + early_allowance)
-  opened = Occurrence(due, next_due, job.timing, state.downtime_count, job.retries)
+  var opened = Occurrence(due, next_due, job.timing, state.downtime_count, job.retries)
+  if job.skip is some(period) and period.covers(due) { opened.skip() }
   state.jobs.put(name, job)
   save_as_of(edit state, name, opened, now)
 }

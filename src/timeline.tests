@@ -87,6 +87,7 @@ test "a schedule can't be replaced while its past occurrences are still to be op
   expect bench.register("@daily", grace: 1m, usual: 1m) fails :busy
   expect jobs.retire(edit bench.state, "job", origin + 1h) fails :busy
   expect bench.set_retries(1, 1m) fails :busy
+  expect bench.skip(0s, 2h) fails :busy
 }
 
 test "the last occurrence before the year 10000 gets a verdict too" {
