@@ -32,8 +32,13 @@ pub fn Bench.set_retries(edit self, count: RetryCount, wait: Length, job: JobNam
   jobs.set_retries(edit @state, job, Retries { count, wait }, origin + @now)
 }
 
+// The limit is tiny, so that tests also cover a SKIP that takes several changes.
 pub fn Bench.skip(edit self, from: Duration, until: Duration, job: JobName = "job") {
-  jobs.skip(edit @state, job, Period { from: origin + from, until: origin + until }, origin + @now)
+  period = Period { from: origin + from, until: origin + until }
+  var rest = jobs.skip(edit @state, job, period, origin + @now, limit: 2)
+  while rest is some(due) {
+    rest = jobs.skip_from(edit @state, job, period, due, limit: 2)
+  }
 }
 
 // The budget is tiny, so that tests also cover an event that takes several changes.

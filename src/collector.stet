@@ -8,16 +8,13 @@ import server/rules
 import ./matching { Ping, Receipt }
 import ./protocol
 import ./rejection { Rejection }
-import ./state { database, State }
+import ./state { database, State, rows_per_change }
 import ./timeline { Event }
 
 const heartbeat = 1s
 const second_look = 10ms
 const max_datagram_size = 512
 pub const max_queued = 200_000
-
-// The most rows that one change works on, so that nobody has to wait long for it.
-const rows_per_change = 200
 
 type Message =
   | heartbeat  // It only shows that we were listening.

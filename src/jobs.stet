@@ -88,19 +88,44 @@ pub fn set_retries(edit state: State, name: JobName, retries: Retries, now: Mome
   state.update_job(name, job => { job.retries = retries })
 }
 
-// Calls off the occurrences that are due in this period, which replaces the job's last one.
-pub fn skip(edit state: State, name: JobName, period: Period, now: Moment) fails Rejection {
+// Calls off the occurrences that are due in this period, which replaces the job's last one. If more
+// than `limit` of them have opened, returns the time from which `skip_from` has to go on.
+pub fn skip(edit state: State, name: JobName, period: Period, now: Moment, limit: Size) -> Moment?
+    fails Rejection {
   claim succeeds
     == (old state.jobs.row(name) is some(job) and (if job.next_due is some(due) { due > now }))
-  claim if succeeds and old state.jobs.row(name) is some(job) {
-    state.jobs.row(name) == Job { ..job, skip: period }
-  }
-
+  claim if succeeds { state.jobs.row(name)?.skip == period }
   claim if fails { identical(state, old state) }
 
   if not state.jobs.has(name) { fail :job }
   check_caught_up(state, name, now)
+  skip_from(edit state, name, period, period.from, limit)
+}
+
+// Does the next part of a SKIP. Each part sets the period, so of two SKIPs at once, the one that
+// ends last stands.
+pub fn skip_from(
+  edit state: State,
+  name: JobName,
+  period: Period,
+  from: Moment,
+  limit: Size,
+) -> Moment? {
+  require period.from <= from
+
   state.update_job(name, job => { job.skip = period })
+  opened = state.occurrences.all().under(name).from((name, from)).before((name, period.until))
+  rows = opened.limit(limit + 1).to_list()
+  for (_, found) in rows.first_items(limit) {
+    // A verdict is final, so one that's already missed or unobserved stays so.
+    if not found.is_vacant() { continue }
+    var occurrence = found
+    occurrence.skip()
+    state.save_occurrence(name, occurrence)
+  }
+
+  (key, _) = try rows.get(limit)
+  key.1
 }
 
 // After downtime, a job's past occurrences have to be opened before its terms can change.

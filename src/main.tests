@@ -592,7 +592,7 @@ test "the runs that an older version saved are kept, and can finish" {
 // its jobs were due at 04:31.
 const old_retries = embed "../test/old_retries/"
 
-test "the jobs that a version without SKIP saved read as they did" {
+test "the jobs that a version without SKIP saved read as they did, and can be skipped" {
   scenarios.run(main, autostart: false, settings: settings, () => {
     for (name, contents) in old_retries { write_file("data/{name}", contents) }
     move_clock(time_until(january_7, "04:31:10"))
@@ -602,6 +602,11 @@ test "the jobs that a version without SKIP saved read as they did" {
       "retried next=2027-01-08T04:31:00Z latest=retrying verdict=- trouble=- grace=1s usual=30m0s retries=2/15m0s zone=UTC schedule=31 4 * * *",
       "silent next=2027-01-08T04:31:00Z latest=overdue verdict=- trouble=overdue@2027-01-07T04:31:00Z grace=1s usual=30m0s zone=UTC schedule=31 4 * * *",
     ]
+
+    for (name, stage) in [("retried", "retrying"), ("silent", "skipped")] {
+      expect send("team", "SKIP {name} 2027-01-07T00:00:00Z 2027-01-08T00:00:00Z") == "OK"
+      expect listing("HISTORY {name}").words().get(1) == stage
+    }
   })
 }
 
@@ -787,5 +792,46 @@ test "a period to skip lasts through a new registration, and applies during down
       "2027-01-08T02:30:00Z skipped",
       "2027-01-07T02:30:00Z skipped",
     ]
+  })
+}
+
+test "SKIPs that come at once, and each take several changes, both call off all that they cover" {
+  set_time_limit(120s)
+  with_server(() => {
+    expect send("team", "REGISTER sync 1d 1s UTC * * * * *") == "OK next=2027-03-01T09:01:00Z"
+    move_clock(time_until("2027-03-01", "16:01:00"))
+    wait(3s)
+    periods = ["09:02:00Z 2027-03-01T12:30:00Z", "12:31:00Z 2027-03-01T17:00:00Z"]
+    replies = tasks.map_index(2, i => send("team{i}", "SKIP sync 2027-03-01T{periods[i]}"))
+    expect replies == ["OK", "OK"]
+
+    // Either may end last, and the first period is already over.
+    field = job_line().words().filter_map(word => word.strip_prefix("skip=").map(it => Text(it)))
+    expect field == [] or field == ["2027-03-01T12:31:00Z/2027-03-01T17:00:00Z"]
+
+    power_loss()
+    start([])
+    lines = list("HISTORY sync 1000")
+    expect lines.size == 421
+    expect lines.filter(it => not it.ends_with(" skipped"))
+      == ["12:30:00 unsure", "09:01:00 unsure"]
+  })
+}
+
+test "a start that races a SKIP is either a try or extra" {
+  with_server(() => {
+    register_minutely("sync")
+    move_clock(48s)
+    wait_until("09:00:51")
+    answers = simulate(
+      only: [],
+      () => tasks.all(
+        () => ping("START sync a"),
+        () => send("team", "SKIP sync 2027-03-01T09:00:00Z 2027-03-01T10:00:00Z"),
+      ),
+    )
+    expect answers == ("OK", "OK")
+    stage = listing("HISTORY sync").words().list()[1]
+    expect (stage, list("EXTRAS sync").size) is ("running", 0) | ("skipped", 1)
   })
 }

@@ -318,6 +318,17 @@ test "two equal times cancel a SKIP, but bring back no occurrence that has opene
   expect bench.stages() == stage
 }
 
+test "a SKIP that comes after the alert clears it, for that job alone" {
+  var bench = on_thursday()
+  bench.register("30 2 * * *", grace: 10m, usual: 30m, job: "job2")
+  bench.listen_until(at("03:00:00", day: 7))
+  expect bench.trouble() == "overdue@2027-01-07T02:30:00Z"
+  bench.skip(at("02:30:00", day: 7), at("04:00:00", day: 7))
+  expect bench.history() == "2027-01-07T02:30:00Z skipped"
+  expect bench.jobs().lines()[0].contains(" latest=skipped verdict=skipped trouble=- ")
+  expect bench.stages("job2") == "overdue"
+}
+
 // README.md gives this as a limit.
 test "a lone finish on a skipped night is taken for a very late run of the night before" {
   var bench = registered_at(at("01:00:00"))

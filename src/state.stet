@@ -78,6 +78,9 @@ pub State is store.Tables
 
 pub const database = saved_state.Database<State>.new()
 
+// The most rows that one change works on, so that nobody has to wait long for it.
+pub const rows_per_change = 200
+
 pub State is saved_state.Stored {
   // This runs after every change, and nothing is saved if a rule is broken.
   fn rules(before: State, after: State, edit tx: saved_state.Tx) {

@@ -5,10 +5,12 @@ import server/listener
 import server/rules
 import server/store
 import ./jobs
+import ./names { JobName }
 import ./protocol
 import ./rejection { Rejection }
 import ./reports
-import ./state { database }
+import ./schedule { Period }
+import ./state { database, rows_per_change }
 
 const max_line_size = 1_024
 
@@ -58,10 +60,24 @@ fn respond(line: [u8]) -> Text {
       "OK"
     }
     :skip(name, period) => {
-      database.change(rules.no_caller(), (state, tx) => jobs.skip(edit state, name, period, tx.now))
+      skip(name, period)
       "OK"
     }
     :query(query) => store.read_state(database.state(), state => reports.answer(state, query))
+  }
+}
+
+// A period may cover more of the history than fits in one change. Only the first can refuse it.
+fn skip(name: JobName, period: Period) {
+  var rest = database.change(
+    rules.no_caller(),
+    (state, tx) => jobs.skip(edit state, name, period, tx.now, rows_per_change),
+  )
+  while rest is some(from) {
+    rest = database.change(
+      rules.no_caller(),
+      (state, _) => jobs.skip_from(edit state, name, period, from, rows_per_change),
+    )
   }
 }
 

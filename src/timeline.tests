@@ -117,3 +117,17 @@ test "an occurrence isn't retrying at the very moment that it closes" {
   bench.set_clock(170s)
   expect bench.stages() == "failed:a waiting"
 }
+
+test "a SKIP for the past changes no verdict, and calls off the rest" {
+  var bench = Bench("*/10 * * * *", grace: 1m, usual: 10m)
+  bench.listen_until(15m)
+  bench.restart_at(25m)
+  bench.listen_until(45m)
+  bench.restart_at(55m)
+  bench.listen_until(60m)
+  expect bench.stages() == "missed unobserved overdue overdue unsure waiting"
+  if each(false, true) { bench.retire("job") }
+  bench.skip(0s, 1h + 1us)
+  expect bench.stages() == "missed unobserved skipped skipped skipped skipped"
+  expect bench.state.latest_trouble("job")?.due == origin + 10m
+}
