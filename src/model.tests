@@ -10,6 +10,8 @@ type ShortSeconds = Int where 1 <= it <= 13
 type Minutes = Int where 1 <= it <= 3
 type RunNumber = Int where 0 <= it <= 7
 type RetryCount = Int where 0 <= it <= 3
+type Offset = Int where -300 <= it <= 100  // seconds from now
+type SkipLength = Int where 0 <= it <= 400
 type JobNumber = Int where 0 <= it <= 1
 
 // One name begins with the other, and both jobs use the same run ids.
@@ -26,6 +28,7 @@ type Step =
   | register(job: JobNumber, terms: Terms)
   | retire(job: JobNumber)
   | retries(job: JobNumber, retries: Retries)
+  | skip(job: JobNumber, from: Offset, length: SkipLength)
   | ping(after: Seconds, job: JobNumber, kind: PingKind, run: RunNumber)
   | ping_at_once(job: JobNumber, kind: PingKind, run: RunNumber)
 
@@ -36,7 +39,14 @@ fn Heard.is_success(self) -> Bool { @kind is :finish(none | some(0)) }
 fn Heard.is_failure(self) -> Bool { @kind is :finish(some(1..=255)) }
 
 // An occurrence.
-data Slot { due: Int, closes: Int, terms: Terms, retries: Retries, runs: List<Int> = [] }
+data Slot {
+  due: Int,
+  closes: Int,
+  terms: Terms,
+  retries: Retries,
+  runs: List<Int> = [],
+  is_skipped: Bool = false,
+}
 
 fn Slot.longest(self) -> Int { 2 * @terms.usual + @terms.grace }
 
@@ -47,6 +57,7 @@ data Model {
   name: JobName,
   terms: Terms? = none,  // or none if it's retired
   retries: Retries = Retries {},
+  skip: (Int, Int) = (0, 0),
   registered: Int = 0,
   now: Int = 1,
   downtimes: List<(Int, Int)> = [],
@@ -68,8 +79,23 @@ fn Model.open_slots(edit self) {
         }
       }
 
-      @slots.push(Slot { due, closes: due + 60 * terms.period - 10, terms, retries: @retries })
+      is_skipped = @skip.0 <= due < @skip.1
+      @slots.push(Slot {
+        due,
+        closes: due + 60 * terms.period - 10,
+        terms,
+        retries: @retries,
+        is_skipped,
+      })
     }
+  }
+}
+
+// Of the occurrences that have opened, it calls off those with neither a try nor a verdict.
+fn Model.set_skip(edit self, from: Int, until: Int) {
+  @skip = (from, until)
+  for i in 0..@slots.size {
+    if from <= @slots[i].due < until and @is_vacant(@slots[i]) { @slots[i].is_skipped = true }
   }
 }
 
@@ -153,6 +179,7 @@ fn Model.stage_with_runs(self, slot: Slot) -> Text {
 }
 
 fn Model.stage(self, slot: Slot) -> Text {
+  if slot.is_skipped { return "skipped" }
   if slot.runs.is_empty() { return @stage_without_run(slot) }
   @stage_with_runs(slot) + slot.runs.map(run => ":r{run}").join("")
 }
@@ -248,6 +275,11 @@ fn Pair.play(edit self, step: Step) {
       @bench.set_retries(retries.count, 1s * retries.wait, job_names[job])
       @models[job].retries = retries
     }
+    :skip(job, offset, length) => {
+      from = @models[job].now + offset
+      @bench.skip(1s * from, 1s * (from + length), job_names[job])
+      @models[job].set_skip(from, from + length)
+    }
     :ping(after, job, kind, run) => @ping(after, job, kind, run)
     :ping_at_once(job, kind, run) => @ping(0, job, kind, run)
   }
@@ -340,6 +372,19 @@ test "a job that's changed while it may be retried agrees with the model" (
   expect_agreement(Terms { ..before, period: 3 }, before, change + steps.map(it => it.step()))
 }
 
+// The job is due at 60, 120, 180 and 240, and the SKIP comes at 171, just after one has opened.
+test "a period that begins or ends around a due time agrees with the model" {
+  terms = Terms { period: 1, grace: 5, usual: each(5, 40) }
+  (from, until) = (each(60, 61, 120, 121), each(121, 180, 181, 240, 241))
+  steps: List<Step> = [
+    :listen(100),
+    :listen(70),
+    :skip(0, from - 171, until - from),
+    :ping(1, 0, each(PingKind.start, PingKind.finish(none)), 0),
+  ]
+  expect_agreement(terms, terms, steps, quiet_steps: 2)
+}
+
 // The first try starts at 60, and runs out of time at 75. The occurrence closes at 110.
 test "whatever comes around a first try's deadlines agrees with the model" {
   terms = Terms { period: 1, grace: 5, usual: 5 }
@@ -383,6 +428,25 @@ test "a punctual job is missed exactly when it doesn't run, whichever starts are
 
   bench.listen_until(1m * (turns.size + 2))
   expect bench.stages().starts_with(expected.join(" "))
+}
+
+type SkipEdge = Int where 0 <= it <= 600  // seconds
+
+test "a silent job is missed each time that it's due outside its period to skip" (
+  one_edge: SkipEdge,
+  other_edge: SkipEdge,
+  sent: SkipEdge,
+) {
+  (from, until) = (1s * min(one_edge, other_edge), 1s * max(one_edge, other_edge))
+  var bench = Bench("* * * * *", grace: 5s, usual: 5s)
+  bench.listen_until(1s * sent)
+  bench.skip(from, until)
+  bench.listen_until(13m)
+  for i, stage in bench.stages().words().list()[..11] {
+    due = 1m * (i + 1)
+    if not (from <= due < until) { expect stage == "missed" }
+    if from <= due < until and 1s * sent <= due + 1m { expect stage == "skipped" }
+  }
 }
 
 type OutageEdge = Int where 0 <= it <= 360  // seconds after 9m
