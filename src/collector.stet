@@ -159,10 +159,12 @@ fn save_batch(socket: net.Socket, batch: [Arrival]) {
 // Records as many arrivals as fit in one change, which may be none after a long downtime.
 fn record(edit state: State, arrivals: [Arrival]) -> List<Outcome> {
   claim if old state.is_valid() { state.is_valid() and state.keeps_history(old state) }
+  claim if old state.is_valid() { state.follows_skips(old state) }
 
   var outcomes = List<Outcome>(), budget: Size = rows_per_change
   for arrival in arrivals {
     invariant if old state.is_valid() { state.is_valid() and state.keeps_history(old state) }
+    invariant if old state.is_valid() { state.follows_skips(old state) }
 
     if not timeline.advance(edit state, arrival.event, edit budget) { break }
     outcomes.push(record_ping(edit state, arrival))

@@ -24,6 +24,7 @@ pub fn record(edit state: State, ping: Ping, now: Moment) -> Receipt fails Rejec
   claim if old state.is_valid() { state.is_valid() and state.continues(old state) }
   claim if not is_recorded { identical(state, old state) }
   claim state.has_same_plans(old state)
+  claim if old state.is_valid() { state.follows_skips(old state) }
 
   // **A ping changes one occurrence at most,** which is its own job's, and adds nothing to it but
   // itself. So no other job or run gets the credit.

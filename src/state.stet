@@ -106,6 +106,7 @@ pub State is saved_state.Stored {
     if not tx.skips_proof {
       proved require if before.is_valid() { after.is_valid() and after.keeps_history(before) }
       proved require if before.is_valid() { verdicts_are_final and runs_stay }
+      proved require if before.is_valid() { after.skips_only_as_asked(before) }
     }
   }
 }
@@ -157,6 +158,34 @@ pub spec fn State.continues(self, earlier: State) -> Bool {
       @occurrences.row(key) is some(now) and now.continues(was)
     }
   }
+}
+
+// **An occurrence only becomes `skipped` if its own job's period to skip covers its due time.**
+pub spec fn State.skips_only_as_asked(self, earlier: State) -> Bool {
+  every key: OccurrenceKey {
+    if @has_skipped(key) and not earlier.has_skipped(key) { @calls_off(key) }
+  }
+}
+
+// **What holds between one SKIP and the next.** No period to skip has changed, and a new occurrence
+// is skipped exactly if it's due in its job's. So the first one after that is watched again.
+pub spec fn State.follows_skips(self, earlier: State) -> Bool {
+  (every name: JobName { @jobs.row(name)?.skip == earlier.jobs.row(name)?.skip })
+    and every key: OccurrenceKey {
+      if earlier.occurrences.row(key) is not none {
+        @has_skipped(key) == earlier.has_skipped(key)
+      } else if @occurrences.row(key) is not none {
+        @has_skipped(key) == earlier.calls_off(key)
+      }
+    }
+}
+
+spec fn State.has_skipped(self, key: OccurrenceKey) -> Bool {
+  @occurrences.row(key) is some(occurrence) and occurrence.is_skipped()
+}
+
+pub spec fn State.calls_off(self, key: OccurrenceKey) -> Bool {
+  @jobs.row(key.0)?.skip is some(period) and period.from <= key.1 < period.until
 }
 
 // Whether it has the same jobs, with the same terms, and each is next due at the same time.

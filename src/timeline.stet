@@ -23,6 +23,9 @@ pub fn advance(edit state: State, event: Event, edit budget: Size) -> Bool {
   claim if old state.is_valid() { follows_schedules(state, old state, event.at) }
   claim if result { has_none_to_open(state, event.at) }
 
+  // **It's skipped exactly if it's due in its job's period to skip,** whatever the outages.
+  claim if old state.is_valid() { state.follows_skips(old state) }
+
   // **Every outage is noticed,** and none is made up. Downtime lasts until this event.
   claim if event.number != old state.next_event or silence > 10s {
     state.down_until == event.at and state.downtime_count > old state.downtime_count
@@ -73,6 +76,7 @@ fn open_all_due(edit state: State, now: Moment, edit budget: Size) -> Bool {
   claim if old state.is_valid() { follows_schedules(state, old state, now) }
   claim if result { has_none_to_open(state, now) }
   claim if old state.is_valid() { is_fair(state, old state) }
+  claim if old state.is_valid() { state.follows_skips(old state) }
 
   horizon = now + early_allowance
   while state.jobs.all_by(it => it.next_due).through(horizon).limit(1).keys() is [name] {
@@ -80,6 +84,7 @@ fn open_all_due(edit state: State, now: Moment, edit budget: Size) -> Bool {
     invariant if old state.is_valid() { follows_schedules(state, old state, now) }
     invariant if old state.is_valid() { is_fair(state, old state) }
     invariant if old state.is_valid() { has_same_stages(state, old state) }
+    invariant if old state.is_valid() { state.follows_skips(old state) }
 
     if budget == 0 { return false }
     budget -= 1
@@ -110,6 +115,7 @@ fn close_latest(edit state: State, name: JobName) {
   }
 
   claim state.has_same_plans(old state)
+  claim if old state.is_valid() { state.follows_skips(old state) }
 
   due = state.jobs.get(name)?.next_due else panic("only a job that's due is in that index")
   closing = max(opening_time(due), state.recorded_until)
@@ -126,6 +132,7 @@ fn open_next(edit state: State, name: JobName, now: Moment) {
   }
 
   claim if old state.is_valid() { state.is_valid() and state.continues(old state) }
+  claim if old state.is_valid() { state.follows_skips(old state) }
 
   var job = state.jobs.get(name) else panic("the job was found by its index")
   due = job.next_due else panic("only a job that's due is in that index")
@@ -159,6 +166,7 @@ fn pass_deadlines(
   }
 
   claim if old state.is_valid() { is_fair(state, old state) }
+  claim if old state.is_valid() { state.follows_skips(old state) }
 
   // If the rows were all that are past a deadline, then none is now.
   claim result == (expired.size <= old budget)
@@ -180,6 +188,7 @@ fn pass_deadlines(
     }
 
     invariant if old state.is_valid() { state.is_valid() and state.continues(old state) }
+    invariant if old state.is_valid() { state.follows_skips(old state) }
 
     if budget == 0 { return false }
     budget -= 1
@@ -194,6 +203,7 @@ fn save_as_of(edit state: State, name: JobName, take occurrence: Occurrence, now
   claim state.occurrences.row(key) is some(saved)
     and saved.continues(old occurrence)
     and saved.is_fair(old occurrence, state.outages())
+    and saved.is_skipped() == (old occurrence).is_skipped()
     and not saved.is_past_deadline(now)
   claim state.occurrences.differs_only_at(old state.occurrences, key)
   claim state.has_same_plans(old state)
