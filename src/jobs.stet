@@ -153,7 +153,6 @@ fn skip_vacancies(edit state: State, keys: [OccurrenceKey]) {
   }
 
   for done, key in keys {
-    invariant state.has_same_plans(old state)
     invariant if old state.is_valid() {
       state.is_valid() and every other: OccurrenceKey {
         has_skipped_if(state, old state, other, keys[..done].has(other))

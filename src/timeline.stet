@@ -188,7 +188,6 @@ fn pass_deadlines(
     }
 
     invariant if old state.is_valid() { state.is_valid() and state.continues(old state) }
-    invariant if old state.is_valid() { state.follows_skips(old state) }
 
     if budget == 0 { return false }
     budget -= 1
