@@ -10,6 +10,7 @@ import threading
 
 ADDRESS = ("127.0.0.1", int(os.environ["PORT"]))
 COMMAND = [os.environ["PROGRAM"], "--listen", "%s:%d" % ADDRESS, "--pings", "%s:%d" % ADDRESS]
+ALL_TIME = ("0000-01-01T00:00:00Z", "9999-12-31T23:59:59Z")
 
 
 def start():
@@ -69,6 +70,7 @@ def register(number):
     with connect() as connection:
         reply = ask(connection, f"REGISTER {name(number)} {terms}")
         assert ask(connection, f"RETRIES {name(number)} 10 366d") == "OK"
+        assert ask(connection, f"SKIP {name(number)} {' '.join(ALL_TIME)}") == "OK"
         return reply
 
 
@@ -83,7 +85,7 @@ try:
     server = start()
     jobs = listing("JOBS") + listing(f"JOBS {name(999)}")
     assert [line.split()[0] for line in jobs] == [name(i) for i in range(1500)]
-    assert all(" retries=10/8784h0m0s " in line for line in jobs)
+    assert all(f" retries=10/8784h0m0s skip={'/'.join(ALL_TIME)} " in line for line in jobs)
     assert ping(f"FINISH {name(0)} {name(1)} {'9' * 375}") == "ERR code"
     assert ping(f"FINISH {name(0)} {name(1)} 255") == "OK"
     assert len(listing(f"EXTRAS {name(0)} 1000")) == 1000
