@@ -3,7 +3,7 @@
 ## Open questions
 - **Should a SKIP for the past clear an occurrence that's already `missed` or `unobserved`?** The
   ticket skips each one that has no try, but rule 1 says that a verdict never changes, so those two
-  stand. A `missed` one is still trouble. For a nightly job, that leaves about a day to send the SKIP.
+  stand. A `missed` one is still trouble. A nightly job's owner has about a day to send the SKIP.
 - **Should a lone finish on a skipped night still go to the night before?** It does, if that has no
   run or verdict yet, as any spare run's does (README.md's limits). That can hide the earlier miss.
   The alternative is to call it extra whenever a skipped occurrence was expected to finish nearer.
@@ -67,6 +67,9 @@
 - A period to skip is over once a listing's `as_of` has reached its `until`.
 - SKIP takes any time that HISTORY does. A fraction of a second counts, though JOBS doesn't show it.
   A bad time gets `ERR time` even if the job's name is bad or unknown.
+- A SKIP works through the occurrences that have opened 200 at a time, oldest first, and answers
+  after the last. After `ERR storage` or no answer, it may be partly done, and is safe to repeat. Of
+  two at once, the period of the one that ends last stands.
 - A SKIP doesn't wait for pings that aren't saved yet, so a start that's still unanswered is extra.
 - An occurrence is opened by the next heartbeat or ping that's saved. So a change to its job still
   applies to it until then, which is usually up to a second after its opening time.

@@ -45,6 +45,7 @@ when the next one opens. A job's *longest run* is twice its usual length plus it
 | `abandoned` | It started, and no try finished within its longest run, which counts from when its start was heard, or in the wait for a retry. |
 | `missed` | No run was heard by one longest run after the occurrence closed. |
 | `unobserved` | It would be missed, but the collector was down between its opening and the end of its grace period. Or it would be abandoned, but the collector was down after its first try's start was heard. |
+| `skipped` | SKIP called it off before it had a try or another verdict. |
 
 Other downtime is no excuse. NOTES.md says what counts as down, including short pauses.
 
@@ -56,8 +57,8 @@ same, but the collector was down for some of it). So a silent job is `overdue` a
 **Alert on the field `trouble` in JOBS.** It names the job's newest occurrence, by due time, that
 reads `overdue`, `missed`, `abandoned` or `failed`, as in `trouble=missed@2027-03-04T01:30:00Z`, or
 is `-` if there's none. Neither good runs nor registering the job again clear it, so alert when it
-names a time that you haven't dealt with. If an `overdue` occurrence gets a run, the field goes back
-to the trouble before it. JOBS leaves out a retired job, and so its trouble too.
+names a time that you haven't dealt with. If an `overdue` occurrence gets a run or is skipped, the
+field goes back to the trouble before it. JOBS leaves out a retired job, and so its trouble too.
 
 A start goes to the occurrence that's open, if that has no verdict and a try left. A finish goes to
 the run with its id. If there's none, it goes to an occurrence that could take a start, or that has
@@ -75,6 +76,18 @@ ran out of time, whichever is sooner.
 The first success gives the verdict at once. With none, the verdict comes once the occurrence is
 neither `running` nor `retrying`. Any try's finish counts until then, and is only shown after.
 
+### Planned work
+To stop a job on purpose without being alerted, call off its occurrences for a period:
+
+    SKIP backup 2027-03-06T00:00:00Z 2027-03-08T00:00:00Z
+
+Each that's due at or after the first time, and before the second, is `skipped`: at once if it has
+opened, and otherwise as it opens, even if the collector was down. It isn't trouble, and takes no
+run, so a start that comes while it's open is extra. After the period, the job is watched again.
+
+The period may begin in the past. But an occurrence that has a try goes on as usual, and **one
+that's already `missed` or `unobserved` stays so,** since a verdict is final.
+
 ## The protocol
 A ping is one datagram, `START job run` or `FINISH job run [code]`. The exit code is from 0 to 255,
 in digits. No code, or 0, is a success, and any other is a failure. Once the ping is on disk, the
@@ -89,7 +102,8 @@ A command is one line over TCP:
 | `REGISTER job grace usual zone schedule` | `OK next=TIME`. It adds the job or replaces its terms. The lengths are from `1s` to `366d`, the zone is an IANA name, and the schedule is cron's five fields or a word such as `@daily`. |
 | `RETIRE job` | `OK`. The job stops falling due, and keeps its history. |
 | `RETRIES job count wait` | `OK`. Each occurrence that opens afterwards may have `count` more tries after its first, from 0 (the default) to 10. The wait is a length. Registering the job again keeps both. |
-| `JOBS [after]` | Up to 1,000 jobs by name, each with when it's `next` due, its `latest` occurrence's stage, its last `verdict`, its newest `trouble` and its terms. Those include a field such as `retries=2/15m0s` while the count is above 0. |
+| `SKIP job from until` | `OK`, or `ERR time` if a time is malformed or `until` is before `from`. It replaces the job's one period to skip, so two equal times cancel that. Registering the job again keeps it. |
+| `JOBS [after]` | Up to 1,000 jobs by name, each with when it's `next` due, its `latest` occurrence's stage, its last `verdict`, its newest `trouble` and its terms. Those include a field such as `retries=2/15m0s` while the count is above 0, and `skip=from/until` unless that period is empty or over. A skipped time is still `next`. |
 | `HISTORY job [count [before]]` | Its occurrences, newest first: 20, or up to 1,000. For more, pass the oldest time that you got. |
 | `EXTRAS job [count]` | Its latest extra runs. |
 | `TRIES job due` | That occurrence's tries, oldest first, or `ERR time` if the job has none that's due then. |
@@ -120,8 +134,8 @@ have happened, and it's safe to repeat.
 - **A spare run's lone finish.** A second run whose start was lost looks just like a very late run,
   so it goes to the previous occurrence if that has no run or verdict yet. If Monday's run never
   happened, and Tuesday's is tried again with its start lost, Monday reads `overlapping`, and is no
-  longer trouble. A lone finish also takes an occurrence that has only just opened, and the real run
-  is then extra.
+  longer trouble. Any run on a skipped Tuesday is a spare one too. A lone finish also takes an
+  occurrence that has only just opened, and the real run is then extra.
 - **Any new run can be a retry.** While an occurrence can take one, a run by hand counts as its
   next try. So can the next occurrence's run if it starts early, or the last one's if its start was
   lost. If that run succeeds, the occurrence is `recovered`, even if its own run fails.
@@ -136,13 +150,15 @@ verdict and its tries once it has them. One with a failure before its verdict ca
 `failed`, or `recovered` or `overlapping` by another try's success. One that has been `unsure` is
 never `on_time`, or `late` with a start. One closes early only in the change that opens its job's
 next, and never before that opening. A job is never due again at a time that it already has an
-occurrence for.
+occurrence for. An occurrence only becomes `skipped` if its own job's period to skip covers its due
+time.
 
 **Proved as time passes** (`advance` in src/timeline.stet):
 - Each time that a job's schedule gives opens exactly one occurrence, by the first heartbeat or ping
   that's recorded from 10 seconds before it's due. No other time opens one. Changing or retiring a
   job skips none that has passed. That the schedule gives the right times is only tested.
-- An occurrence opens with the retries that its job has then.
+- An occurrence opens with the retries that its job has then. It's `skipped` as it opens exactly if
+  it's due in its job's period to skip, whatever the outages, and time alone never skips it later.
 - A heartbeat or a ping that's missing from their numbering, or a gap of over 10 seconds, is
   recorded as downtime. A gap of over 2 seconds is recorded as a pause. Nothing else is either. That
   a restart or a lost ping skips a number is only tested.
@@ -153,6 +169,12 @@ occurrence for.
 
 **Proved of a registration** (src/jobs.stet): it answers with the first time to come at which a run
 is expected, and keeps the job's retries.
+
+**Proved of a SKIP** (src/jobs.stet): it's only refused for a job that's unknown or still being
+filled in, and then changes nothing. Each of its batches sets its own job's period, and skips just
+those of that job's occurrences in its part of the period that have no try or verdict. No ping,
+heartbeat, REGISTER, RETIRE or RETRIES changes a period. Reading the times, and going on from one
+batch to the next, is only tested.
 
 **Proved of a ping's time** (`listen` in src/collector.stet): it's never later than the clock at
 which the ping is read, whatever the system stamped on it.
@@ -174,8 +196,8 @@ bad one, is only tested.
   be extra, and may satisfy an earlier occurrence, as the limits above say.
 
 **Proved of one occurrence** (src/occurrence.stet), given the time and the recorded outages:
-- It's never `missed` if it has a try, and only `on_time`, `late`, `ran`, `overlapping` or
-  `recovered` if one of its own tries succeeded. It never has more tries than it was allowed.
+- It's never `missed` or `skipped` if it has a try, and only `on_time`, `late`, `ran`, `overlapping`
+  or `recovered` if one of its own tries succeeded. It never has more tries than it was allowed.
 - Each try gets its whole longest run, and each retry its whole wait unless the occurrence closes.
   If no success comes by then, it's `failed` exactly when a try has reported a failure.
 - It isn't `overdue` before its grace period ends, or `missed` while a finish could still come, and
@@ -191,12 +213,13 @@ unique index on disk, which a proof can't see into. For the same reason, the row
 by an index are checked to be its job's. So is that a schedule's next time is later than its last.
 
 **Only tested:**
-- Every due time and stage of two jobs that are paused, restarted, retried, changed and retired,
-  against a slow model. That covers the lookups above, and spotting overlaps.
+- Every due time and stage of two jobs that are paused, restarted, retried, skipped, changed and
+  retired, against a slow model. That covers the lookups above, and spotting overlaps.
 - That `trouble` names the right occurrence, against the same model, and in a history that an older
   version saved. It's found by an index on disk.
-- Schedules when the clocks change, and the protocol, including which try HISTORY shows.
-- That runs which an older version saved are read as they were.
+- Schedules when the clocks change, and the protocol, including which try HISTORY shows and when
+  JOBS shows `skip=`.
+- That jobs and runs which an older version saved are read as they were.
 - That a restart, a failed save, a full queue or a dropped datagram counts as downtime.
 - That pausing the collector doesn't change a ping's time. test/outages.py pauses the real server,
   and has the real system drop a ping.
