@@ -144,37 +144,41 @@ have happened, and it's safe to repeat.
 The proofs take the store's tables, the clock and the system's stamps at their word, and cover the
 calls that don't panic.
 
-**Proved of every change that's saved** (src/state.stet), starting from an empty store: no
-occurrence is removed, and each keeps its due time, grace period, usual length and retries, and its
-verdict and its tries once it has them. One with a failure before its verdict can only become
-`failed`, or `recovered` or `overlapping` by another try's success. One that has been `unsure` is
-never `on_time`, or `late` with a start. One closes early only in the change that opens its job's
-next, and never before that opening. A job is never due again at a time that it already has an
-occurrence for. An occurrence only becomes `skipped` if its own job's period to skip covers its due
-time.
+**Proved of every change that's saved** (src/state.stet), starting from an empty store:
+- No occurrence is removed. Each keeps its due time, grace period, usual length and retries, and its
+  verdict and its tries once it has them.
+- One with a failure before its verdict can only become `failed`, or `recovered` or `overlapping` by
+  another try's success.
+- One that has been `unsure` is never `on_time`, or `late` with a start.
+- One closes earlier than planned only when its job's next one opens, and never before that.
+- One only becomes `skipped` if its own job's period to skip covers its due time.
+- A job is never due again at a time that it already has an occurrence for.
 
-**Proved as time passes** (`advance` in src/timeline.stet):
+**Proved as time passes** (`advance` in src/timeline.stet). The collector numbers each ping, and a
+*heartbeat* of its own in each second of silence.
 - Each time that a job's schedule gives opens exactly one occurrence, by the first heartbeat or ping
   that's recorded from 10 seconds before it's due. No other time opens one. Changing or retiring a
-  job skips none that has passed. That the schedule gives the right times is only tested.
+  job loses none that has passed. That the schedule gives the right times is only tested.
 - An occurrence opens with the retries that its job has then. It's `skipped` as it opens exactly if
   it's due in its job's period to skip, whatever the outages, and time alone never skips it later.
-- A heartbeat or a ping that's missing from their numbering, or a gap of over 10 seconds, is
-  recorded as downtime. A gap of over 2 seconds is recorded as a pause. Nothing else is either. That
-  a restart or a lost ping skips a number is only tested.
+- A missing number, or a gap of over 10 seconds, is recorded as downtime. A gap of over 2 seconds is
+  recorded as a pause. Nothing else is either. That a restart, or a ping that's lost here, leaves a
+  number missing is only tested.
 - Time alone gives no occurrence a run. It makes none `overdue`, `missed` or `abandoned` if the
   recorded outages excuse it, as rule 4 in NOTES.md says.
 - Each occurrence that's found to be past a deadline is moved on. Finding them all is only tested,
   and so is that one does close early when a new schedule's first one opens.
 
-**Proved of a registration** (src/jobs.stet): it answers with the first time to come at which a run
-is expected, and keeps the job's retries.
+**Proved of a registration that's accepted** (src/jobs.stet): it answers with the job's next due
+time, skipped or not, and keeps the job's retries. Which ones are accepted is only tested.
 
-**Proved of a SKIP** (src/jobs.stet): it's only refused for a job that's unknown or still being
-filled in, and then changes nothing. Each of its batches sets its own job's period, and skips just
-those of that job's occurrences in its part of the period that have no try or verdict. No ping,
-heartbeat, REGISTER, RETIRE or RETRIES changes a period. Reading the times, and going on from one
-batch to the next, is only tested.
+**Proved of a well-formed SKIP** (src/jobs.stet). It works through its period in batches. Reading
+its times, and that the batches cover the whole period, is only tested.
+- It's only refused if the job is unknown, or is still catching up after downtime, and then it
+  changes nothing.
+- Each batch sets the job's period. In its part of that, it skips exactly those of the job's
+  occurrences that have no try or verdict.
+- No ping, heartbeat, REGISTER, RETIRE or RETRIES changes a period.
 
 **Proved of a ping's time** (`listen` in src/collector.stet): it's never later than the clock at
 which the ping is read, whatever the system stamped on it.
@@ -183,34 +187,38 @@ which the ping is read, whatever the system stamped on it.
 bad one, is only tested.
 - It changes one occurrence at most, of its own job, and adds only itself. If it's refused or called
   a repeat, it changes nothing. Otherwise it's kept, in an occurrence or as an extra run.
-- It's only refused for an unknown job or too many extra runs, and only called a repeat if its run
-  is known. A finish is only called a repeat if that run has already finished.
+- It's only refused for an unknown job or too many extra runs. Counting those is only tested.
+- It's only called a repeat if its run is known, and a finish only if that run has already finished.
 - A new run's start goes to the job's newest occurrence, if that's open, with no verdict and a try
   left.
 - A success that goes to an occurrence with no verdict makes it `on_time`, `late`, `ran`,
   `overlapping` or `recovered`. A failure leaves it `running` if another try is going, or else
   `retrying` if it's open with a try left, and otherwise makes it `failed`.
-- Among the candidates that were found, a finish without a start goes to the nearest one that can
-  take it. Finding them, and finding the occurrence that a run already has, is only tested.
+- Of the occurrences that are considered for a finish without a start, the nearest that can take it
+  is chosen. **That a finish reaches the right occurrence, and isn't filed as extra, is only
+  tested,** whether or not its start was heard.
 - An extra run never satisfies an occurrence. But a second run whose start was lost isn't known to
   be extra, and may satisfy an earlier occurrence, as the limits above say.
 
-**Proved of one occurrence** (src/occurrence.stet), given the time and the recorded outages:
+**Proved of one occurrence** (src/occurrence.stet), given the time, the recorded outages and whether
+runs overlapped. That it's given the right ones is only tested, beyond what's said above.
 - It's never `missed` or `skipped` if it has a try, and only `on_time`, `late`, `ran`, `overlapping`
   or `recovered` if one of its own tries succeeded. It never has more tries than it was allowed.
 - Each try gets its whole longest run, and each retry its whole wait unless the occurrence closes.
   If no success comes by then, it's `failed` exactly when a try has reported a failure.
-- It isn't `overdue` before its grace period ends, or `missed` while a finish could still come, and
-  it has a verdict once its last deadline has passed.
+- It isn't `overdue` before its grace period ends or it closes, or `missed` until one longest run
+  after it closes. It has a verdict once its last deadline has passed.
 - Silence makes it `unobserved` only if an outage excuses it.
-- A success that doesn't overlap, and comes before the verdict, is `recovered` if there are several
-  tries. An only try is `ran` if the occurrence was `unsure` at its start, and is otherwise
-  `on_time` exactly when it started in time. Without a start, it's `late` exactly when even its
-  longest run would have begun late.
+- A success before the verdict, with no overlap, is `recovered` if there are several tries.
+  Otherwise:
+  - If its start was heard while the occurrence was `unsure`, it's `ran`.
+  - With any other start, it's `on_time` if that was in time, and `late` if not.
+  - With no start, it's `late` if even the longest run would have begun late, and `ran` if not.
 
-**Checked as it runs:** a save is refused if a run would belong to two occurrences. That rests on a
-unique index on disk, which a proof can't see into. For the same reason, the rows that a ping finds
-by an index are checked to be its job's. So is that a schedule's next time is later than its last.
+**Checked as it runs, and not proved:**
+- No run belongs to two occurrences. A unique index on disk refuses any such save.
+- The occurrences that a ping finds by an index are its own job's.
+- A schedule's next time is later than its last.
 
 **Only tested:**
 - Every due time and stage of two jobs that are paused, restarted, retried, skipped, changed and
