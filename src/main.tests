@@ -835,3 +835,47 @@ test "a start that races a SKIP is either a try or extra" {
     expect (stage, list("EXTRAS sync").size) is ("running", 0) | ("skipped", 1)
   })
 }
+
+// Registers the job `j` at 08:14:30 on the 7th. It's due each minute.
+fn register_j(lengths: Str = "5s 10s") {
+  move_clock(time_until(january_7, "08:14:28"))
+  wait_until("08:14:30", day: january_7)
+  expect send("team", "REGISTER j {lengths} UTC * * * * *") == "OK next=2027-01-07T08:15:00Z"
+}
+
+// Sends a request, and leaves the connection open.
+fn ask(client: Str, request: Str) -> Text {
+  write_bytes(client, "{request}\n", 2s).bytes().utf8_lossy().trim_end()
+}
+
+test "JOBS is refused once nothing has been saved for a minute, and until something is" {
+  fault = each(scenarios.DiskFault.full, scenarios.DiskFault.error)
+  with_server(() => {
+    register_j()
+    wait_until("08:14:46", day: january_7)
+    expect ping("FINISH nobody a") == "ERR job"  // This makes a heartbeat at that second.
+    set_disk_fault(fault)
+
+    wait_until("08:15:30", day: january_7)
+    expect ask("alerts", "JOBS").lines() == [
+      "OK 1 as_of=2027-01-07T08:14:46Z",
+      "j next=2027-01-07T08:15:00Z latest=- verdict=- trouble=- grace=5s usual=10s zone=UTC schedule=* * * * *",
+    ]
+
+    wait_until("08:15:50", day: january_7)
+    for (request, reply) in [
+      ("JOBS", "ERR stale"),
+      ("JOBS a", "ERR stale"),
+      ("HISTORY j", "OK 0 as_of=2027-01-07T08:14:46Z"),
+      ("EXTRAS j", "OK 0 as_of=2027-01-07T08:14:46Z"),
+      ("TRIES j 2027-01-07T08:15:00Z", "ERR time"),
+    ] {
+      expect ask("alerts", request) == reply
+    }
+
+    wait_until("08:17:10", day: january_7)
+    set_disk_fault(:ok)
+    wait_until("08:17:15", day: january_7)
+    expect job_line().contains(" latest=unsure verdict=unobserved trouble=- ")
+  })
+}
