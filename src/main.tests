@@ -5,7 +5,7 @@ import tasks
 import time
 import server/scenarios {
   checkpoint, close, kill, main_host, move_clock, power_loss, send_sigterm, set_disk_fault, start,
-  udp_connect_to, wait, write_bytes, write_file,
+  udp_connect_to, wait, write_bytes, write_bytes_until, write_file,
 }
 import ./collector { Stamps }
 
@@ -877,5 +877,45 @@ test "JOBS is refused once nothing has been saved for a minute, and until someth
     set_disk_fault(:ok)
     wait_until("08:17:15", day: january_7)
     expect job_line().contains(" latest=unsure verdict=unobserved trouble=- ")
+  })
+}
+
+type Setback = full_disk | bad_disk | slow_disk | downtime | slow_catch_up
+
+// Returns how long ago a listing was true.
+fn age_of(reply: Str) -> Duration {
+  as_of = reply.words().get(2)?.strip_prefix("as_of=") else panic("it isn't a listing: {reply}")
+  Moment.from_ms(checkpoint().at) - (time.parse(as_of) else panic("its time is malformed"))
+}
+
+// Returns the first line of the reply, just as it arrives.
+fn first_line(client: Str, requests: Str) -> Text {
+  reply = write_bytes_until(client, "{requests}\n", 10m, it => it.bytes().contains("\n"))
+  close(client)
+  reply.bytes().utf8_lossy().cut('\n').0
+}
+
+// A time is shown to the second, and a reply takes a little while to read, so 2 s are allowed.
+test "whatever holds the collector up, JOBS tells me the last minute's news or none" {
+  set_time_limit(120s)
+  (setback, length, is_write_behind) = (each(Setback.all), each(20s, 57s, 70s), each(false, true))
+  with_server(() => {
+    register_minutely("sync")
+    match setback {
+      :full_disk => set_disk_fault(:full, optional: true)
+      :bad_disk => set_disk_fault(:error, optional: true)
+      :slow_disk => set_disk_fault(:slow(length), optional: true)
+      :downtime | :slow_catch_up => {
+        kill()
+        move_clock(length * 600)
+        start([])
+        if setback is :slow_catch_up { set_disk_fault(:slow(1s), optional: true) }
+      }
+    }
+
+    if setback is :full_disk | :bad_disk | :slow_disk { wait(length) }
+    age_before = age_of(first_line("reader", "HISTORY sync"))
+    reply = first_line("alerts", if is_write_behind { "JOBS\nRETRIES sync 1 1s" } else { "JOBS" })
+    if reply == "ERR stale" { expect age_before > 59s } else { expect age_of(reply) <= 62s }
   })
 }
