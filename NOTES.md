@@ -33,6 +33,7 @@
 13. An occurrence is only `skipped` if it has no try, and a SKIP for its own job covered its due
     time.
 14. Once a SKIP's period is over, the job is watched again without my doing anything.
+15. JOBS never tells me `trouble=-` from what the collector knew over a minute ago.
 
 ## Other rules
 - Downtime is any time in which a ping could have been lost here: a restart, however short; a failed
@@ -64,6 +65,8 @@
   is a repeat. A start with a fourth word, or a finish with a fifth, isn't a ping.
 - A retired job keeps its retries and its period to skip, and RETRIES and SKIP can change them.
 - Replacing or canceling a SKIP brings back no occurrence that's already `skipped` (rule 1).
+- A fraction of a second counts toward `ERR stale`, though `as_of` doesn't show it. A new collector
+  is stale too, for the moment until its first heartbeat is saved.
 - A period to skip is over once a listing's `as_of` has reached its `until`.
 - SKIP takes any time that HISTORY does. A fraction of a second counts, though JOBS doesn't show it.
   A bad time gets `ERR time` even if the job's name is bad or unknown.

@@ -60,6 +60,11 @@ is `-` if there's none. Neither good runs nor registering the job again clear it
 names a time that you haven't dealt with. If an `overdue` occurrence gets a run or is skipped, the
 field goes back to the trouble before it. JOBS leaves out a retired job, and so its trouble too.
 
+**Alert too when JOBS is refused, or doesn't answer,** since nobody may be watching your jobs. It
+gets `ERR stale` whenever its `as_of` would be more than 60 seconds behind the collector's clock, as
+when the collector can't save, or is catching up after downtime. The connection stays open, and JOBS
+answers again once the collector has caught up. HISTORY, TRIES and EXTRAS answer throughout.
+
 A start goes to the occurrence that's open, if that has no verdict and a try left. A finish goes to
 the run with its id. If there's none, it goes to an occurrence that could take a start, or that has
 no run or verdict yet, choosing the one whose due time plus usual length is nearest. Any other run
@@ -127,6 +132,8 @@ have happened, and it's safe to repeat.
 - **The collector's clock jumping ahead and back.** The verdicts for the time that it skipped are
   final, so no job is watched until the clock catches up, and the real runs in that time are extra.
   After a very large jump, restore a backup or use new job names.
+- **The collector's clock being set back while it can't save.** `ERR stale` goes by that clock, so
+  it comes that much later.
 - **A freeze of the whole machine.** If only the collector is paused, its pings keep their true
   times. But a frozen virtual machine may be handed old pings as it wakes, and they count as new. So
   an old run can satisfy the occurrence that's open, and a freeze of 2 seconds or less can push a
@@ -179,6 +186,10 @@ its times, and that the batches cover the whole period, is only tested.
 - Each batch sets the job's period. In its part of that, it skips exactly those of the job's
   occurrences that have no try or verdict.
 - No ping, heartbeat, REGISTER, RETIRE or RETRIES changes a period.
+
+**Proved of JOBS** (`answer` in src/talk.stet): a listing is only given if what's saved is at most
+60 seconds behind the clock, which is read after the listing is made. That JOBS answers otherwise,
+and that the listing is sent at once, is only tested.
 
 **Proved of a ping's time** (`listen` in src/collector.stet): it's never later than the clock at
 which the ping is read, whatever the system stamped on it.

@@ -12,3 +12,4 @@ pub type Rejection =
   | job       // There's no such job.
   | full      // A quota is used up.
   | busy      // The collector is catching up after downtime, so try again shortly.
+  | stale     // What the collector has saved is over a minute old, so JOBS could hide trouble.

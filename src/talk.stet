@@ -3,16 +3,18 @@ import error
 import net
 import server/listener
 import server/rules
+import server/saved_state
 import server/store
 import ./jobs
 import ./names { JobName }
-import ./protocol
+import ./protocol { Request }
 import ./rejection { Rejection }
-import ./reports
+import ./reports { Query }
 import ./schedule { Period }
-import ./state { database, rows_per_change }
+import ./state { State, database, rows_per_change }
 
 const max_line_size = 1_024
+const max_jobs_age = 60s
 
 pub const options: listener.Options = listener.Options {
   request_read_timeout: 30s,
@@ -23,7 +25,12 @@ pub fn handle_connection(edit connection: listener.Connection) {
   loop {
     connection.mark_idle()
     line = connection.read_line(max_line_size)
-    reply = respond(line) catch e {
+    var is_perishable = false
+    reply = {
+      request = protocol.parse_request(line)
+      is_perishable = request is :query(:jobs(_))
+      respond(request)
+    } catch e {
       match e {
         // The client may be speaking another protocol, so its later lines mustn't run as commands.
         Rejection(:command) => return connection.send("ERR command\n")
@@ -35,12 +42,14 @@ pub fn handle_connection(edit connection: listener.Connection) {
       }
     }
 
+    // `send` would hold it back for the commands behind it, which may wait long for the disk.
     connection.send("{reply}\n")
+    if is_perishable { connection.flush() }
   }
 }
 
-fn respond(line: [u8]) -> Text {
-  match protocol.parse_request(line) {
+fn respond(request: Request) -> Text {
+  match request {
     :register(name, schedule, timing) => {
       next_due = database.change(
         rules.no_caller(),
@@ -63,8 +72,31 @@ fn respond(line: [u8]) -> Text {
       skip(name, period)
       "OK"
     }
-    :query(query) => store.read_state(database.state(), state => reports.answer(state, query))
+    :query(query) => answer(query)
   }
+}
+
+fn answer(query: Query) -> Text {
+  // **JOBS never tells of what the collector knew over a minute ago.**
+  claim if succeeds and query is :jobs(_) {
+    last saved_state.Database<State>.state(_) returned saved
+      and last Clock.now returned now
+      and now - saved.recorded_until <= 60s
+  }
+
+  snapshot = database.state()
+  as_of = snapshot.recorded_until
+
+  // Reading the disk may fail, or take long enough to make the listing stale.
+  check_fresh(query, as_of)
+  reply = store.read_state(snapshot, state => reports.answer(state, query))
+  check_fresh(query, as_of)
+  reply
+}
+
+// Alerts rest on JOBS. The other listings are history, and say how old they are.
+fn check_fresh(query: Query, as_of: Moment) {
+  if query is :jobs(_) and Clock.now() - as_of > max_jobs_age { fail Rejection.stale }
 }
 
 // A period may cover more of the history than fits in one change. Only the first can refuse it.
