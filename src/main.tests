@@ -919,3 +919,64 @@ test "whatever holds the collector up, JOBS tells me the last minute's news or n
     if reply == "ERR stale" { expect age_before > 59s } else { expect age_of(reply) <= 62s }
   })
 }
+
+fn ping_j(time_of_day: Str, text: Str) {
+  wait_until(time_of_day, day: january_7)
+  expect ping(text) == "OK"
+}
+
+fn restart_at(time_of_day: Str) {
+  wait_until(time_of_day, day: january_7)
+  send_sigterm()
+  start([])
+}
+
+test "an unobserved occurrence is trouble once its run reports a failure" {
+  (code, trouble) = each((1, "unobserved@2027-01-07T08:15:00Z"), (0, "-"))
+  with_server(() => {
+    register_j()
+    ping_j("08:15:01", "START j a")
+    restart_at("08:15:03")
+    wait_until("08:15:30", day: january_7)
+    expect job_line().contains(" verdict=unobserved trouble=- ")
+
+    ping_j("08:15:35", "FINISH j a {code}")
+    expect listing("HISTORY j")
+      == "2027-01-07T08:15:00Z unobserved run=a start=2027-01-07T08:15:01Z finish=2027-01-07T08:15:35Z exit={code}"
+    expect job_line().contains(" verdict=unobserved trouble={trouble} ")
+  })
+}
+
+// The data folder that the last version without that rule left at 08:35:52, less its padding. Its
+// jobs `broke` and `worked` went as in the test above, 20 minutes later. `paused` was silent at
+// 08:35, and skipped at 08:36.
+const old_failure = embed "../test/old_failure/"
+
+fn start_on_old_failure() {
+  for (name, contents) in old_failure { write_file("data/{name}", contents) }
+  move_clock(time_until(january_7, "08:35:55"))
+  start([])
+}
+
+test "an unobserved occurrence whose failure an older version saved is trouble" {
+  scenarios.run(main, autostart: false, settings: settings, () => {
+    start_on_old_failure()
+    lines = listing("JOBS").lines()
+    expect lines[0].contains(" verdict=unobserved trouble=unobserved@2027-01-07T08:35:00Z ")
+    expect lines[2].starts_with("worked ") and lines[2].contains(" verdict=unobserved trouble=- ")
+  })
+}
+
+// README.md gives this as a limit.
+test "an extra run's failure isn't trouble, even after an unobserved occurrence" {
+  with_server(() => {
+    register_j()
+    restart_at("08:15:03")
+    ping_j("08:15:35", "START j a")
+    ping_j("08:15:36", "FINISH j a 1")
+    expect listing("HISTORY j") == "2027-01-07T08:15:00Z unobserved"
+    expect listing("EXTRAS j")
+      == "run=a start=2027-01-07T08:15:35Z finish=2027-01-07T08:15:36Z exit=1"
+    expect job_line().contains(" trouble=- ")
+  })
+}
