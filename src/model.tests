@@ -190,7 +190,9 @@ fn Model.trouble(self) -> Text? {
   for _, slot in reverse @slots {
     stage = @stage(slot)
     (name, _) = stage.cut(':')
-    if name is "overdue" | "missed" | "abandoned" | "failed" {
+    has_failure = @heard.any(it => slot.runs.has(it.run) and it.is_failure())
+    if name is "overdue" | "missed" | "abandoned" | "failed"
+        or (name == "unobserved" and has_failure) {
       return "{name}@{origin + 1s * slot.due}".replace(".000", "")
     }
   }
@@ -405,6 +407,22 @@ test "whatever comes around a first try's deadlines agrees with the model" {
     :listen(1),
   ]
   expect_agreement(terms, terms, steps, quiet_steps: 1)
+}
+
+// Generated steps seldom report on a try after its verdict, and before there's newer trouble. Both
+// tries start at 180, and the verdict comes at 196.
+test "whatever its tries report after the verdict agrees with the model" {
+  terms = Terms { period: 3, grace: 5, usual: 5 }
+  steps: List<Step> = [
+    :retries(0, Retries { count: 1, wait: 1 }),
+    :listen(100),
+    :ping(79, 0, :start, 0),
+    :ping_at_once(0, :start, 1),
+    each(Step.listen(1), Step.restart(1), Step.pause(13)),
+    :ping(30, 0, :finish(each(0, 1)), each(0, 1)),
+    :ping(1, 0, :finish(each(0, 1)), each(1, 2)),
+  ]
+  expect_agreement(terms, terms, steps, quiet_steps: 2)
 }
 
 // This doesn't use the model, so it doesn't share a mistake in README.md's rules.

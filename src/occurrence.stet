@@ -200,6 +200,13 @@ pub fn Occurrence.main_try(self) -> Run? {
 
 // Returns whether its job's team should be told about it.
 pub fn Occurrence.is_trouble(self) -> Bool {
+  // **A failure that no try made good is always told,** however late it came.
+  claim if @stage is :judged(_)
+      and @tries.any(run => run.has_failed())
+      and not @tries.any(run => run.has_succeeded()) {
+    result
+  }
+
   @stage is :overdue | :judged(:missed | :abandoned | :failed)
 }
 
