@@ -21,8 +21,8 @@
    in which another run of that job can still be taken for the one that was due.
 6. A registration or a ping that was acknowledged survives a crash.
 7. JOBS says `trouble=-` only if nothing in that job's history reads `overdue`, `missed`,
-   `abandoned` or `failed`. Otherwise it names the newest one that does. It doesn't read through the
-   history to find out.
+   `abandoned` or `failed`, or is `unobserved` with a try that reported a failure. Otherwise it
+   names the newest such one. It doesn't read through the history to find out.
 8. My job is never called `late` for a start that was heard after downtime in its grace period.
 9. An occurrence closes early only because its job's next one opens, and never before that opening.
 10. If a try reports a failure before the verdict, and none succeeds before it, the occurrence ends
@@ -34,6 +34,8 @@
     time.
 14. Once a SKIP's period is over, the job is watched again without my doing anything.
 15. JOBS never tells me `trouble=-` from what the collector knew over a minute ago.
+16. If a try reports a failure, however late, and none succeeds, its occurrence is trouble once it
+    has a verdict.
 
 ## Other rules
 - Downtime is any time in which a ping could have been lost here: a restart, however short; a failed

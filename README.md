@@ -56,9 +56,11 @@ same, but the collector was down for some of it). So a silent job is `overdue` a
 
 **Alert on the field `trouble` in JOBS.** It names the job's newest occurrence, by due time, that
 reads `overdue`, `missed`, `abandoned` or `failed`, as in `trouble=missed@2027-03-04T01:30:00Z`, or
-is `-` if there's none. Neither good runs nor registering the job again clear it, so alert when it
-names a time that you haven't dealt with. If an `overdue` occurrence gets a run or is skipped, the
-field goes back to the trouble before it. JOBS leaves out a retired job, and so its trouble too.
+is `-` if there's none. An `unobserved` one counts too, as `trouble=unobserved@TIME`, once any of
+its tries has reported a failure. Neither good runs nor registering the job again clear the field,
+so alert when it names a time that you haven't dealt with. If an `overdue` occurrence gets a run or
+is skipped, the field goes back to the trouble before it. JOBS leaves out a retired job, and so its
+trouble too.
 
 **Alert too when JOBS is refused, or doesn't answer,** since nobody may be watching your jobs. It
 gets `ERR stale` whenever its `as_of` would be more than 60 seconds behind the collector's clock, as
@@ -146,6 +148,8 @@ have happened, and it's safe to repeat.
 - **Any new run can be a retry.** While an occurrence can take one, a run by hand counts as its
   next try. So can the next occurrence's run if it starts early, or the last one's if its start was
   lost. If that run succeeds, the occurrence is `recovered`, even if its own run fails.
+- **An extra run's failure isn't trouble.** Only EXTRAS shows it. That includes a run that's first
+  heard after its occurrence became `unobserved`.
 
 ## What's proved, and what's tested
 The proofs take the store's tables, the clock and the system's stamps at their word, and cover the
@@ -220,6 +224,8 @@ runs overlapped. That it's given the right ones is only tested, beyond what's sa
 - It isn't `overdue` before its grace period ends or it closes, or `missed` until one longest run
   after it closes. It has a verdict once its last deadline has passed.
 - Silence makes it `unobserved` only if an outage excuses it.
+- If a try has reported a failure, however late, and none has succeeded, it counts as trouble once
+  it has a verdict. That JOBS then finds it is only tested.
 - A success before the verdict, with no overlap, is `recovered` if there are several tries.
   Otherwise:
   - If its start was heard while the occurrence was `unsure`, it's `ran`.

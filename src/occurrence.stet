@@ -208,6 +208,7 @@ pub fn Occurrence.is_trouble(self) -> Bool {
   }
 
   @stage is :overdue | :judged(:missed | :abandoned | :failed)
+    or (@stage is :judged(:unobserved) and @tries.any(run => run.has_failed()))
 }
 
 pub fn Occurrence.close_by(edit self, moment: Moment) { @closes = min(@closes, moment) }
