@@ -980,3 +980,50 @@ test "an extra run's failure isn't trouble, even after an unobserved occurrence"
     expect job_line().contains(" trouble=- ")
   })
 }
+
+const skip_0816 = "SKIP j 2027-01-07T08:16:00Z 2027-01-07T08:17:00Z"
+const slow_lengths = "10s 40s"
+
+test "a lone finish on a skipped night is extra, and the miss before it stays" {
+  with_server(() => {
+    register_j()
+    expect send("team", skip_0816) == "OK"
+    ping_j("08:16:02", "FINISH j x 0")
+    expect listing("EXTRAS j") == "run=x start=- finish=2027-01-07T08:16:02Z exit=0"
+    expect job_line().contains(" trouble=overdue@2027-01-07T08:15:00Z ")
+    wait_until("08:16:20", day: january_7)
+    expect job_line().contains(" trouble=missed@2027-01-07T08:15:00Z ")
+  })
+}
+
+test "a lone finish is only extra if the skipped occurrence was expected to finish nearer" {
+  (time_of_day, stage, extra_runs) = each(("08:16:09", "ran", 0), ("08:16:11", "overdue", 1))
+  with_server(() => {
+    register_j(slow_lengths)
+    expect send("team", skip_0816) == "OK"
+    ping_j(time_of_day, "FINISH j x 0")
+    expect listing("HISTORY j 1 2027-01-07T08:16:00Z").words().get(1) == stage
+    expect list("EXTRAS j").size == extra_runs
+  })
+}
+
+test "a skipped night's lone finish doesn't satisfy the next one" {
+  with_server(() => {
+    register_j(slow_lengths)
+    expect send("team", "SKIP j 2027-01-07T08:15:00Z 2027-01-07T08:16:00Z") == "OK"
+    ping_j("08:15:55", "FINISH j x 0")
+    expect listing("EXTRAS j") == "run=x start=- finish=2027-01-07T08:15:55Z exit=0"
+    wait_until("08:16:15", day: january_7)
+    expect listing("HISTORY j").lines()
+      == ["2027-01-07T08:16:00Z overdue", "2027-01-07T08:15:00Z skipped"]
+  })
+}
+
+test "a lone finish is extra if it's nearest to an occurrence that an older version skipped" {
+  scenarios.run(main, autostart: false, settings: settings, () => {
+    start_on_old_failure()
+    ping_j("08:36:02", "FINISH paused x 0")
+    expect listing("HISTORY paused").lines()
+      == ["2027-01-07T08:36:00Z skipped", "2027-01-07T08:35:00Z overdue"]
+  })
+}

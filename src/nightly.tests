@@ -329,10 +329,9 @@ test "a SKIP that comes after the alert clears it, for that job alone" {
   expect bench.stages("job2") == "overdue"
 }
 
-// README.md gives this as a limit.
-test "a lone finish on a skipped night is taken for a very late run of the night before" {
+test "a lone finish on a skipped night isn't taken for a very late run of the night before" {
   var bench = registered_at(at("01:00:00"))
   bench.skip_two_nights()
   bench.finish(at("03:00:00", day: 7), "a")
-  expect bench.stages() == "late:a skipped"
+  expect bench.stages() == "overdue skipped" and bench.extras().starts_with("run=a start=- ")
 }
