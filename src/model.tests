@@ -216,11 +216,25 @@ fn Model.owner(self, kind: PingKind) -> Slot? {
       takes_first = @now < newest.closes and @is_vacant(newest)
       if takes_first or @takes_retry(newest) { newest } else { none }
     }
-    :finish(_) => @slots.filter(it => @is_vacant(it) or @takes_retry(it)).min_by(it => {
-      early_by = it.due + it.terms.usual - @now
-      (early_by.abs(), early_by, if early_by > 0 { it.due } else { -it.due })
-    })
+    :finish(_) => {
+      nearest = try @slots.filter(it => @is_vacant(it) or @takes_retry(it)).min_by(it => {
+        early_by = it.due + it.terms.usual - @now
+        (early_by.abs(), early_by, if early_by > 0 { it.due } else { -it.due })
+      })
+
+      if @slots.any(it => it.is_skipped and @is_nearer(it, nearest)) { none } else { nearest }
+    }
   }
+}
+
+// Returns whether one's expected finish is nearer to now than the other's, or as near and earlier.
+fn Model.is_nearer(self, one: Slot, other: Slot) -> Bool {
+  (first, second) = (one.due + one.terms.usual, other.due + other.terms.usual)
+  if (first - @now).abs() != (second - @now).abs() {
+    return (first - @now).abs() < (second - @now).abs()
+  }
+
+  if first != second { first < second } else { one.due < other.due }
 }
 
 // Returns whether the ping was news.
@@ -387,6 +401,22 @@ test "a period that begins or ends around a due time agrees with the model" {
   expect_agreement(terms, terms, steps, quiet_steps: 2)
 }
 
+// The job is due at 60, 120 and 180. If its usual length changes in between, the expected finishes
+// may be out of order, or the same.
+test "a lone finish around a skipped occurrence agrees with the model" {
+  (before, after) = each((40, 40), (5, 5), (100, 10), (70, 10))
+  terms = Terms { period: 1, grace: 5, usual: before }
+  steps: List<Step> = [
+    :listen(29),
+    :skip(0, each(30, 90), each(1, 61)),
+    :listen(70),
+    :register(0, Terms { ..terms, usual: after }),
+    :ping(each(9, 10, 29, 30, 31, 45, 46, 75), 0, :finish(0), 0),
+    :ping_at_once(0, :finish(1), 1),
+  ]
+  expect_agreement(terms, terms, steps, quiet_steps: 0)
+}
+
 // The first try starts at 60, and runs out of time at 75. The occurrence closes at 110.
 test "whatever comes around a first try's deadlines agrees with the model" {
   terms = Terms { period: 1, grace: 5, usual: 5 }
@@ -426,22 +456,24 @@ test "whatever its tries report after the verdict agrees with the model" {
 }
 
 // This doesn't use the model, so it doesn't share a mistake in README.md's rules.
-data Turn { runs: Bool, loses_start: Bool }
+data Turn { runs: Bool, loses_start: Bool, is_skipped: Bool }
 
-test "a punctual job is missed exactly when it doesn't run, whichever starts are lost" (
+test "a punctual job is missed exactly when it doesn't run, whatever is lost or skipped" (
   turns: List<Turn>,
 ) {
   var bench = Bench("* * * * *", grace: 5s, usual: 20s), expected = List<Text>()
   for i, turn in turns {
     due = 1m * (i + 1)
-    if not turn.runs {
-      expected.push("missed")
-      continue
-    }
-
-    if not turn.loses_start { bench.start(due + 1s, "r{i}") }
-    bench.finish(due + 21s, "r{i}")
-    expected.push(if turn.loses_start { "ran:r{i}" } else { "on_time:r{i}" })
+    bench.listen_until(due - 20s)
+    if turn.is_skipped { bench.skip(due, due + 1s) }
+    if turn.runs and not turn.loses_start { bench.start(due + 1s, "r{i}") }
+    if turn.runs { bench.finish(due + 21s, "r{i}") }
+    expected.push(match turn {
+      Turn { is_skipped: true, .. } => "skipped"
+      Turn { runs: false, .. } => "missed"
+      Turn { loses_start: true, .. } => "ran:r{i}"
+      else => "on_time:r{i}"
+    })
   }
 
   bench.listen_until(1m * (turns.size + 2))
