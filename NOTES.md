@@ -4,9 +4,6 @@
 - **Should a SKIP for the past clear an occurrence that's already `missed` or `unobserved`?** The
   ticket skips each one that has no try, but rule 1 says that a verdict never changes, so those two
   stand. A `missed` one is still trouble. A nightly job's owner has about a day to send the SKIP.
-- **Should a lone finish on a skipped night still go to the night before?** It does, if that has no
-  run or verdict yet, as any spare run's does (README.md's limits). That can hide the earlier miss.
-  The alternative is to call it extra whenever a skipped occurrence was expected to finish nearer.
 
 ## What must always hold
 1. Every time that my job is due gets exactly one verdict, and that verdict never changes.
@@ -83,7 +80,10 @@
   retired. It then closes when the old schedule's next one would have opened, or when the new
   schedule's first one does, if that's sooner.
 - An occurrence that has opened is still the job's `next`, until it's due.
-- If a finish without a start is as near to two expected finishes, the earlier one gets it.
+- If a change to the usual length gives two occurrences the very same expected finish, and one is
+  `skipped`, a finish without a start goes by the one that was due first. If both have no run or
+  verdict, it goes to the first until that moment, and to the second from then on.
+- An occurrence in a period to skip only counts for a finish without a start once it has opened.
 - While a job's occurrences from a downtime are still being filled in, changing it gets `ERR busy`.
 - A time that the clocks skip is due at the jump, and one that they repeat is due once, unless the
   schedule's minute or hour begins with `*`. Time zone rules are built into the program.

@@ -69,8 +69,9 @@ answers again once the collector has caught up. HISTORY, TRIES and EXTRAS answer
 
 A start goes to the occurrence that's open, if that has no verdict and a try left. A finish goes to
 the run with its id. If there's none, it goes to an occurrence that could take a start, or that has
-no run or verdict yet, choosing the one whose due time plus usual length is nearest. Any other run
-is *extra*, and satisfies nothing.
+no run or verdict yet, choosing the one whose due time plus usual length is nearest, or the earlier
+in a tie. The job's `skipped` occurrences count in that choice too, and if one of them is nearest,
+the finish goes to none. Any other run is *extra*, and satisfies nothing.
 
 ### Retries
 Each run that an occurrence takes is a *try*. It gets one, unless RETRIES allows more, and it takes
@@ -90,7 +91,8 @@ To stop a job on purpose without being alerted, call off its occurrences for a p
 
 Each that's due at or after the first time, and before the second, is `skipped`: at once if it has
 opened, and otherwise as it opens, even if the collector was down. It isn't trouble, and takes no
-run, so a start that comes while it's open is extra. After the period, the job is watched again.
+run, so a start that comes while it's open is extra, as is a finish without a start that's nearest
+to it. After the period, the job is watched again.
 
 The period may begin in the past. But an occurrence that has a try goes on as usual, and **one
 that's already `missed` or `unobserved` stays so,** since a verdict is final.
@@ -143,8 +145,9 @@ have happened, and it's safe to repeat.
 - **A spare run's lone finish.** A second run whose start was lost looks just like a very late run,
   so it goes to the previous occurrence if that has no run or verdict yet. If Monday's run never
   happened, and Tuesday's is tried again with its start lost, Monday reads `overlapping`, and is no
-  longer trouble. Any run on a skipped Tuesday is a spare one too. A lone finish also takes an
-  occurrence that has only just opened, and the real run is then extra.
+  longer trouble. If Tuesday is skipped, the run is extra, unless Monday's expected finish is as
+  near or nearer. A lone finish also takes an occurrence that has only just opened, and the real run
+  is then extra.
 - **Any new run can be a retry.** While an occurrence can take one, a run by hand counts as its
   next try. So can the next occurrence's run if it starts early, or the last one's if its start was
   lost. If that run succeeds, the occurrence is `recovered`, even if its own run fails.
@@ -211,7 +214,7 @@ bad one, is only tested.
   `retrying` if it's open with a try left, and otherwise makes it `failed`.
 - Of the occurrences that are considered for a finish without a start, the nearest that can take it
   is chosen. **That a finish reaches the right occurrence, and isn't filed as extra, is only
-  tested,** whether or not its start was heard.
+  tested,** whether or not its start was heard. So is that it's extra if a skipped one is nearest.
 - An extra run never satisfies an occurrence. But a second run whose start was lost isn't known to
   be extra, and may satisfy an earlier occurrence, as the limits above say.
 

@@ -132,6 +132,7 @@ fn match_new_run(state: State, ping: Ping, now: Moment, rival: Moment?) -> Occur
     }
     :finish(code) => {
       var chosen = try likeliest_owner(candidates_for_finish(state, ping.job, now), now)
+      if has_nearer_skipped(state, ping.job, chosen, now) { return none }
       chosen.finish_alone(ping.run, code, now, rival)
       chosen
     }
@@ -207,9 +208,24 @@ fn likeliest_owner(candidates: [Occurrence], now: Moment) -> Occurrence? {
     }
   }
 
-  candidates
-    .filter(it => it.can_take_lone_finish(now))
-    .min_by(it => ((it.expected_finish() - now).abs(), it.expected_finish()))
+  candidates.filter(it => it.can_take_lone_finish(now)).min_by(it => rank(it, now))
+}
+
+// Returns whether a run that finished now more likely belongs to a skipped occurrence than to
+// `chosen`. Only a tie can take this past the first row.
+fn has_nearer_skipped(state: State, name: JobName, chosen: Occurrence, now: Moment) -> Bool {
+  gap = (chosen.expected_finish() - now).abs()
+  state.occurrences
+    .all_by(it => it.skipped)
+    .from((name, now - gap))
+    .through((name, now + gap))
+    .any(row => rank(row.value(), now) < rank(chosen, now))
+}
+
+// Orders occurrences by how near to `now` they were expected to finish. A tie goes to the earlier.
+fn rank(occurrence: Occurrence, now: Moment) -> (Duration, Moment, Moment) {
+  expected = occurrence.expected_finish()
+  ((expected - now).abs(), expected, occurrence.due)
 }
 
 // An extra run is remembered, so that its other ping can't satisfy a later occurrence.
