@@ -1027,3 +1027,50 @@ test "a lone finish is extra if it's nearest to an occurrence that an older vers
       == ["2027-01-07T08:36:00Z skipped", "2027-01-07T08:35:00Z overdue"]
   })
 }
+
+// Gives `j` a history that takes a SKIP several changes. The collector is up from 08:13:40.
+fn register_j_earlier(by: Duration) {
+  move_clock(time_until(january_7, "08:14:30") - by)
+  expect send("team", "REGISTER j 5s 10s UTC * * * * *").starts_with("OK next=")
+  move_clock(time_until(january_7, "08:13:40"))
+  wait_until("08:14:30", day: january_7)
+}
+
+fn send_without_waiting(client: Str, request: Str) {
+  expect write_bytes(client, "{request}\n", 0s).bytes().is_empty()
+}
+
+fn await_reply(client: Str) -> Text {
+  write_bytes_until(client, "", 1m, it => it.bytes().ends_with("\n"))
+    .bytes()
+    .utf8_lossy()
+    .trim_end()
+}
+
+fn listed_skip() -> Text? {
+  job_line().words().filter_map(word => word.strip_prefix("skip=").map(it => Text(it))).pop()
+}
+
+test "a SKIP that's canceled or replaced while it's going doesn't come back" {
+  (second, field) = each(
+    ("2027-01-07T00:00:00Z 2027-01-07T00:00:00Z", "-"),
+    ("2027-02-01T00:00:00Z 2027-02-02T00:00:00Z", "2027-02-01T00:00:00Z/2027-02-02T00:00:00Z"),
+  )
+  hangs_up = each(false, true)
+  set_time_limit(120s)
+  with_server(() => {
+    register_j_earlier(by: 24h)
+    set_disk_fault(:slow(100ms))
+    send_without_waiting("first", "SKIP j 2027-01-06T00:00:00Z 2028-01-01T00:00:00Z")
+    wait(50ms)
+    if hangs_up { close("first") }
+    send_without_waiting("second", "SKIP j {second}")
+    expect await_reply("second") == "OK"
+    if not hangs_up { expect await_reply("first") == "OK" }
+
+    wait_until("08:15:10", day: january_7)
+    expect (listed_skip() else "-") == field
+    expect listing("HISTORY j 2").lines()
+      == ["2027-01-07T08:15:00Z overdue", "2027-01-07T08:14:00Z skipped"]
+  })
+}
