@@ -1074,3 +1074,32 @@ test "a SKIP that's canceled or replaced while it's going doesn't come back" {
       == ["2027-01-07T08:15:00Z overdue", "2027-01-07T08:14:00Z skipped"]
   })
 }
+
+// The job has 420 occurrences with no verdict, the newest at 16:00, so a SKIP that goes back over
+// 0, 300 or 410 of them takes one, two or three changes.
+test "SKIPs that overlap act as if each came after the one that began before it" {
+  set_time_limit(120s)
+  reaches = [each(300, 410), each(0, 300, 410), each(0, 300)]
+  hangs_up = each(false, true)
+  newest = time.parse("2027-03-01T16:00:00Z") else panic("the test's time is malformed")
+  periods = [0, 1, 2].map(i => (newest + 30s - 1m * reaches[i], newest + 1h * (i + 1)))
+  with_server(() => {
+    expect send("team", "REGISTER sync 1d 1s UTC * * * * *") == "OK next=2027-03-01T09:01:00Z"
+    move_clock(time_until("2027-03-01", "16:00:00"))
+    wait(3s)
+    set_disk_fault(:slow(100ms))
+    for i, (from, until) in periods {
+      send_without_waiting("team{i}", "SKIP sync {from} {until}")
+      wait(10ms)
+      if hangs_up and i < 2 { close("team{i}") }
+    }
+
+    // As soon as the last has its answer, all of them are done, and nothing changes afterwards.
+    expect await_reply("team2") == "OK"
+    for _ in 0..2 {
+      expect listed_skip() == "{periods[2].0}/{periods[2].1}".replace(".000", "")
+      expect list("HISTORY sync 1000").count(it => it.ends_with(" skipped")) == reaches.max()
+      wait(5s)
+    }
+  })
+}
