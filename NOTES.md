@@ -33,6 +33,7 @@
 15. JOBS never tells me `trouble=-` from what the collector knew over a minute ago.
 16. If a try reports a failure, however late, and none succeeds, its occurrence is trouble once it
     has a verdict.
+17. Once a SKIP gets `OK`, no SKIP that began before it changes the job's period.
 
 ## Other rules
 - Downtime is any time in which a ping could have been lost here: a restart, however short; a failed
@@ -70,8 +71,9 @@
 - SKIP takes any time that HISTORY does. A fraction of a second counts, though JOBS doesn't show it.
   A bad time gets `ERR time` even if the job's name is bad or unknown.
 - A SKIP works through the occurrences that have opened 200 at a time, oldest first, and answers
-  after the last. After `ERR storage` or no answer, it may be partly done, and is safe to repeat. Of
-  two at once, the period of the one that ends last stands.
+  after the last. After `ERR storage` or no answer, it may be partly done, and is safe to repeat.
+- A SKIP begins when its line is read, which is after the commands before it on its connection. While
+  it waits for an earlier SKIP, that one's period still skips any occurrence that opens.
 - A SKIP doesn't wait for pings that aren't saved yet, so a start that's still unanswered is extra.
 - An occurrence is opened by the next heartbeat or ping that's saved. So a change to its job still
   applies to it until then, which is usually up to a second after its opening time.

@@ -97,6 +97,9 @@ to it. After the period, the job is watched again.
 The period may begin in the past. But an occurrence that has a try goes on as usual, and **one
 that's already `missed` or `unobserved` stays so,** since a verdict is final.
 
+A job's SKIPs take effect one after another, in the order in which they began, even if a client
+hangs up. So one that comes while another is going waits for it, and is answered after it.
+
 ## The protocol
 A ping is one datagram, `START job run` or `FINISH job run [code]`. The exit code is from 0 to 255,
 in digits. No code, or 0, is a success, and any other is a failure. Once the ping is on disk, the
@@ -187,11 +190,12 @@ calls that don't panic.
 time, skipped or not, and keeps the job's retries. Which ones are accepted is only tested.
 
 **Proved of a well-formed SKIP** (src/jobs.stet). It works through its period in batches. Reading
-its times, and that the batches cover the whole period, is only tested.
+its times, that the batches cover the whole period, and that a job's SKIPs take turns in the order
+in which they began, is only tested.
 - It's only refused if the job is unknown, or is still catching up after downtime, and then it
   changes nothing.
-- Each batch sets the job's period. In its part of that, it skips exactly those of the job's
-  occurrences that have no try or verdict.
+- Its first batch sets the job's period, and no later one changes any. In its part of the period,
+  each skips exactly those of the job's occurrences that have no try or verdict.
 - No ping, heartbeat, REGISTER, RETIRE or RETRIES changes a period.
 
 **Proved of JOBS** (`answer` in src/talk.stet): a listing is only given if what's saved is at most
@@ -239,6 +243,7 @@ runs overlapped. That it's given the right ones is only tested, beyond what's sa
 - No run belongs to two occurrences. A unique index on disk refuses any such save.
 - The occurrences that a ping finds by an index are its own job's.
 - A schedule's next time is later than its last.
+- A SKIP's period is still the job's when each later batch begins.
 
 **Only tested:**
 - Every due time and stage of two jobs that are paused, restarted, retried, skipped, changed and

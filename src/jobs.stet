@@ -105,11 +105,11 @@ pub fn skip(edit state: State, name: JobName, period: Period, now: Moment, limit
 
   if not state.jobs.has(name) { fail :job }
   check_caught_up(state, name, now)
+  state.update_job(name, job => { job.skip = period })
   skip_from(edit state, name, period, period.from, limit)
 }
 
-// Does the next part of a SKIP. Each part sets the period, so of two SKIPs at once, the one that
-// ends last stands.
+// Does the next part of the job's latest SKIP.
 pub fn skip_from(
   edit state: State,
   name: JobName,
@@ -117,15 +117,16 @@ pub fn skip_from(
   from: Moment,
   limit: Size,
 ) -> Moment? {
-  require period.from <= from
+  require period.from <= from, state.jobs.get(name)?.skip == period
 
+  // **Only a SKIP's first part changes a period,** so one that was replaced can't come back.
+  claim state.has_same_plans(old state)
   claim if old state.is_valid() {
     state.is_valid() and has_skipped_part(state, old state, name, period, from, result)
   }
 
   claim if limit > 0 and result is some(rest) { from < rest }
 
-  state.update_job(name, job => { job.skip = period })
   opened = state.occurrences.all().under(name).from((name, from)).before((name, period.until))
   keys = opened.limit(limit + 1).keys()
   prove every key in keys { key.0 == name and from <= key.1 < period.until }

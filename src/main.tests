@@ -805,7 +805,7 @@ test "SKIPs that come at once, and each take several changes, both call off all 
     replies = tasks.map_index(2, i => send("team{i}", "SKIP sync 2027-03-01T{periods[i]}"))
     expect replies == ["OK", "OK"]
 
-    // Either may end last, and the first period is already over.
+    // Either may begin last, and the first period is already over.
     field = job_line().words().filter_map(word => word.strip_prefix("skip=").map(it => Text(it)))
     expect field == [] or field == ["2027-03-01T12:31:00Z/2027-03-01T17:00:00Z"]
 

@@ -4,6 +4,7 @@ import net
 import server/listener
 import server/rules
 import server/saved_state
+import server/slots
 import server/store
 import ./jobs
 import ./names { JobName }
@@ -69,7 +70,9 @@ fn respond(request: Request) -> Text {
       "OK"
     }
     :skip(name, period) => {
-      skip(name, period)
+      // A job's SKIPs run one at a time, in the order in which they came. Only a shutdown ends the
+      // wait.
+      slots.run_when_free(name, () => 1, forever, () => skip(name, period)) else fail Rejection.busy
       "OK"
     }
     :query(query) => answer(query)
