@@ -117,7 +117,7 @@ pub fn skip_from(
   from: Moment,
   limit: Size,
 ) -> Moment? {
-  require period.from <= from, state.jobs.get(name)?.skip == period
+  require period.from <= from
 
   // **Only a SKIP's first part changes a period,** so one that was replaced can't come back.
   claim state.has_same_plans(old state)
@@ -127,6 +127,7 @@ pub fn skip_from(
 
   claim if limit > 0 and result is some(rest) { from < rest }
 
+  if state.jobs.get(name)?.skip != period { panic("a job's SKIPs run one at a time") }
   opened = state.occurrences.all().under(name).from((name, from)).before((name, period.until))
   keys = opened.limit(limit + 1).keys()
   prove every key in keys { key.0 == name and from <= key.1 < period.until }

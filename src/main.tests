@@ -806,8 +806,7 @@ test "SKIPs that come at once, and each take several changes, both call off all 
     expect replies == ["OK", "OK"]
 
     // Either may begin last, and the first period is already over.
-    field = job_line().words().filter_map(word => word.strip_prefix("skip=").map(it => Text(it)))
-    expect field == [] or field == ["2027-03-01T12:31:00Z/2027-03-01T17:00:00Z"]
+    expect listed_skip() is none | some("2027-03-01T12:31:00Z/2027-03-01T17:00:00Z")
 
     power_loss()
     start([])

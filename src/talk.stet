@@ -70,8 +70,7 @@ fn respond(request: Request) -> Text {
       "OK"
     }
     :skip(name, period) => {
-      // A job's SKIPs run one at a time, in the order in which they came. Only a shutdown ends the
-      // wait.
+      // A job's SKIPs run one at a time, in the order in which they came.
       slots.run_when_free(name, () => 1, forever, () => skip(name, period)) else fail Rejection.busy
       "OK"
     }
