@@ -1,9 +1,7 @@
 # Notes
 
 ## Open questions
-- **Should a SKIP for the past clear an occurrence that's already `missed` or `unobserved`?** The
-  ticket skips each one that has no try, but rule 1 says that a verdict never changes, so those two
-  stand. A `missed` one is still trouble. A nightly job's owner has about a day to send the SKIP.
+None.
 
 ## What must always hold
 1. Every time that my job is due gets exactly one verdict, and that verdict never changes.
@@ -72,8 +70,8 @@
   A bad time gets `ERR time` even if the job's name is bad or unknown.
 - A SKIP works through the occurrences that have opened 200 at a time, oldest first, and answers
   after the last. After `ERR storage` or no answer, it may be partly done, and is safe to repeat.
-- A SKIP begins when its line is read, which is after the commands before it on its connection. While
-  it waits for an earlier SKIP, that one's period still skips any occurrence that opens.
+- A SKIP begins when its line is read, which is after the commands before it on its connection.
+  While it waits for an earlier SKIP, that one's period still skips any occurrence that opens.
 - A SKIP doesn't wait for pings that aren't saved yet, so a start that's still unanswered is extra.
 - An occurrence is opened by the next heartbeat or ping that's saved. So a change to its job still
   applies to it until then, which is usually up to a second after its opening time.

@@ -151,6 +151,13 @@ have happened, and it's safe to repeat.
   longer trouble. If Tuesday is skipped, the run is extra, unless Monday's expected finish is as
   near or nearer. A lone finish also takes an occurrence that has only just opened, and the real run
   is then extra.
+- **A quick run whose start was lost.** Its finish goes to the previous occurrence if that has no
+  run or verdict yet, and was expected to finish as near or nearer. That happens when the run ends
+  sooner than its own expected finish by half the time between runs, or more. So it takes a usual
+  length of at least half that time, or up to 10 seconds less if the job's clock is ahead. Say that
+  a job is due each minute, usually takes `40s`, and didn't run at 08:15. A lone finish at 08:16:05
+  makes 08:15 `ran`, and leaves 08:16 to go `overdue`. If 08:15 was skipped, such a run is extra,
+  and 08:16 still goes `overdue`.
 - **Any new run can be a retry.** While an occurrence can take one, a run by hand counts as its
   next try. So can the next occurrence's run if it starts early, or the last one's if its start was
   lost. If that run succeeds, the occurrence is `recovered`, even if its own run fails.

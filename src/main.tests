@@ -1102,3 +1102,16 @@ test "SKIPs that overlap act as if each came after the one that began before it"
     }
   })
 }
+
+// README.md gives this as a limit.
+test "a quick run with no start is credited to the miss before it" {
+  with_server(() => {
+    register_j(slow_lengths)
+    ping_j("08:16:05", "FINISH j x 0")
+    wait_until("08:16:15", day: january_7)
+    expect listing("HISTORY j").lines() == [
+      "2027-01-07T08:16:00Z overdue",
+      "2027-01-07T08:15:00Z ran run=x start=- finish=2027-01-07T08:16:05Z exit=0",
+    ]
+  })
+}

@@ -50,6 +50,14 @@ test "a lone finish goes to the occurrence that its usual length points to" {
   expect long.stages() == "ran:a overdue"
 }
 
+test "a quick run with no start is extra if the occurrence before it was skipped" {
+  var bench = Bench("* * * * *", grace: 10s, usual: 40s)
+  bench.skip(1m, 2m)
+  bench.finish(2m + 5s, "a")
+  bench.listen_until(2m + 15s)
+  expect bench.stages() == "skipped overdue"
+}
+
 test "a lone finish doesn't end another run, and goes to the occurrence that's left" {
   var bench = short_job()
   bench.start(20m, "b")
