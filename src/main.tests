@@ -1115,3 +1115,18 @@ test "a quick run with no start is credited to the miss before it" {
     ]
   })
 }
+
+test "setting the clock back doesn't make old news look fresh, or fresh news look old" {
+  (back, can_save) = (each(20s, 70s, 1h), each(false, true))
+  with_server(() => {
+    register_minutely("sync")
+    if not can_save { set_disk_fault(:full) }
+    move_clock(-back)
+    for delay in [55s, 10s] {
+      expect send("alerts", "JOBS").starts_with("OK 1 ")
+      wait(delay)
+    }
+
+    expect send("alerts", "JOBS").starts_with(if can_save { "OK 1 " } else { "ERR stale" })
+  })
+}
