@@ -65,6 +65,8 @@ None.
 - Replacing or canceling a SKIP brings back no occurrence that's already `skipped` (rule 1).
 - A fraction of a second counts toward `ERR stale`, though `as_of` doesn't show it. A new collector
   is stale too, for the moment until its first heartbeat is saved.
+- If the clock is set back, JOBS still gets `ERR stale` once 60 real seconds have passed since the
+  newest heartbeat or ping that's saved, or since the collector started if none is (rule 15).
 - A period to skip is over once a listing's `as_of` has reached its `until`.
 - SKIP takes any time that HISTORY does. A fraction of a second counts, though JOBS doesn't show it.
   A bad time gets `ERR time` even if the job's name is bad or unknown.

@@ -139,8 +139,8 @@ have happened, and it's safe to repeat.
 - **The collector's clock jumping ahead and back.** The verdicts for the time that it skipped are
   final, so no job is watched until the clock catches up, and the real runs in that time are extra.
   After a very large jump, restore a backup or use new job names.
-- **The collector's clock being set back while it can't save.** `ERR stale` goes by that clock, so
-  it comes that much later.
+- **The collector's clock being set back while it's down.** If it then can't save, JOBS may give
+  what it knew before, for up to a minute after it starts.
 - **A freeze of the whole machine.** If only the collector is paused, its pings keep their true
   times. But a frozen virtual machine may be handed old pings as it wakes, and they count as new. So
   an old run can satisfy the occurrence that's open, and a freeze of 2 seconds or less can push a
@@ -207,7 +207,7 @@ in which they began, is only tested.
 
 **Proved of JOBS** (`answer` in src/talk.stet): a listing is only given if what's saved is at most
 60 seconds behind the clock, which is read after the listing is made. That JOBS answers otherwise,
-and that the listing is sent at once, is only tested.
+that the listing is sent at once, and that setting the clock back hides nothing, is only tested.
 
 **Proved of a ping's time** (`listen` in src/collector.stet): it's never later than the clock at
 which the ping is read, whatever the system stamped on it.

@@ -21,7 +21,12 @@ type Message =
   | ping(Ping)
   | bad_ping(Rejection)
 
-data Arrival { event: Event, message: Message = :heartbeat, envelope: Received? = none }
+data Arrival {
+  event: Event,
+  read_at: MonotonicTime,
+  message: Message = :heartbeat,
+  envelope: Received? = none,
+}
 
 type Outcome = heartbeat | accepted(Receipt) | rejected(Rejection)
 
@@ -38,6 +43,18 @@ SystemStamps is Stamps {
 }
 
 default Stamps = SystemStamps {}
+
+// When the newest event that's saved was read, or else when the collector started. It's on the
+// steady clock, which can't be set back.
+pub type LastSave { read_at: MonotonicTime }
+
+pub fn LastSave.new() -> LastSave { LastSave { read_at: Clock.monotonic() } }
+
+pub fn LastSave.set(edit self, read_at: MonotonicTime) { @read_at = read_at }
+
+pub fn LastSave.get(self) -> MonotonicTime { @read_at }
+
+pub shared port Progress = LastSave { set, get }
 
 shared port Inbox = queue.Queue<Arrival> { handle }
 
@@ -64,7 +81,7 @@ fn receive_all(socket: net.Socket) {
   // A number is skipped, so that the time since the last run counts as downtime.
   var event = Event { number: database.state().next_event + 1, at: Clock.now() }
   var drops = count_drops(socket), dropping_until = Moment.epoch()
-  _ = queue.try_put(inbox, Arrival { event })
+  _ = queue.try_put(inbox, Arrival { event, read_at: Clock.monotonic() })
   loop {
     var bytes = List<u8>()
     (at, envelope) = listen(socket, edit bytes)
@@ -80,7 +97,8 @@ fn receive_all(socket: net.Socket) {
     event = Event { number: event.number + (if may_follow_drop { 2 } else { 1 }), at }
 
     // If the queue is full, this event's number is never recorded, which makes it downtime.
-    _ = queue.try_put(inbox, Arrival { event, message: read_message(bytes), envelope })
+    message = read_message(bytes)
+    _ = queue.try_put(inbox, Arrival { event, read_at: Clock.monotonic(), message, envelope })
   }
 }
 
@@ -147,6 +165,7 @@ fn save_batch(socket: net.Socket, batch: [Arrival]) {
   while done < batch.size {
     outcomes = database.change(rules.no_caller(), (state, _) => record(edit state, batch[done..]))
     for outcome in outcomes {
+      Progress.set(batch[done].read_at)
       if batch[done].envelope is some(envelope) and answer(outcome) is some(text) {
         _ = Datagrams.reply_from(socket, envelope.sender, envelope.sent_to, text)
       }

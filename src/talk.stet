@@ -6,6 +6,7 @@ import server/rules
 import server/saved_state
 import server/slots
 import server/store
+import ./collector { Progress }
 import ./jobs
 import ./names { JobName }
 import ./protocol { Request }
@@ -87,18 +88,22 @@ fn answer(query: Query) -> Text {
   }
 
   snapshot = database.state()
-  as_of = snapshot.recorded_until
+  (as_of, read_at) = (snapshot.recorded_until, Progress.get())
 
   // Reading the disk may fail, or take long enough to make the listing stale.
-  check_fresh(query, as_of)
+  check_fresh(query, as_of, read_at)
   reply = store.read_state(snapshot, state => reports.answer(state, query))
-  check_fresh(query, as_of)
+  check_fresh(query, as_of, read_at)
   reply
 }
 
 // Alerts rest on JOBS. The other listings are history, and say how old they are.
-fn check_fresh(query: Query, as_of: Moment) {
-  if query is :jobs(_) and Clock.now() - as_of > max_jobs_age { fail Rejection.stale }
+fn check_fresh(query: Query, as_of: Moment, read_at: MonotonicTime) {
+  if query is not :jobs(_) { return }
+
+  // `as_of` shows downtime, and `read_at` shows the time that a clock which was set back hides.
+  age = max(Clock.now() - as_of, Clock.monotonic() - read_at)
+  if age > max_jobs_age { fail Rejection.stale }
 }
 
 // A period may cover more of the history than fits in one change. Only the first can refuse it.
