@@ -182,7 +182,7 @@ pub spec fn Occurrence.continues(self, earlier: Occurrence) -> Bool {
   @keeps_history(earlier) and @closes == earlier.closes
 }
 
-pub fn Occurrence.is_skipped(self) -> Bool { @stage is :judged(:skipped) }
+pub spec fn Occurrence.is_skipped(self) -> Bool { @stage is :judged(:skipped) }
 
 // Returns whether it still needs its first try.
 pub fn Occurrence.is_vacant(self) -> Bool { @stage is :waiting | :overdue | :unsure }

@@ -47,7 +47,7 @@ pub OccurrenceIndexes is store.Indexes<OccurrenceKey, Occurrence> {
   fn add_keys(edit self, key: OccurrenceKey, occurrence: Occurrence) {
     if occurrence.deadline() is some(deadline) { @deadline.add(deadline) }
     if occurrence.is_vacant() { @vacant.add((key.0, occurrence.expected_finish())) }
-    if occurrence.is_skipped() { @skipped.add((key.0, occurrence.expected_finish())) }
+    if occurrence.stage is :judged(:skipped) { @skipped.add((key.0, occurrence.expected_finish())) }
     if occurrence.is_trouble() { @trouble.add(key) }
 
     // The store refuses any change that would make one run a try of two occurrences.
