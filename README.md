@@ -163,6 +163,13 @@ have happened, and it's safe to repeat.
   lost. If that run succeeds, the occurrence is `recovered`, even if its own run fails.
 - **An extra run's failure isn't trouble.** Only EXTRAS shows it. That includes a run that's first
   heard after its occurrence became `unobserved`.
+- **A burst of pings can hide a miss.** If the system drops a datagram, that's downtime for every
+  job, since it could have been anyone's ping. So a job that's silent just then is `unsure` and then
+  `unobserved`, and raises no alert. That was seen with 3,000 starts in 15 ms, and not with 1,000 in
+  4 ms. If so many jobs share a due time, it can happen every night.
+- **A newer trouble hides an older one that comes later.** An occurrence that goes bad after a newer
+  one never shows in `trouble` while the newer one does. Say that the run for 08:15 hangs, and the
+  one for 08:16 fails at once. When 08:15 then becomes `abandoned`, only HISTORY shows it.
 
 ## What's proved, and what's tested
 The proofs take the store's tables, the clock and the system's stamps at their word, and cover the
