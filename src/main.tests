@@ -1,5 +1,5 @@
 // These tests run the real main on a simulated network, disk and clock. Each begins on 2027-03-01,
-// just after 09:00 UTC.
+// just after 09:00 UTC, unless it gives another time. A time with no date is on the clock's day.
 import sockets { Datagrams, Received }
 import tasks
 import time
@@ -22,10 +22,17 @@ NoStamps is Stamps {
 with Stamps = NoStamps {}
 
 const settings: [Str] = ["--listen", "127.0.0.1:8090", "--pings", "127.0.0.1:8091"]
-const january_6 = "2027-01-06"
-const january_7 = "2027-01-07"
 
-fn with_server(scene: fn()) { scenarios.run(main, settings: settings, scene) }
+fn with_server(at: Str? = none, scene: fn()) {
+  scenarios.run(main, settings: settings, () => {
+    if at is some(beginning) {
+      move_clock(moment(beginning) - now() - 2s)
+      wait_until(beginning)  // A heartbeat brings the listings to the new date.
+    }
+
+    scene()
+  })
+}
 
 // Sends a request on a new connection, and returns the reply, which is empty if there's none.
 fn send(client: Str, request: Str) -> Text {
@@ -42,18 +49,28 @@ fn ping(text: Str, from: Str = "host") -> Text {
 
 // Sends a datagram without waiting, which the system stamps even if the collector is paused.
 fn send_stamped(text: Str) {
-  Stamps.arrival_time.answer_next(Moment.from_ms(checkpoint().at))
+  Stamps.arrival_time.answer_next(now())
   udp_connect_to("host", 8091)
   _ = write_bytes("host", text, 0s)
 }
 
-fn time_until(day: Str, time_of_day: Str) -> Duration {
-  end = time.parse("{day}T{time_of_day}Z") else panic("the test's time is malformed")
-  end - Moment.from_ms(checkpoint().at)
+fn now() -> Moment { Moment.from_ms(checkpoint().at) }
+
+fn today() -> Text { Text("{now()}".cut('T').0) }
+
+// Reads a time such as "2027-01-07T08:15:00Z", or "08:15:00" for that time today.
+fn moment(text: Str) -> Moment {
+  time.parse(text) else time.parse("{today()}T{text}Z") else panic("{text} isn't a time")
 }
 
-fn wait_until(time_of_day: Str, plus: Duration = 0s, day: Str = "2027-03-01") {
-  wait(time_until(day, time_of_day) + plus)
+fn wait_until(end: Str, plus: Duration = 0s) { wait(moment(end) + plus - now()) }
+
+// Sets the clock, with no time passing. To a collector that's up, a long jump is downtime.
+fn jump_to(end: Str) { move_clock(moment(end) - now()) }
+
+fn ping_at(sent: Str, text: Str) {
+  wait_until(sent)
+  expect ping(text) == "OK"
 }
 
 // Returns a listing's lines, with times cut down to the time of day.
@@ -67,9 +84,13 @@ fn list(request: Str) -> List<Text> {
   copy lines[1..]
 }
 
-// Registers a job that's first due at 09:01, and whose longest run is 25 seconds.
-fn register_minutely(name: Str) {
-  expect send("team", "REGISTER {name} 5s 10s UTC * * * * *") == "OK next=2027-03-01T09:01:00Z"
+const minutely = "5s 10s UTC * * * * *"        // Its longest run is 25 seconds.
+const slow_minutely = "10s 40s UTC * * * * *"  // It's expected to finish late in each minute.
+const nightly = "10m 30m UTC 30 2 * * *"
+
+// Registers a job, which has to be next due at this time.
+fn register(name: Str, terms: Str = minutely, due: Str) {
+  expect send("team", "REGISTER {name} {terms}") == "OK next={today()}T{due}Z"
 }
 
 test "a registration says when the job is next due" {
@@ -82,10 +103,10 @@ test "a registration says when the job is next due" {
 
 test "registering again, just before the job is due, doesn't say that it will skip that time" {
   with_server(() => {
-    register_minutely("sync")
+    register("sync", due: "09:01:00")
     wait_until("09:00:55")
     expect list("JOBS") is [line] and line.starts_with("sync next=09:01:00 ")
-    expect send("team", "REGISTER sync 5s 10s UTC * * * * *") == "OK next=2027-03-01T09:01:00Z"
+    register("sync", due: "09:01:00")
   })
 }
 
@@ -116,7 +137,7 @@ test "a shutdown doesn't wait for an idle client" {
 test "a history is read newest first, a page at a time" {
   with_server(() => {
     expect send("reader", "HISTORY sync") == "ERR job"
-    for name in ["sync", "sync2"] { register_minutely(name) }
+    for name in ["sync", "sync2"] { register(name, due: "09:01:00") }
     wait_until("09:03:55")
     expect list("HISTORY sync 3") == ["09:04:00 waiting", "09:03:00 overdue", "09:02:00 missed"]
     expect list("HISTORY sync 3 2027-03-01T09:02:00Z") == ["09:01:00 missed"]
@@ -125,7 +146,7 @@ test "a history is read newest first, a page at a time" {
 
 test "occurrences while the collector is down are unobserved, however it stopped" {
   with_server(() => {
-    register_minutely("sync")
+    register("sync", due: "09:01:00")
     wait_until("09:01:30")
     match each(0..3) {
       0 => kill()
@@ -148,7 +169,7 @@ test "occurrences while the collector is down are unobserved, however it stopped
 
 test "a few seconds in which nothing can be saved are downtime" {
   with_server(() => {
-    register_minutely("sync")
+    register("sync", due: "09:01:00")
     wait_until("09:00:59")
     set_disk_fault(:full)
     wait(3s)
@@ -172,7 +193,7 @@ fn main_with_short_queue() -> u8 {
 test "a queue that overflows is downtime, and one that only backs up isn't" {
   (count, expected) = each((30, "09:01:00 unobserved"), (5, "09:01:00 overdue"))
   scenarios.run(main_with_short_queue, settings: settings, () => {
-    register_minutely("sync")
+    register("sync", due: "09:01:00")
     wait_until("09:00:55")
     set_disk_fault(:slow(3s))
     wait(1500ms)  // A heartbeat is now being saved, so nothing leaves the queue.
@@ -187,7 +208,7 @@ test "a queue that overflows is downtime, and one that only backs up isn't" {
 // drops.
 test "a datagram that the system dropped is downtime, but only for that moment" {
   with_server(() => {
-    register_minutely("sync")
+    register("sync", due: "09:01:00")
     wait_until("09:00:55")
 
     // The count stays at 1 until the next occurrence's grace period is over.
@@ -199,7 +220,7 @@ test "a datagram that the system dropped is downtime, but only for that moment" 
 
 test "a drop is downtime for every ping that was still waiting to be read" {
   with_server(() => {
-    register_minutely("sync")
+    register("sync", due: "09:01:00")
     wait_until("09:00:59")
     main_host().pause(3s)
     send_stamped("noise")
@@ -217,9 +238,8 @@ test "a drop is downtime for every ping that was still waiting to be read" {
 
 test "a finish that's sent in time, while the collector is paused, isn't called abandoned" {
   with_server(() => {
-    expect send("team", "REGISTER sync 1s 1s UTC * * * * *") == "OK next=2027-03-01T09:01:00Z"
-    wait_until("09:01:00")
-    expect ping("START sync a") == "OK"
+    register("sync", "1s 1s UTC * * * * *", due: "09:01:00")
+    ping_at("09:01:00", "START sync a")
     main_host().pause(each(4s, 7s, 12s))
     expect ping("FINISH sync a") == ""
     wait_until("09:01:20")
@@ -229,7 +249,7 @@ test "a finish that's sent in time, while the collector is paused, isn't called 
 
 test "a start that's sent in time, and held up until the occurrence closes, isn't called missed" {
   with_server(() => {
-    expect send("team", "REGISTER sync 1m 1s UTC * * * * *") == "OK next=2027-03-01T09:01:00Z"
+    register("sync", "1m 1s UTC * * * * *", due: "09:01:00")
     wait_until("09:01:47")
     main_host().pause(7s)
     expect ping("START sync a") == ""
@@ -240,7 +260,7 @@ test "a start that's sent in time, and held up until the occurrence closes, isn'
 
 test "a run whose pings wait out a long pause isn't credited to a later occurrence" {
   with_server(() => {
-    register_minutely("sync")
+    register("sync", due: "09:01:00")
     wait_until("09:00:59")
     main_host().pause(64s)
     for (time_of_day, text) in [("09:01:00", "START sync a"), ("09:01:04", "FINISH sync a")] {
@@ -264,7 +284,7 @@ test "no pause changes a run's occurrence, its times or its verdict" (
 ) {
   set_time_limit(120s)
   with_server(() => {
-    register_minutely("sync")
+    register("sync", due: "09:01:00")
     move_clock(48s)
     steps: List<(Duration, Text?)> = [
       (100ms * pause_start, none),
@@ -288,12 +308,10 @@ test "no pause changes a run's occurrence, its times or its verdict" (
 
 test "a ping that the system stamped in the future is timed by when it's read" {
   ahead = each(1h, 2s)
-  with_server(() => {
-    move_clock(time_until(january_6, "08:59:25"))
-    wait_until("08:59:30", day: january_6)
-    expect send("team", "REGISTER tick 20s 5s UTC * * * * *") == "OK next=2027-01-06T09:00:00Z"
-    wait_until("09:00:05", day: january_6)
-    Stamps.arrival_time.answer_next(Moment.from_ms(checkpoint().at) + ahead)
+  with_server(at: "2027-01-06T08:59:30Z", () => {
+    register("tick", "20s 5s UTC * * * * *", due: "09:00:00")
+    wait_until("09:00:05")
+    Stamps.arrival_time.answer_next(now() + ahead)
     expect ping("START tick a") == "OK"
     expect list("HISTORY tick")
       == ["2027-01-06T09:00:00 running run=a start=2027-01-06T09:00:05 finish=-"]
@@ -302,7 +320,7 @@ test "a ping that the system stamped in the future is timed by when it's read" {
 
 test "pings give each occurrence its verdict" {
   with_server(() => {
-    register_minutely("sync")
+    register("sync", due: "09:01:00")
     for (time_of_day, text) in [
       ("09:01:01", "START sync a"),
       ("09:01:09", "FINISH sync a"),
@@ -314,8 +332,7 @@ test "pings give each occurrence its verdict" {
       ("09:07:00", "START sync f"),
       ("09:07:05", "FINISH sync e"),
     ] {
-      wait_until(time_of_day)
-      expect ping(text) == "OK"
+      ping_at(time_of_day, text)
     }
 
     expect list("HISTORY sync") == [
@@ -332,7 +349,7 @@ test "pings give each occurrence its verdict" {
 
 test "only a ping is answered" {
   with_server(() => {
-    register_minutely("a")
+    register("a", due: "09:01:00")
     expect ping("START a 1") == "OK"
     expect ping("START a 1") == "OK again"
     expect ping("START b 1") == "ERR job"
@@ -343,7 +360,7 @@ test "only a ping is answered" {
 
 test "a slow disk doesn't make a ping late" {
   with_server(() => {
-    register_minutely("sync")
+    register("sync", due: "09:01:00")
     wait_until("09:00:58")
     set_disk_fault(:slow(4s))
     wait_until("09:01:04")
@@ -357,7 +374,7 @@ test "a slow disk doesn't make a ping late" {
 
 test "of several runs that start at once, exactly one gets the occurrence" {
   with_server(() => {
-    register_minutely("sync")
+    register("sync", due: "09:01:00")
     move_clock(48s)  // Skipping heartbeats makes each run short, so that more orders are tried.
     wait_until("09:00:51")
     answers =
@@ -381,7 +398,7 @@ test "whatever fails, an acknowledged registration is kept" {
 test "whatever fails here, an acknowledged ping is kept, and a job that ran isn't blamed" {
   set_time_limit(120s)
   with_server(() => {
-    expect send("team", "REGISTER sync 20s 10s UTC * * * * *") == "OK next=2027-03-01T09:01:00Z"
+    register("sync", "20s 10s UTC * * * * *", due: "09:01:00")
     wait_until("09:01:00")
     (started, finished) = simulate(
       except: [:lost_request],
@@ -401,7 +418,7 @@ test "whatever fails here, an acknowledged ping is kept, and a job that ran isn'
 
 test "a job that repeats its unanswered pings is on time, whichever datagrams are lost" {
   with_server(() => {
-    expect send("team", "REGISTER sync 20s 10s UTC * * * * *") == "OK next=2027-03-01T09:01:00Z"
+    register("sync", "20s 10s UTC * * * * *", due: "09:01:00")
     wait_until("09:01:00")
     simulate(only: [:lost_request], () => {
       for verb in ["START", "FINISH"] {
@@ -416,22 +433,20 @@ test "a job that repeats its unanswered pings is on time, whichever datagrams ar
 
 test "a job that repeats its start until the collector is back gets its run" {
   with_server(() => {
-    register_minutely("sync")
+    register("sync", due: "09:01:00")
     wait_until("09:00:55")
     kill()
     wait_until("09:01:00")
     expect ping("START sync a") == ""
     wait_until("09:01:10")
     start([])
-    wait_until("09:01:12")
-    expect ping("START sync a") == "OK"
+    ping_at("09:01:12", "START sync a")
     expect ping("START sync a") == "OK again"
 
     // What was known at the start has to be on disk.
     power_loss()
     start([])
-    wait_until("09:01:35")
-    expect ping("FINISH sync a") == "OK"
+    ping_at("09:01:35", "FINISH sync a")
     expect list("HISTORY sync") == ["09:01:00 ran run=a start=09:01:12 finish=09:01:35"]
     expect list("EXTRAS sync").is_empty()
   })
@@ -440,7 +455,7 @@ test "a job that repeats its start until the collector is back gets its run" {
 test "the list of jobs says when each is next due, and how it has been doing" {
   with_server(() => {
     expect list("JOBS").is_empty()
-    register_minutely("sync")
+    register("sync", due: "09:01:00")
     expect send("team", "REGISTER backup 10m 1h Asia/Tokyo 30 2 * * mon-fri").starts_with("OK")
     wait_until("09:02:20")
     expect list("JOBS") == [
@@ -456,15 +471,14 @@ test "the list of jobs says when each is next due, and how it has been doing" {
 test "a retired job finishes its run, keeps its history, and can come back" {
   with_server(() => {
     expect send("team", "RETIRE sync") == "ERR job"
-    register_minutely("sync")
-    wait_until("09:01:00")
-    expect ping("START sync a") == "OK"
+    register("sync", due: "09:01:00")
+    ping_at("09:01:00", "START sync a")
     expect send("team", "RETIRE sync") == "OK"
     expect ping("FINISH sync a") == "OK"
     expect list("JOBS").is_empty()
 
     wait_until("09:03:30")
-    expect send("team", "REGISTER sync 5s 10s UTC * * * * *") == "OK next=2027-03-01T09:04:00Z"
+    register("sync", due: "09:04:00")
     wait_until("09:04:10")
     expect list("HISTORY sync")
       == ["09:04:00 overdue", "09:01:00 on_time run=a start=09:01:00 finish=09:01:00"]
@@ -487,9 +501,8 @@ test "teams that register one job at once leave it with one schedule" {
 test "runs that match no occurrence are listed apart, newest first" {
   with_server(() => {
     expect send("reader", "EXTRAS sync") == "ERR job"
-    register_minutely("sync")
-    wait_until("09:00:10")
-    expect ping("START sync z") == "OK"
+    register("sync", due: "09:01:00")
+    ping_at("09:00:10", "START sync z")
     wait_until("09:00:20")
     for run in ["a", "z"] { expect ping("FINISH sync {run}") == "OK" }
     expect list("EXTRAS sync")
@@ -500,7 +513,7 @@ test "runs that match no occurrence are listed apart, newest first" {
 
 test "after a day's downtime, a ping waits for the backlog and the longest history can be read" {
   with_server(() => {
-    register_minutely("sync")
+    register("sync", due: "09:01:00")
     kill()
     wait_until("09:00:52")
     move_clock(24h)
@@ -519,13 +532,11 @@ const sync_line = "sync next=2027-01-06T14:23:00Z latest=on_time verdict=on_time
   + " trouble=missed@2027-01-06T14:20:00Z grace=1m0s usual=5s zone=UTC schedule=* * * * *"
 
 test "the list of jobs shows a miss that good runs follow" {
-  with_server(() => {
-    move_clock(time_until(january_6, "14:19:15"))
-    wait_until("14:19:20", day: january_6)
-    expect send("team", "REGISTER sync 1m 5s UTC * * * * *") == "OK next=2027-01-06T14:20:00Z"
-    wait_until("14:20:30", day: january_6)
+  with_server(at: "2027-01-06T14:19:20Z", () => {
+    register("sync", "1m 5s UTC * * * * *", due: "14:20:00")
+    wait_until("14:20:30")
     expect job_line().contains(" trouble=- ")
-    wait_until("14:20:55", day: january_6)
+    wait_until("14:20:55")
     expect job_line().contains(" latest=waiting verdict=- trouble=overdue@2027-01-06T14:20:00Z ")
 
     for (time_of_day, text) in [
@@ -534,16 +545,15 @@ test "the list of jobs shows a miss that good runs follow" {
       ("14:22:00", "START sync b"),
       ("14:22:03", "FINISH sync b"),
     ] {
-      wait_until(time_of_day, day: january_6)
-      expect ping(text) == "OK"
+      ping_at(time_of_day, text)
     }
 
-    wait_until("14:22:09", day: january_6)
+    wait_until("14:22:09")
     expect job_line() == sync_line
     power_loss()
     start([])
     expect job_line() == sync_line
-    expect send("team", "REGISTER sync 1m 5s UTC * * * * *") == "OK next=2027-01-06T14:23:00Z"
+    register("sync", "1m 5s UTC * * * * *", due: "14:23:00")
     expect job_line() == sync_line
   })
 }
@@ -555,7 +565,7 @@ const old_history = embed "../test/old_history/"
 test "the list of jobs shows a miss that an older version saved" {
   scenarios.run(main, autostart: false, settings: settings, () => {
     for (name, contents) in old_history { write_file("data/{name}", contents) }
-    move_clock(time_until(january_6, "14:22:10"))
+    jump_to("2027-01-06T14:22:10Z")
     start([])
     wait(1s)
     expect job_line() == sync_line
@@ -569,9 +579,9 @@ const old_runs = embed "../test/old_runs/"
 test "the runs that an older version saved are kept, and can finish" {
   scenarios.run(main, autostart: false, settings: settings, () => {
     for (name, contents) in old_runs { write_file("data/{name}", contents) }
-    move_clock(time_until(january_6, "16:19:10"))
+    jump_to("2027-01-06T16:19:10Z")
     start([])
-    wait_until("16:19:20", day: january_6)
+    wait_until("16:19:20")
     for name in ["going", "unsure"] { expect ping("FINISH {name} a") == "OK" }
     expect ping("FINISH lone a") == "OK again"
 
@@ -583,7 +593,7 @@ test "the runs that an older version saved are kept, and can finish" {
       ("TRIES dead 2027-01-06T16:19:00Z", "run=a start=16:19:02 finish=-"),
       ("EXTRAS lone", "run=b start=16:19:02 finish=-"),
     ] {
-      expect list(request).join("\n").replace("{january_6}T", "") == line
+      expect list(request).join("\n").replace("2027-01-06T", "") == line
     }
   })
 }
@@ -595,7 +605,7 @@ const old_retries = embed "../test/old_retries/"
 test "the jobs that a version without SKIP saved read as they did, and can be skipped" {
   scenarios.run(main, autostart: false, settings: settings, () => {
     for (name, contents) in old_retries { write_file("data/{name}", contents) }
-    move_clock(time_until(january_7, "04:31:10"))
+    jump_to("2027-01-07T04:31:10Z")
     start([])
     wait(1s)
     expect listing("JOBS").lines() == [
@@ -610,27 +620,14 @@ test "the jobs that a version without SKIP saved read as they did, and can be sk
   })
 }
 
-const register_backup = "REGISTER backup 10m 30m UTC 30 2 * * *"
-
-// Registers a job at 01:00 that's due at 02:30, and skips to just before that occurrence opens.
-fn await_backup() {
-  move_clock(time_until(january_6, "01:00:00"))
-  expect send("team", register_backup) == "OK next=2027-01-06T02:30:00Z"
-  move_clock(time_until(january_6, "02:29:30"))
-}
-
-fn ping_at(time_of_day: Str, text: Str) {
-  wait_until(time_of_day, day: january_6)
-  expect ping(text) == "OK"
-}
-
 // Returns a listing's lines just as they're sent.
 fn listing(request: Str) -> Text { send("reader", request).lines()[1..].join("\n") }
 
 test "a run that reports a failure is failed, and its first code stands" {
   set_time_limit(120s)
-  with_server(() => {
-    await_backup()
+  with_server(at: "2027-01-06T01:00:00Z", () => {
+    register("backup", nightly, due: "02:30:00")
+    jump_to("02:29:30")
     ping_at("02:30:01", "START backup a")
     for code in ["256", "-1", "x"] { expect ping("FINISH backup a {code}") == "ERR code" }
     expect job_line().contains(" latest=running ")
@@ -648,8 +645,10 @@ test "a run that reports a failure is failed, and its first code stands" {
 }
 
 test "retries are listed, and last through a restart or a new registration" {
-  with_server(() => {
-    await_backup()
+  with_server(at: "2027-01-06T01:00:00Z", () => {
+    register("backup", nightly, due: "02:30:00")
+    jump_to("02:29:30")
+    wait(1s)  // JOBS is stale until the next heartbeat.
     expect send("team", "RETRIES backup 2 15m") == "OK"
     for (request, reply) in [
       ("RETRIES backup 11 1m", "ERR count"),
@@ -659,7 +658,7 @@ test "retries are listed, and last through a restart or a new registration" {
       ("RETRIES backup 1", "ERR args"),
       ("RETRIES a/b 1 1m", "ERR name"),
       ("RETRIES nobody 1 1m", "ERR job"),
-      (register_backup, "OK next=2027-01-06T02:30:00Z"),
+      ("REGISTER backup {nightly}", "OK next=2027-01-06T02:30:00Z"),
     ] {
       expect send("team", request) == reply
       expect job_line().contains(" usual=30m0s retries=2/15m0s zone=UTC ")
@@ -674,9 +673,10 @@ test "retries are listed, and last through a restart or a new registration" {
 }
 
 test "retries don't apply to an occurrence that has already opened" {
-  with_server(() => {
-    await_backup()
-    wait_until("02:29:55", day: january_6)
+  with_server(at: "2027-01-06T01:00:00Z", () => {
+    register("backup", nightly, due: "02:30:00")
+    jump_to("02:29:30")
+    wait_until("02:29:55")
     expect send("team", "RETRIES backup 2 15m") == "OK"
     ping_at("02:30:01", "START backup a")
     ping_at("02:31:00", "FINISH backup a 1")
@@ -686,14 +686,12 @@ test "retries don't apply to an occurrence that has already opened" {
 }
 
 test "an occurrence stops waiting for a retry when it closes" {
-  with_server(() => {
-    move_clock(time_until(january_6, "14:19:15"))
-    wait_until("14:19:20", day: january_6)
-    expect send("team", "REGISTER sync 10s 5s UTC * * * * *") == "OK next=2027-01-06T14:20:00Z"
+  with_server(at: "2027-01-06T14:19:20Z", () => {
+    register("sync", "10s 5s UTC * * * * *", due: "14:20:00")
     expect send("team", "RETRIES sync 3 5m") == "OK"
     ping_at("14:20:04", "FINISH sync a 1")
     for (time_of_day, stage) in [("14:20:45", "retrying"), ("14:20:55", "failed")] {
-      wait_until(time_of_day, day: january_6)
+      wait_until(time_of_day)
       expect listing("HISTORY sync 1 2027-01-06T14:21:00Z")
         == "2027-01-06T14:20:00Z {stage} run=a start=- finish=2027-01-06T14:20:04Z exit=1"
     }
@@ -707,12 +705,13 @@ test "an occurrence stops waiting for a retry when it closes" {
 
 test "an occurrence's tries are listed oldest first, and survive a power loss" {
   request = "TRIES backup 2027-01-06T02:30:00Z"
-  with_server(() => {
+  with_server(at: "2027-01-06T01:00:00Z", () => {
     expect send("reader", request) == "ERR job"
-    await_backup()
+    register("backup", nightly, due: "02:30:00")
+    jump_to("02:29:30")
     expect send("team", "RETRIES backup 2 15m") == "OK"
     expect send("reader", request) == "ERR time"
-    wait_until("02:29:55", day: january_6)
+    wait_until("02:29:55")
     expect list(request).is_empty()
 
     ping_at("02:30:01", "START backup a")
@@ -730,7 +729,7 @@ test "an occurrence's tries are listed oldest first, and survive a power loss" {
 
 test "of several runs that start at once, only as many as are allowed are tries" {
   with_server(() => {
-    register_minutely("sync")
+    register("sync", due: "09:01:00")
     expect send("team", "RETRIES sync 1 10s") == "OK"
     move_clock(46s)
     wait_until("09:00:51")
@@ -742,20 +741,13 @@ test "of several runs that start at once, only as many as are allowed are tries"
   })
 }
 
-const skip_backup = "SKIP backup 2027-01-07T02:00:00Z 2027-01-09T02:30:00Z"
+const skip_two_nights = "SKIP backup 2027-01-07T02:00:00Z 2027-01-09T02:30:00Z"
 const skip_field = "skip=2027-01-07T02:00:00Z/2027-01-09T02:30:00Z"
 
-// Registers the job at 01:00 on the 7th, and calls off that night and the next.
-fn skip_two_nights() {
-  move_clock(time_until(january_7, "01:00:00"))
-  expect send("team", register_backup) == "OK next=2027-01-07T02:30:00Z"
-  expect send("team", skip_backup) == "OK"
-  wait(2s)  // A heartbeat brings the listings to the new date.
-}
-
 test "a period to skip is listed until it's canceled, and a refusal leaves it alone" {
-  with_server(() => {
-    skip_two_nights()
+  with_server(at: "2027-01-07T01:00:00Z", () => {
+    register("backup", nightly, due: "02:30:00")
+    expect send("team", skip_two_nights) == "OK"
     line = "backup next=2027-01-07T02:30:00Z latest=- verdict=- trouble=- grace=10m0s"
       + " usual=30m0s {skip_field} zone=UTC schedule=30 2 * * *"
     expect job_line() == line
@@ -776,15 +768,16 @@ test "a period to skip is listed until it's canceled, and a refusal leaves it al
 }
 
 test "a period to skip lasts through a new registration, and applies during downtime" {
-  with_server(() => {
-    skip_two_nights()
+  with_server(at: "2027-01-07T01:00:00Z", () => {
+    register("backup", nightly, due: "02:30:00")
+    expect send("team", skip_two_nights) == "OK"
     expect send("team", "RETRIES backup 2 15m") == "OK"
-    expect send("team", register_backup) == "OK next=2027-01-07T02:30:00Z"
+    register("backup", nightly, due: "02:30:00")
     expect job_line().contains(" retries=2/15m0s {skip_field} zone=UTC ")
 
-    move_clock(time_until(january_7, "02:00:00"))
+    jump_to("02:00:00")
     power_loss()
-    move_clock(time_until("2027-01-09", "03:00:00"))
+    jump_to("2027-01-09T03:00:00Z")
     start([])
     wait(1s)
     expect listing("HISTORY backup").lines() == [
@@ -798,8 +791,8 @@ test "a period to skip lasts through a new registration, and applies during down
 test "SKIPs that come at once, and each take several changes, both call off all that they cover" {
   set_time_limit(120s)
   with_server(() => {
-    expect send("team", "REGISTER sync 1d 1s UTC * * * * *") == "OK next=2027-03-01T09:01:00Z"
-    move_clock(time_until("2027-03-01", "16:01:00"))
+    register("sync", "1d 1s UTC * * * * *", due: "09:01:00")
+    jump_to("16:01:00")
     wait(3s)
     periods = ["09:02:00Z 2027-03-01T12:30:00Z", "12:31:00Z 2027-03-01T17:00:00Z"]
     replies = tasks.map_index(2, i => send("team{i}", "SKIP sync 2027-03-01T{periods[i]}"))
@@ -819,7 +812,7 @@ test "SKIPs that come at once, and each take several changes, both call off all 
 
 test "a start that races a SKIP is either a try or extra" {
   with_server(() => {
-    register_minutely("sync")
+    register("sync", due: "09:01:00")
     move_clock(48s)
     wait_until("09:00:51")
     answers = simulate(
@@ -835,13 +828,6 @@ test "a start that races a SKIP is either a try or extra" {
   })
 }
 
-// Registers the job `j` at 08:14:30 on the 7th. It's due each minute.
-fn register_j(lengths: Str = "5s 10s") {
-  move_clock(time_until(january_7, "08:14:28"))
-  wait_until("08:14:30", day: january_7)
-  expect send("team", "REGISTER j {lengths} UTC * * * * *") == "OK next=2027-01-07T08:15:00Z"
-}
-
 // Sends a request, and leaves the connection open.
 fn ask(client: Str, request: Str) -> Text {
   write_bytes(client, "{request}\n", 2s).bytes().utf8_lossy().trim_end()
@@ -849,19 +835,19 @@ fn ask(client: Str, request: Str) -> Text {
 
 test "JOBS is refused once nothing has been saved for a minute, and until something is" {
   fault = each(scenarios.DiskFault.full, scenarios.DiskFault.error)
-  with_server(() => {
-    register_j()
-    wait_until("08:14:46", day: january_7)
+  with_server(at: "2027-01-07T08:14:30Z", () => {
+    register("j", due: "08:15:00")
+    wait_until("08:14:46")
     expect ping("FINISH nobody a") == "ERR job"  // This makes a heartbeat at that second.
     set_disk_fault(fault)
 
-    wait_until("08:15:30", day: january_7)
+    wait_until("08:15:30")
     expect ask("alerts", "JOBS").lines() == [
       "OK 1 as_of=2027-01-07T08:14:46Z",
       "j next=2027-01-07T08:15:00Z latest=- verdict=- trouble=- grace=5s usual=10s zone=UTC schedule=* * * * *",
     ]
 
-    wait_until("08:15:50", day: january_7)
+    wait_until("08:15:50")
     for (request, reply) in [
       ("JOBS", "ERR stale"),
       ("JOBS a", "ERR stale"),
@@ -872,9 +858,9 @@ test "JOBS is refused once nothing has been saved for a minute, and until someth
       expect ask("alerts", request) == reply
     }
 
-    wait_until("08:17:10", day: january_7)
+    wait_until("08:17:10")
     set_disk_fault(:ok)
-    wait_until("08:17:15", day: january_7)
+    wait_until("08:17:15")
     expect job_line().contains(" latest=unsure verdict=unobserved trouble=- ")
   })
 }
@@ -884,7 +870,7 @@ type Setback = full_disk | bad_disk | slow_disk | downtime | slow_catch_up
 // Returns how long ago a listing was true.
 fn age_of(reply: Str) -> Duration {
   as_of = reply.words().get(2)?.strip_prefix("as_of=") else panic("it isn't a listing: {reply}")
-  Moment.from_ms(checkpoint().at) - (time.parse(as_of) else panic("its time is malformed"))
+  now() - (time.parse(as_of) else panic("its time is malformed"))
 }
 
 // Returns the first line of the reply, just as it arrives.
@@ -899,7 +885,7 @@ test "whatever holds the collector up, JOBS tells me the last minute's news or n
   set_time_limit(120s)
   (setback, length, is_write_behind) = (each(Setback.all), each(20s, 57s, 70s), each(false, true))
   with_server(() => {
-    register_minutely("sync")
+    register("sync", due: "09:01:00")
     match setback {
       :full_disk => set_disk_fault(:full, optional: true)
       :bad_disk => set_disk_fault(:error, optional: true)
@@ -919,27 +905,22 @@ test "whatever holds the collector up, JOBS tells me the last minute's news or n
   })
 }
 
-fn ping_j(time_of_day: Str, text: Str) {
-  wait_until(time_of_day, day: january_7)
-  expect ping(text) == "OK"
-}
-
 fn restart_at(time_of_day: Str) {
-  wait_until(time_of_day, day: january_7)
+  wait_until(time_of_day)
   send_sigterm()
   start([])
 }
 
 test "an unobserved occurrence is trouble once its run reports a failure" {
   (code, trouble) = each((1, "unobserved@2027-01-07T08:15:00Z"), (0, "-"))
-  with_server(() => {
-    register_j()
-    ping_j("08:15:01", "START j a")
+  with_server(at: "2027-01-07T08:14:30Z", () => {
+    register("j", due: "08:15:00")
+    ping_at("08:15:01", "START j a")
     restart_at("08:15:03")
-    wait_until("08:15:30", day: january_7)
+    wait_until("08:15:30")
     expect job_line().contains(" verdict=unobserved trouble=- ")
 
-    ping_j("08:15:35", "FINISH j a {code}")
+    ping_at("08:15:35", "FINISH j a {code}")
     expect listing("HISTORY j")
       == "2027-01-07T08:15:00Z unobserved run=a start=2027-01-07T08:15:01Z finish=2027-01-07T08:15:35Z exit={code}"
     expect job_line().contains(" verdict=unobserved trouble={trouble} ")
@@ -953,7 +934,7 @@ const old_failure = embed "../test/old_failure/"
 
 fn start_on_old_failure() {
   for (name, contents) in old_failure { write_file("data/{name}", contents) }
-  move_clock(time_until(january_7, "08:35:55"))
+  jump_to("2027-01-07T08:35:55Z")
   start([])
 }
 
@@ -968,11 +949,11 @@ test "an unobserved occurrence whose failure an older version saved is trouble" 
 
 // README.md gives this as a limit.
 test "an extra run's failure isn't trouble, even after an unobserved occurrence" {
-  with_server(() => {
-    register_j()
+  with_server(at: "2027-01-07T08:14:30Z", () => {
+    register("j", due: "08:15:00")
     restart_at("08:15:03")
-    ping_j("08:15:35", "START j a")
-    ping_j("08:15:36", "FINISH j a 1")
+    ping_at("08:15:35", "START j a")
+    ping_at("08:15:36", "FINISH j a 1")
     expect listing("HISTORY j") == "2027-01-07T08:15:00Z unobserved"
     expect listing("EXTRAS j")
       == "run=a start=2027-01-07T08:15:35Z finish=2027-01-07T08:15:36Z exit=1"
@@ -981,38 +962,37 @@ test "an extra run's failure isn't trouble, even after an unobserved occurrence"
 }
 
 const skip_0816 = "SKIP j 2027-01-07T08:16:00Z 2027-01-07T08:17:00Z"
-const slow_lengths = "10s 40s"
 
 test "a lone finish on a skipped night is extra, and the miss before it stays" {
-  with_server(() => {
-    register_j()
+  with_server(at: "2027-01-07T08:14:30Z", () => {
+    register("j", due: "08:15:00")
     expect send("team", skip_0816) == "OK"
-    ping_j("08:16:02", "FINISH j x 0")
+    ping_at("08:16:02", "FINISH j x 0")
     expect listing("EXTRAS j") == "run=x start=- finish=2027-01-07T08:16:02Z exit=0"
     expect job_line().contains(" trouble=overdue@2027-01-07T08:15:00Z ")
-    wait_until("08:16:20", day: january_7)
+    wait_until("08:16:20")
     expect job_line().contains(" trouble=missed@2027-01-07T08:15:00Z ")
   })
 }
 
 test "a lone finish is only extra if the skipped occurrence was expected to finish nearer" {
   (time_of_day, stage, extra_runs) = each(("08:16:09", "ran", 0), ("08:16:11", "overdue", 1))
-  with_server(() => {
-    register_j(slow_lengths)
+  with_server(at: "2027-01-07T08:14:30Z", () => {
+    register("j", slow_minutely, due: "08:15:00")
     expect send("team", skip_0816) == "OK"
-    ping_j(time_of_day, "FINISH j x 0")
+    ping_at(time_of_day, "FINISH j x 0")
     expect listing("HISTORY j 1 2027-01-07T08:16:00Z").words().get(1) == stage
     expect list("EXTRAS j").size == extra_runs
   })
 }
 
 test "a skipped night's lone finish doesn't satisfy the next one" {
-  with_server(() => {
-    register_j(slow_lengths)
+  with_server(at: "2027-01-07T08:14:30Z", () => {
+    register("j", slow_minutely, due: "08:15:00")
     expect send("team", "SKIP j 2027-01-07T08:15:00Z 2027-01-07T08:16:00Z") == "OK"
-    ping_j("08:15:55", "FINISH j x 0")
+    ping_at("08:15:55", "FINISH j x 0")
     expect listing("EXTRAS j") == "run=x start=- finish=2027-01-07T08:15:55Z exit=0"
-    wait_until("08:16:15", day: january_7)
+    wait_until("08:16:15")
     expect listing("HISTORY j").lines()
       == ["2027-01-07T08:16:00Z overdue", "2027-01-07T08:15:00Z skipped"]
   })
@@ -1021,18 +1001,10 @@ test "a skipped night's lone finish doesn't satisfy the next one" {
 test "a lone finish is extra if it's nearest to an occurrence that an older version skipped" {
   scenarios.run(main, autostart: false, settings: settings, () => {
     start_on_old_failure()
-    ping_j("08:36:02", "FINISH paused x 0")
+    ping_at("08:36:02", "FINISH paused x 0")
     expect listing("HISTORY paused").lines()
       == ["2027-01-07T08:36:00Z skipped", "2027-01-07T08:35:00Z overdue"]
   })
-}
-
-// Gives `j` a history that takes a SKIP several changes. The collector is up from 08:13:40.
-fn register_j_earlier(by: Duration) {
-  move_clock(time_until(january_7, "08:14:30") - by)
-  expect send("team", "REGISTER j 5s 10s UTC * * * * *").starts_with("OK next=")
-  move_clock(time_until(january_7, "08:13:40"))
-  wait_until("08:14:30", day: january_7)
 }
 
 fn send_without_waiting(client: Str, request: Str) {
@@ -1057,8 +1029,11 @@ test "a SKIP that's canceled or replaced while it's going doesn't come back" {
   )
   hangs_up = each(false, true)
   set_time_limit(120s)
-  with_server(() => {
-    register_j_earlier(by: 24h)
+  with_server(at: "2027-01-06T08:14:30Z", () => {
+    // A day's history takes a SKIP several changes. The collector is up from 08:13:40.
+    register("j", due: "08:15:00")
+    jump_to("2027-01-07T08:13:40Z")
+    wait_until("08:14:30")
     set_disk_fault(:slow(100ms))
     send_without_waiting("first", "SKIP j 2027-01-06T00:00:00Z 2028-01-01T00:00:00Z")
     wait(50ms)
@@ -1067,7 +1042,7 @@ test "a SKIP that's canceled or replaced while it's going doesn't come back" {
     expect await_reply("second") == "OK"
     if not hangs_up { expect await_reply("first") == "OK" }
 
-    wait_until("08:15:10", day: january_7)
+    wait_until("08:15:10")
     expect (listed_skip() else "-") == field
     expect listing("HISTORY j 2").lines()
       == ["2027-01-07T08:15:00Z overdue", "2027-01-07T08:14:00Z skipped"]
@@ -1083,8 +1058,8 @@ test "SKIPs that overlap act as if each came after the one that began before it"
   newest = time.parse("2027-03-01T16:00:00Z") else panic("the test's time is malformed")
   periods = [0, 1, 2].map(i => (newest + 30s - 1m * reaches[i], newest + 1h * (i + 1)))
   with_server(() => {
-    expect send("team", "REGISTER sync 1d 1s UTC * * * * *") == "OK next=2027-03-01T09:01:00Z"
-    move_clock(time_until("2027-03-01", "16:00:00"))
+    register("sync", "1d 1s UTC * * * * *", due: "09:01:00")
+    jump_to("16:00:00")
     wait(3s)
     set_disk_fault(:slow(100ms))
     for i, (from, until) in periods {
@@ -1105,10 +1080,10 @@ test "SKIPs that overlap act as if each came after the one that began before it"
 
 // README.md gives this as a limit.
 test "a quick run with no start is credited to the miss before it" {
-  with_server(() => {
-    register_j(slow_lengths)
-    ping_j("08:16:05", "FINISH j x 0")
-    wait_until("08:16:15", day: january_7)
+  with_server(at: "2027-01-07T08:14:30Z", () => {
+    register("j", slow_minutely, due: "08:15:00")
+    ping_at("08:16:05", "FINISH j x 0")
+    wait_until("08:16:15")
     expect listing("HISTORY j").lines() == [
       "2027-01-07T08:16:00Z overdue",
       "2027-01-07T08:15:00Z ran run=x start=- finish=2027-01-07T08:16:05Z exit=0",
@@ -1119,7 +1094,7 @@ test "a quick run with no start is credited to the miss before it" {
 test "setting the clock back doesn't make old news look fresh, or fresh news look old" {
   (back, can_save) = (each(20s, 70s, 1h), each(false, true))
   with_server(() => {
-    register_minutely("sync")
+    register("sync", due: "09:01:00")
     if not can_save { set_disk_fault(:full) }
     move_clock(-back)
     for delay in [55s, 10s] {
