@@ -34,17 +34,34 @@ fn with_server(at: Str? = none, scene: fn()) {
   })
 }
 
-// Sends a request on a new connection, and returns the reply, which is empty if there's none.
-fn send(client: Str, request: Str) -> Text {
-  reply = write_bytes(client, "{request}\n", 2s)
-  close(client)
+// Sends text, if there's any, and returns the reply as soon as it has come. That's empty if none
+// comes in time. The client's connection stays open.
+fn exchange(client: Str, text: Str, patience: Duration = 2s) -> Text {
+  reply = write_bytes_until(client, text, patience, it => it.bytes().ends_with("\n"))
   reply.bytes().utf8_lossy().trim_end()
 }
 
-// Sends a datagram, and returns the answer, which is empty if there's none.
+// Sends a command on a connection of its own, and returns the reply.
+fn ask(request: Str, from: Str = "team", patience: Duration = 2s) -> Text {
+  reply = exchange(from, "{request}\n", patience)
+  close(from)
+  reply
+}
+
+// Returns a listing's lines, less the one that counts them.
+fn listing(request: Str) -> List<Text> {
+  lines = ask(request).lines().map(line => Text(line))
+  expect lines[0].starts_with("OK {lines.size - 1} as_of=")
+  copy lines[1..]
+}
+
+// Returns the first job's line in JOBS.
+fn job_line() -> Text { listing("JOBS")[0] }
+
+// Sends a datagram, and returns the answer.
 fn ping(text: Str, from: Str = "host") -> Text {
   udp_connect_to(from, 8091)
-  write_bytes(from, text, 2s).bytes().utf8_lossy().trim_end()
+  exchange(from, text)
 }
 
 // Sends a datagram without waiting, which the system stamps even if the collector is paused.
@@ -73,31 +90,19 @@ fn ping_at(sent: Str, text: Str) {
   expect ping(text) == "OK"
 }
 
-// Returns a listing's lines, with times cut down to the time of day.
-fn list(request: Str) -> List<Text> {
-  lines = send("reader", request)
-    .replace("2027-03-01T", "")
-    .replace("Z", "")
-    .lines()
-    .map(line => Text(line))
-  expect lines[0].starts_with("OK {lines.size - 1} as_of=")
-  copy lines[1..]
-}
-
 const minutely = "5s 10s UTC * * * * *"        // Its longest run is 25 seconds.
 const slow_minutely = "10s 40s UTC * * * * *"  // It's expected to finish late in each minute.
 const nightly = "10m 30m UTC 30 2 * * *"
 
 // Registers a job, which has to be next due at this time.
 fn register(name: Str, terms: Str = minutely, due: Str) {
-  expect send("team", "REGISTER {name} {terms}") == "OK next={today()}T{due}Z"
+  expect ask("REGISTER {name} {terms}") == "OK next={today()}T{due}Z"
 }
 
 test "a registration says when the job is next due" {
   with_server(() => {
-    expect send("team", "REGISTER backup 10m 30m Europe/Berlin 30 2 * * *")
-      == "OK next=2027-03-02T01:30:00Z"
-    expect send("team", "REGISTER leap 10m 30m UTC 0 0 30 2 *") == "ERR schedule"
+    expect ask("REGISTER backup 10m 30m Europe/Berlin 30 2 * * *") == "OK next=2027-03-02T01:30:00Z"
+    expect ask("REGISTER leap 10m 30m UTC 0 0 30 2 *") == "ERR schedule"
   })
 }
 
@@ -105,7 +110,7 @@ test "registering again, just before the job is due, doesn't say that it will sk
   with_server(() => {
     register("sync", due: "09:01:00")
     wait_until("09:00:55")
-    expect list("JOBS") is [line] and line.starts_with("sync next=09:01:00 ")
+    expect listing("JOBS") is [line] and line.starts_with("sync next=2027-03-01T09:01:00Z ")
     register("sync", due: "09:01:00")
   })
 }
@@ -113,7 +118,7 @@ test "registering again, just before the job is due, doesn't say that it will sk
 test "a registration that can't be saved isn't acknowledged" {
   with_server(() => {
     set_disk_fault(:full)
-    expect send("team", "REGISTER backup 10m 30m UTC @daily") == "ERR storage"
+    expect ask("REGISTER backup 10m 30m UTC @daily") == "ERR storage"
   })
 }
 
@@ -136,11 +141,15 @@ test "a shutdown doesn't wait for an idle client" {
 
 test "a history is read newest first, a page at a time" {
   with_server(() => {
-    expect send("reader", "HISTORY sync") == "ERR job"
+    expect ask("HISTORY sync") == "ERR job"
     for name in ["sync", "sync2"] { register(name, due: "09:01:00") }
     wait_until("09:03:55")
-    expect list("HISTORY sync 3") == ["09:04:00 waiting", "09:03:00 overdue", "09:02:00 missed"]
-    expect list("HISTORY sync 3 2027-03-01T09:02:00Z") == ["09:01:00 missed"]
+    expect listing("HISTORY sync 3") == [
+      "2027-03-01T09:04:00Z waiting",
+      "2027-03-01T09:03:00Z overdue",
+      "2027-03-01T09:02:00Z missed",
+    ]
+    expect listing("HISTORY sync 3 2027-03-01T09:02:00Z") == ["2027-03-01T09:01:00Z missed"]
   })
 }
 
@@ -157,12 +166,12 @@ test "occurrences while the collector is down are unobserved, however it stopped
     wait_until("09:03:30")
     start([])
     wait_until("09:05:30")
-    expect list("HISTORY sync") == [
-      "09:05:00 overdue",
-      "09:04:00 missed",
-      "09:03:00 unobserved",
-      "09:02:00 unobserved",
-      "09:01:00 missed",
+    expect listing("HISTORY sync") == [
+      "2027-03-01T09:05:00Z overdue",
+      "2027-03-01T09:04:00Z missed",
+      "2027-03-01T09:03:00Z unobserved",
+      "2027-03-01T09:02:00Z unobserved",
+      "2027-03-01T09:01:00Z missed",
     ]
   })
 }
@@ -175,7 +184,7 @@ test "a few seconds in which nothing can be saved are downtime" {
     wait(3s)
     set_disk_fault(:ok)
     wait_until("09:01:40")
-    expect list("HISTORY sync") == ["09:01:00 unobserved"]
+    expect listing("HISTORY sync") == ["2027-03-01T09:01:00Z unobserved"]
   })
 }
 
@@ -191,7 +200,8 @@ fn main_with_short_queue() -> u8 {
 }
 
 test "a queue that overflows is downtime, and one that only backs up isn't" {
-  (count, expected) = each((30, "09:01:00 unobserved"), (5, "09:01:00 overdue"))
+  (count, expected) =
+    each((30, "2027-03-01T09:01:00Z unobserved"), (5, "2027-03-01T09:01:00Z overdue"))
   scenarios.run(main_with_short_queue, settings: settings, () => {
     register("sync", due: "09:01:00")
     wait_until("09:00:55")
@@ -200,7 +210,7 @@ test "a queue that overflows is downtime, and one that only backs up isn't" {
     flood(count)
     set_disk_fault(:ok)
     wait_until("09:01:40")
-    expect list("HISTORY sync") == [expected]
+    expect listing("HISTORY sync") == [expected]
   })
 }
 
@@ -214,7 +224,8 @@ test "a datagram that the system dropped is downtime, but only for that moment" 
     // The count stays at 1 until the next occurrence's grace period is over.
     for _ in 0..90 { Datagrams.get_option.answer_next(:ok(:number(1))) }
     wait_until("09:02:30")
-    expect list("HISTORY sync") == ["09:02:00 overdue", "09:01:00 unobserved"]
+    expect listing("HISTORY sync")
+      == ["2027-03-01T09:02:00Z overdue", "2027-03-01T09:01:00Z unobserved"]
   })
 }
 
@@ -232,7 +243,8 @@ test "a drop is downtime for every ping that was still waiting to be read" {
     // count then stays at 1 until the longest run is over.
     for _ in 0..32 { Datagrams.get_option.answer_next(:ok(:number(1))) }
     wait_until("09:01:40")
-    expect list("HISTORY sync") == ["09:01:00 unobserved run=a start=09:01:00 finish=-"]
+    expect listing("HISTORY sync")
+      == ["2027-03-01T09:01:00Z unobserved run=a start=2027-03-01T09:01:00Z finish=-"]
   })
 }
 
@@ -243,7 +255,8 @@ test "a finish that's sent in time, while the collector is paused, isn't called 
     main_host().pause(each(4s, 7s, 12s))
     expect ping("FINISH sync a") == ""
     wait_until("09:01:20")
-    expect list("HISTORY sync") is [line] and line.starts_with("09:01:00 unobserved run=a ")
+    expect listing("HISTORY sync") is [line]
+      and line.starts_with("2027-03-01T09:01:00Z unobserved run=a ")
   })
 }
 
@@ -254,7 +267,7 @@ test "a start that's sent in time, and held up until the occurrence closes, isn'
     main_host().pause(7s)
     expect ping("START sync a") == ""
     wait_until("09:03:00")
-    expect list("HISTORY sync 1 2027-03-01T09:02:00Z") == ["09:01:00 unobserved"]
+    expect listing("HISTORY sync 1 2027-03-01T09:02:00Z") == ["2027-03-01T09:01:00Z unobserved"]
   })
 }
 
@@ -269,8 +282,10 @@ test "a run whose pings wait out a long pause isn't credited to a later occurren
     }
 
     wait_until("09:02:40")
-    expect list("HISTORY sync")
-      == ["09:02:00 unobserved", "09:01:00 on_time run=a start=09:01:00 finish=09:01:04"]
+    expect listing("HISTORY sync") == [
+      "2027-03-01T09:02:00Z unobserved",
+      "2027-03-01T09:01:00Z on_time run=a start=2027-03-01T09:01:00Z finish=2027-03-01T09:01:04Z",
+    ]
   })
 }
 
@@ -301,8 +316,9 @@ test "no pause changes a run's occurrence, its times or its verdict" (
     }
 
     wait_until("09:00:56", plus: max(35s, 100ms * (pause_start + pause_length)))
-    expect list("HISTORY sync").filter(line => line.contains("run="))
-      == ["09:01:00 on_time run=a start=09:01:04 finish=09:01:29"]
+    expect listing("HISTORY sync").filter(line => line.contains("run=")) == [
+      "2027-03-01T09:01:00Z on_time run=a start=2027-03-01T09:01:04Z finish=2027-03-01T09:01:29Z",
+    ]
   })
 }
 
@@ -313,8 +329,8 @@ test "a ping that the system stamped in the future is timed by when it's read" {
     wait_until("09:00:05")
     Stamps.arrival_time.answer_next(now() + ahead)
     expect ping("START tick a") == "OK"
-    expect list("HISTORY tick")
-      == ["2027-01-06T09:00:00 running run=a start=2027-01-06T09:00:05 finish=-"]
+    expect listing("HISTORY tick")
+      == ["2027-01-06T09:00:00Z running run=a start=2027-01-06T09:00:05Z finish=-"]
   })
 }
 
@@ -335,14 +351,14 @@ test "pings give each occurrence its verdict" {
       ping_at(time_of_day, text)
     }
 
-    expect list("HISTORY sync") == [
-      "09:07:00 running run=f start=09:07:00 finish=-",
-      "09:06:00 overlapping run=e start=09:06:45 finish=09:07:05",
-      "09:05:00 missed",
-      "09:04:00 ran run=d start=- finish=09:04:10",
-      "09:03:00 abandoned run=c start=09:03:00 finish=-",
-      "09:02:00 late run=b start=09:02:20 finish=09:02:30",
-      "09:01:00 on_time run=a start=09:01:01 finish=09:01:09",
+    expect listing("HISTORY sync") == [
+      "2027-03-01T09:07:00Z running run=f start=2027-03-01T09:07:00Z finish=-",
+      "2027-03-01T09:06:00Z overlapping run=e start=2027-03-01T09:06:45Z finish=2027-03-01T09:07:05Z",
+      "2027-03-01T09:05:00Z missed",
+      "2027-03-01T09:04:00Z ran run=d start=- finish=2027-03-01T09:04:10Z",
+      "2027-03-01T09:03:00Z abandoned run=c start=2027-03-01T09:03:00Z finish=-",
+      "2027-03-01T09:02:00Z late run=b start=2027-03-01T09:02:20Z finish=2027-03-01T09:02:30Z",
+      "2027-03-01T09:01:00Z on_time run=a start=2027-03-01T09:01:01Z finish=2027-03-01T09:01:09Z",
     ]
   })
 }
@@ -368,7 +384,9 @@ test "a slow disk doesn't make a ping late" {
     set_disk_fault(:ok)
     wait_until("09:01:15")
     _ = ping("FINISH sync a")
-    expect list("HISTORY sync") == ["09:01:00 on_time run=a start=09:01:04 finish=09:01:15"]
+    expect listing("HISTORY sync") == [
+      "2027-03-01T09:01:00Z on_time run=a start=2027-03-01T09:01:04Z finish=2027-03-01T09:01:15Z",
+    ]
   })
 }
 
@@ -380,17 +398,18 @@ test "of several runs that start at once, exactly one gets the occurrence" {
     answers =
       simulate(only: [], () => tasks.map_index(4, i => ping("START sync r{i / 2}", "host{i}")))
     expect answers.sorted() == ["OK", "OK", "OK again", "OK again"]
-    expect list("HISTORY sync") is [line] and line.starts_with("09:01:00 running run=r")
+    expect listing("HISTORY sync") is [line]
+      and line.starts_with("2027-03-01T09:01:00Z running run=r")
   })
 }
 
 test "whatever fails, an acknowledged registration is kept" {
   set_time_limit(120s)
   with_server(() => {
-    reply = simulate(() => send("team", "REGISTER sync 5s 10s UTC @daily"))
+    reply = simulate(() => ask("REGISTER sync 5s 10s UTC @daily"))
     power_loss()
     start([])
-    if reply.starts_with("OK") { expect list("HISTORY sync").is_empty() }
+    if reply.starts_with("OK") { expect listing("HISTORY sync").is_empty() }
   })
 }
 
@@ -408,7 +427,7 @@ test "whatever fails here, an acknowledged ping is kept, and a job that ran isn'
     power_loss()
     start([])
 
-    lines = list("HISTORY sync 1 2027-03-01T09:02:00Z")
+    lines = listing("HISTORY sync 1 2027-03-01T09:02:00Z")
     words = lines[0].words().list()
     expect words[1] is "on_time" | "ran" | "unobserved"
     if started == "OK" { expect words[3] != "start=-" }
@@ -426,8 +445,9 @@ test "a job that repeats its unanswered pings is on time, whichever datagrams ar
       }
     })
 
-    expect list("HISTORY sync") is [line] and line.starts_with("09:01:00 on_time run=a ")
-    expect list("EXTRAS sync").is_empty()
+    expect listing("HISTORY sync") is [line]
+      and line.starts_with("2027-03-01T09:01:00Z on_time run=a ")
+    expect listing("EXTRAS sync").is_empty()
   })
 }
 
@@ -447,41 +467,45 @@ test "a job that repeats its start until the collector is back gets its run" {
     power_loss()
     start([])
     ping_at("09:01:35", "FINISH sync a")
-    expect list("HISTORY sync") == ["09:01:00 ran run=a start=09:01:12 finish=09:01:35"]
-    expect list("EXTRAS sync").is_empty()
+    expect listing("HISTORY sync")
+      == ["2027-03-01T09:01:00Z ran run=a start=2027-03-01T09:01:12Z finish=2027-03-01T09:01:35Z"]
+    expect listing("EXTRAS sync").is_empty()
   })
 }
 
 test "the list of jobs says when each is next due, and how it has been doing" {
   with_server(() => {
-    expect list("JOBS").is_empty()
+    expect listing("JOBS").is_empty()
     register("sync", due: "09:01:00")
-    expect send("team", "REGISTER backup 10m 1h Asia/Tokyo 30 2 * * mon-fri").starts_with("OK")
+    expect ask("REGISTER backup 10m 1h Asia/Tokyo 30 2 * * mon-fri").starts_with("OK")
     wait_until("09:02:20")
-    expect list("JOBS") == [
-      "backup next=17:30:00 latest=- verdict=- trouble=- grace=10m0s usual=1h0m0s zone=Asia/Tokyo schedule=30 2 * * 1-5",
-      "sync next=09:03:00 latest=overdue verdict=missed trouble=overdue@09:02:00 grace=5s usual=10s zone=UTC schedule=* * * * *",
+    expect listing("JOBS") == [
+      "backup next=2027-03-01T17:30:00Z latest=- verdict=- trouble=- grace=10m0s usual=1h0m0s zone=Asia/Tokyo schedule=30 2 * * 1-5",
+      "sync next=2027-03-01T09:03:00Z latest=overdue verdict=missed trouble=overdue@2027-03-01T09:02:00Z grace=5s usual=10s zone=UTC schedule=* * * * *",
     ]
 
     wait_until("09:02:55")
-    expect list("JOBS backup") is [line] and line.starts_with("sync next=09:03:00 latest=waiting")
+    expect listing("JOBS backup") is [line]
+      and line.starts_with("sync next=2027-03-01T09:03:00Z latest=waiting")
   })
 }
 
 test "a retired job finishes its run, keeps its history, and can come back" {
   with_server(() => {
-    expect send("team", "RETIRE sync") == "ERR job"
+    expect ask("RETIRE sync") == "ERR job"
     register("sync", due: "09:01:00")
     ping_at("09:01:00", "START sync a")
-    expect send("team", "RETIRE sync") == "OK"
+    expect ask("RETIRE sync") == "OK"
     expect ping("FINISH sync a") == "OK"
-    expect list("JOBS").is_empty()
+    expect listing("JOBS").is_empty()
 
     wait_until("09:03:30")
     register("sync", due: "09:04:00")
     wait_until("09:04:10")
-    expect list("HISTORY sync")
-      == ["09:04:00 overdue", "09:01:00 on_time run=a start=09:01:00 finish=09:01:00"]
+    expect listing("HISTORY sync") == [
+      "2027-03-01T09:04:00Z overdue",
+      "2027-03-01T09:01:00Z on_time run=a start=2027-03-01T09:01:00Z finish=2027-03-01T09:01:00Z",
+    ]
   })
 }
 
@@ -489,25 +513,27 @@ test "teams that register one job at once leave it with one schedule" {
   with_server(() => {
     replies = simulate(
       only: [],
-      () => tasks.map_index(3, i => send("team{i}", "REGISTER sync 5s 10s UTC * * * * *")),
+      () => tasks.map_index(3, i => ask("REGISTER sync 5s 10s UTC * * * * *", from: "team{i}")),
     )
     expect replies.all(reply => reply == "OK next=2027-03-01T09:01:00Z")
     move_clock(48s)
     wait_until("09:01:07")
-    expect list("HISTORY sync") == ["09:01:00 overdue"]
+    expect listing("HISTORY sync") == ["2027-03-01T09:01:00Z overdue"]
   })
 }
 
 test "runs that match no occurrence are listed apart, newest first" {
   with_server(() => {
-    expect send("reader", "EXTRAS sync") == "ERR job"
+    expect ask("EXTRAS sync") == "ERR job"
     register("sync", due: "09:01:00")
     ping_at("09:00:10", "START sync z")
     wait_until("09:00:20")
     for run in ["a", "z"] { expect ping("FINISH sync {run}") == "OK" }
-    expect list("EXTRAS sync")
-      == ["run=a start=- finish=09:00:20", "run=z start=09:00:10 finish=09:00:20"]
-    expect list("EXTRAS sync 1").size == 1 and list("HISTORY sync").is_empty()
+    expect listing("EXTRAS sync") == [
+      "run=a start=- finish=2027-03-01T09:00:20Z",
+      "run=z start=2027-03-01T09:00:10Z finish=2027-03-01T09:00:20Z",
+    ]
+    expect listing("EXTRAS sync 1").size == 1 and listing("HISTORY sync").is_empty()
   })
 }
 
@@ -520,13 +546,11 @@ test "after a day's downtime, a ping waits for the backlog and the longest histo
     start([])
     wait(3s)
     expect ping("START sync a") == "OK"
-    lines = list("HISTORY sync 1000")
-    expect lines.size == 1000 and lines[0].starts_with("2027-03-02T09:01:00 running run=a")
+    lines = listing("HISTORY sync 1000")
+    expect lines.size == 1000 and lines[0].starts_with("2027-03-02T09:01:00Z running run=a")
     expect lines[1..].all(line => line.ends_with(" unobserved"))
   })
 }
-
-fn job_line() -> Text { send("reader", "JOBS").lines()[1] }
 
 const sync_line = "sync next=2027-01-06T14:23:00Z latest=on_time verdict=on_time"
   + " trouble=missed@2027-01-06T14:20:00Z grace=1m0s usual=5s zone=UTC schedule=* * * * *"
@@ -586,14 +610,20 @@ test "the runs that an older version saved are kept, and can finish" {
     expect ping("FINISH lone a") == "OK again"
 
     for (request, line) in [
-      ("HISTORY going", "16:19:00 on_time run=a start=16:19:02 finish=16:19:20"),
-      ("HISTORY unsure", "16:19:00 ran run=a start=16:19:02 finish=16:19:20"),
-      ("HISTORY dead", "16:19:00 abandoned run=a start=16:19:02 finish=-"),
-      ("HISTORY lone", "16:19:00 ran run=a start=- finish=16:19:02"),
-      ("TRIES dead 2027-01-06T16:19:00Z", "run=a start=16:19:02 finish=-"),
-      ("EXTRAS lone", "run=b start=16:19:02 finish=-"),
+      (
+        "HISTORY going",
+        "2027-01-06T16:19:00Z on_time run=a start=2027-01-06T16:19:02Z finish=2027-01-06T16:19:20Z",
+      ),
+      (
+        "HISTORY unsure",
+        "2027-01-06T16:19:00Z ran run=a start=2027-01-06T16:19:02Z finish=2027-01-06T16:19:20Z",
+      ),
+      ("HISTORY dead", "2027-01-06T16:19:00Z abandoned run=a start=2027-01-06T16:19:02Z finish=-"),
+      ("HISTORY lone", "2027-01-06T16:19:00Z ran run=a start=- finish=2027-01-06T16:19:02Z"),
+      ("TRIES dead 2027-01-06T16:19:00Z", "run=a start=2027-01-06T16:19:02Z finish=-"),
+      ("EXTRAS lone", "run=b start=2027-01-06T16:19:02Z finish=-"),
     ] {
-      expect list(request).join("\n").replace("2027-01-06T", "") == line
+      expect listing(request) == [line]
     }
   })
 }
@@ -608,20 +638,17 @@ test "the jobs that a version without SKIP saved read as they did, and can be sk
     jump_to("2027-01-07T04:31:10Z")
     start([])
     wait(1s)
-    expect listing("JOBS").lines() == [
+    expect listing("JOBS") == [
       "retried next=2027-01-08T04:31:00Z latest=retrying verdict=- trouble=- grace=1s usual=30m0s retries=2/15m0s zone=UTC schedule=31 4 * * *",
       "silent next=2027-01-08T04:31:00Z latest=overdue verdict=- trouble=overdue@2027-01-07T04:31:00Z grace=1s usual=30m0s zone=UTC schedule=31 4 * * *",
     ]
 
     for (name, stage) in [("retried", "retrying"), ("silent", "skipped")] {
-      expect send("team", "SKIP {name} 2027-01-07T00:00:00Z 2027-01-08T00:00:00Z") == "OK"
-      expect listing("HISTORY {name}").words().get(1) == stage
+      expect ask("SKIP {name} 2027-01-07T00:00:00Z 2027-01-08T00:00:00Z") == "OK"
+      expect listing("HISTORY {name}")[0].words().get(1) == stage
     }
   })
 }
-
-// Returns a listing's lines just as they're sent.
-fn listing(request: Str) -> Text { send("reader", request).lines()[1..].join("\n") }
 
 test "a run that reports a failure is failed, and its first code stands" {
   set_time_limit(120s)
@@ -634,13 +661,13 @@ test "a run that reports a failure is failed, and its first code stands" {
 
     line = "2027-01-06T02:30:00Z failed run=a start=2027-01-06T02:30:01Z finish=2027-01-06T02:31:00Z exit=3"
     ping_at("02:31:00", "FINISH backup a 3")
-    expect listing("HISTORY backup") == line
+    expect listing("HISTORY backup") == [line]
     expect job_line().contains(" latest=failed verdict=failed trouble=failed@2027-01-06T02:30:00Z ")
     expect ping("FINISH backup a 0") == "OK again"
-    expect listing("HISTORY backup") == line
+    expect listing("HISTORY backup") == [line]
 
     ping_at("03:00:00", "FINISH backup b 0")
-    expect listing("EXTRAS backup") == "run=b start=- finish=2027-01-06T03:00:00Z exit=0"
+    expect listing("EXTRAS backup") == ["run=b start=- finish=2027-01-06T03:00:00Z exit=0"]
   })
 }
 
@@ -649,7 +676,7 @@ test "retries are listed, and last through a restart or a new registration" {
     register("backup", nightly, due: "02:30:00")
     jump_to("02:29:30")
     wait(1s)  // JOBS is stale until the next heartbeat.
-    expect send("team", "RETRIES backup 2 15m") == "OK"
+    expect ask("RETRIES backup 2 15m") == "OK"
     for (request, reply) in [
       ("RETRIES backup 11 1m", "ERR count"),
       ("RETRIES backup -1 1m", "ERR count"),
@@ -660,14 +687,14 @@ test "retries are listed, and last through a restart or a new registration" {
       ("RETRIES nobody 1 1m", "ERR job"),
       ("REGISTER backup {nightly}", "OK next=2027-01-06T02:30:00Z"),
     ] {
-      expect send("team", request) == reply
+      expect ask(request) == reply
       expect job_line().contains(" usual=30m0s retries=2/15m0s zone=UTC ")
     }
 
     power_loss()
     start([])
     expect job_line().contains(" usual=30m0s retries=2/15m0s zone=UTC ")
-    expect send("team", "RETRIES backup 0 1s") == "OK"
+    expect ask("RETRIES backup 0 1s") == "OK"
     expect job_line().contains(" usual=30m0s zone=UTC ")
   })
 }
@@ -677,7 +704,7 @@ test "retries don't apply to an occurrence that has already opened" {
     register("backup", nightly, due: "02:30:00")
     jump_to("02:29:30")
     wait_until("02:29:55")
-    expect send("team", "RETRIES backup 2 15m") == "OK"
+    expect ask("RETRIES backup 2 15m") == "OK"
     ping_at("02:30:01", "START backup a")
     ping_at("02:31:00", "FINISH backup a 1")
     expect job_line().contains(" latest=failed ")
@@ -688,12 +715,12 @@ test "retries don't apply to an occurrence that has already opened" {
 test "an occurrence stops waiting for a retry when it closes" {
   with_server(at: "2027-01-06T14:19:20Z", () => {
     register("sync", "10s 5s UTC * * * * *", due: "14:20:00")
-    expect send("team", "RETRIES sync 3 5m") == "OK"
+    expect ask("RETRIES sync 3 5m") == "OK"
     ping_at("14:20:04", "FINISH sync a 1")
     for (time_of_day, stage) in [("14:20:45", "retrying"), ("14:20:55", "failed")] {
       wait_until(time_of_day)
       expect listing("HISTORY sync 1 2027-01-06T14:21:00Z")
-        == "2027-01-06T14:20:00Z {stage} run=a start=- finish=2027-01-06T14:20:04Z exit=1"
+        == ["2027-01-06T14:20:00Z {stage} run=a start=- finish=2027-01-06T14:20:04Z exit=1"]
     }
 
     ping_at("14:21:00", "START sync b")
@@ -706,37 +733,37 @@ test "an occurrence stops waiting for a retry when it closes" {
 test "an occurrence's tries are listed oldest first, and survive a power loss" {
   request = "TRIES backup 2027-01-06T02:30:00Z"
   with_server(at: "2027-01-06T01:00:00Z", () => {
-    expect send("reader", request) == "ERR job"
+    expect ask(request) == "ERR job"
     register("backup", nightly, due: "02:30:00")
     jump_to("02:29:30")
-    expect send("team", "RETRIES backup 2 15m") == "OK"
-    expect send("reader", request) == "ERR time"
+    expect ask("RETRIES backup 2 15m") == "OK"
+    expect ask(request) == "ERR time"
     wait_until("02:29:55")
-    expect list(request).is_empty()
+    expect listing(request).is_empty()
 
     ping_at("02:30:01", "START backup a")
     ping_at("02:31:00", "FINISH backup a 1")
     power_loss()
     start([])
     ping_at("02:31:10", "START backup b")
-    expect list(request) == [
-      "run=a start=2027-01-06T02:30:01 finish=2027-01-06T02:31:00 exit=1",
-      "run=b start=2027-01-06T02:31:10 finish=-",
+    expect listing(request) == [
+      "run=a start=2027-01-06T02:30:01Z finish=2027-01-06T02:31:00Z exit=1",
+      "run=b start=2027-01-06T02:31:10Z finish=-",
     ]
-    expect send("reader", "TRIES backup 2027-01-06T02:31:00Z") == "ERR time"
+    expect ask("TRIES backup 2027-01-06T02:31:00Z") == "ERR time"
   })
 }
 
 test "of several runs that start at once, only as many as are allowed are tries" {
   with_server(() => {
     register("sync", due: "09:01:00")
-    expect send("team", "RETRIES sync 1 10s") == "OK"
+    expect ask("RETRIES sync 1 10s") == "OK"
     move_clock(46s)
     wait_until("09:00:51")
     answers = simulate(only: [], () => tasks.map_index(3, i => ping("START sync r{i}", "host{i}")))
     expect answers == ["OK", "OK", "OK"]
-    tries = list("TRIES sync 2027-03-01T09:01:00Z")
-    runs = (tries + list("EXTRAS sync")).map(line => Text(line.cut(' ').0))
+    tries = listing("TRIES sync 2027-03-01T09:01:00Z")
+    runs = (tries + listing("EXTRAS sync")).map(line => Text(line.cut(' ').0))
     expect tries.size == 2 and runs.sorted() == ["run=r0", "run=r1", "run=r2"]
   })
 }
@@ -747,7 +774,7 @@ const skip_field = "skip=2027-01-07T02:00:00Z/2027-01-09T02:30:00Z"
 test "a period to skip is listed until it's canceled, and a refusal leaves it alone" {
   with_server(at: "2027-01-07T01:00:00Z", () => {
     register("backup", nightly, due: "02:30:00")
-    expect send("team", skip_two_nights) == "OK"
+    expect ask(skip_two_nights) == "OK"
     line = "backup next=2027-01-07T02:30:00Z latest=- verdict=- trouble=- grace=10m0s"
       + " usual=30m0s {skip_field} zone=UTC schedule=30 2 * * *"
     expect job_line() == line
@@ -758,11 +785,11 @@ test "a period to skip is listed until it's canceled, and a refusal leaves it al
       ("SKIP a/b 2027-01-07T00:00:00Z 2027-01-08T00:00:00Z", "ERR name"),
       ("SKIP nobody 2027-01-07T00:00:00Z 2027-01-08T00:00:00Z", "ERR job"),
     ] {
-      expect send("team", request) == reply
+      expect ask(request) == reply
       expect job_line() == line
     }
 
-    expect send("team", "SKIP backup 2027-01-07T02:00:00Z 2027-01-07T02:00:00Z") == "OK"
+    expect ask("SKIP backup 2027-01-07T02:00:00Z 2027-01-07T02:00:00Z") == "OK"
     expect job_line().contains(" usual=30m0s zone=UTC ")
   })
 }
@@ -770,8 +797,8 @@ test "a period to skip is listed until it's canceled, and a refusal leaves it al
 test "a period to skip lasts through a new registration, and applies during downtime" {
   with_server(at: "2027-01-07T01:00:00Z", () => {
     register("backup", nightly, due: "02:30:00")
-    expect send("team", skip_two_nights) == "OK"
-    expect send("team", "RETRIES backup 2 15m") == "OK"
+    expect ask(skip_two_nights) == "OK"
+    expect ask("RETRIES backup 2 15m") == "OK"
     register("backup", nightly, due: "02:30:00")
     expect job_line().contains(" retries=2/15m0s {skip_field} zone=UTC ")
 
@@ -780,7 +807,7 @@ test "a period to skip lasts through a new registration, and applies during down
     jump_to("2027-01-09T03:00:00Z")
     start([])
     wait(1s)
-    expect listing("HISTORY backup").lines() == [
+    expect listing("HISTORY backup") == [
       "2027-01-09T02:30:00Z unsure",
       "2027-01-08T02:30:00Z skipped",
       "2027-01-07T02:30:00Z skipped",
@@ -795,7 +822,7 @@ test "SKIPs that come at once, and each take several changes, both call off all 
     jump_to("16:01:00")
     wait(3s)
     periods = ["09:02:00Z 2027-03-01T12:30:00Z", "12:31:00Z 2027-03-01T17:00:00Z"]
-    replies = tasks.map_index(2, i => send("team{i}", "SKIP sync 2027-03-01T{periods[i]}"))
+    replies = tasks.map_index(2, i => ask("SKIP sync 2027-03-01T{periods[i]}", from: "team{i}"))
     expect replies == ["OK", "OK"]
 
     // Either may begin last, and the first period is already over.
@@ -803,10 +830,10 @@ test "SKIPs that come at once, and each take several changes, both call off all 
 
     power_loss()
     start([])
-    lines = list("HISTORY sync 1000")
+    lines = listing("HISTORY sync 1000")
     expect lines.size == 421
     expect lines.filter(it => not it.ends_with(" skipped"))
-      == ["12:30:00 unsure", "09:01:00 unsure"]
+      == ["2027-03-01T12:30:00Z unsure", "2027-03-01T09:01:00Z unsure"]
   })
 }
 
@@ -819,18 +846,13 @@ test "a start that races a SKIP is either a try or extra" {
       only: [],
       () => tasks.all(
         () => ping("START sync a"),
-        () => send("team", "SKIP sync 2027-03-01T09:00:00Z 2027-03-01T10:00:00Z"),
+        () => ask("SKIP sync 2027-03-01T09:00:00Z 2027-03-01T10:00:00Z"),
       ),
     )
     expect answers == ("OK", "OK")
-    stage = listing("HISTORY sync").words().list()[1]
-    expect (stage, list("EXTRAS sync").size) is ("running", 0) | ("skipped", 1)
+    stage = listing("HISTORY sync")[0].words().list()[1]
+    expect (stage, listing("EXTRAS sync").size) is ("running", 0) | ("skipped", 1)
   })
-}
-
-// Sends a request, and leaves the connection open.
-fn ask(client: Str, request: Str) -> Text {
-  write_bytes(client, "{request}\n", 2s).bytes().utf8_lossy().trim_end()
 }
 
 test "JOBS is refused once nothing has been saved for a minute, and until something is" {
@@ -842,7 +864,7 @@ test "JOBS is refused once nothing has been saved for a minute, and until someth
     set_disk_fault(fault)
 
     wait_until("08:15:30")
-    expect ask("alerts", "JOBS").lines() == [
+    expect exchange("alerts", "JOBS\n").lines() == [
       "OK 1 as_of=2027-01-07T08:14:46Z",
       "j next=2027-01-07T08:15:00Z latest=- verdict=- trouble=- grace=5s usual=10s zone=UTC schedule=* * * * *",
     ]
@@ -855,7 +877,7 @@ test "JOBS is refused once nothing has been saved for a minute, and until someth
       ("EXTRAS j", "OK 0 as_of=2027-01-07T08:14:46Z"),
       ("TRIES j 2027-01-07T08:15:00Z", "ERR time"),
     ] {
-      expect ask("alerts", request) == reply
+      expect exchange("alerts", "{request}\n") == reply
     }
 
     wait_until("08:17:10")
@@ -871,13 +893,6 @@ type Setback = full_disk | bad_disk | slow_disk | downtime | slow_catch_up
 fn age_of(reply: Str) -> Duration {
   as_of = reply.words().get(2)?.strip_prefix("as_of=") else panic("it isn't a listing: {reply}")
   now() - (time.parse(as_of) else panic("its time is malformed"))
-}
-
-// Returns the first line of the reply, just as it arrives.
-fn first_line(client: Str, requests: Str) -> Text {
-  reply = write_bytes_until(client, "{requests}\n", 10m, it => it.bytes().contains("\n"))
-  close(client)
-  reply.bytes().utf8_lossy().cut('\n').0
 }
 
 // A time is shown to the second, and a reply takes a little while to read, so 2 s are allowed.
@@ -899,8 +914,9 @@ test "whatever holds the collector up, JOBS tells me the last minute's news or n
     }
 
     if setback is :full_disk | :bad_disk | :slow_disk { wait(length) }
-    age_before = age_of(first_line("reader", "HISTORY sync"))
-    reply = first_line("alerts", if is_write_behind { "JOBS\nRETRIES sync 1 1s" } else { "JOBS" })
+    age_before = age_of(ask("HISTORY sync", patience: 10m))
+    requests = if is_write_behind { "JOBS\nRETRIES sync 1 1s" } else { "JOBS" }
+    reply = ask(requests, patience: 10m).lines()[0]
     if reply == "ERR stale" { expect age_before > 59s } else { expect age_of(reply) <= 62s }
   })
 }
@@ -921,8 +937,9 @@ test "an unobserved occurrence is trouble once its run reports a failure" {
     expect job_line().contains(" verdict=unobserved trouble=- ")
 
     ping_at("08:15:35", "FINISH j a {code}")
-    expect listing("HISTORY j")
-      == "2027-01-07T08:15:00Z unobserved run=a start=2027-01-07T08:15:01Z finish=2027-01-07T08:15:35Z exit={code}"
+    expect listing("HISTORY j") == [
+      "2027-01-07T08:15:00Z unobserved run=a start=2027-01-07T08:15:01Z finish=2027-01-07T08:15:35Z exit={code}",
+    ]
     expect job_line().contains(" verdict=unobserved trouble={trouble} ")
   })
 }
@@ -941,7 +958,7 @@ fn start_on_old_failure() {
 test "an unobserved occurrence whose failure an older version saved is trouble" {
   scenarios.run(main, autostart: false, settings: settings, () => {
     start_on_old_failure()
-    lines = listing("JOBS").lines()
+    lines = listing("JOBS")
     expect lines[0].contains(" verdict=unobserved trouble=unobserved@2027-01-07T08:35:00Z ")
     expect lines[2].starts_with("worked ") and lines[2].contains(" verdict=unobserved trouble=- ")
   })
@@ -954,9 +971,9 @@ test "an extra run's failure isn't trouble, even after an unobserved occurrence"
     restart_at("08:15:03")
     ping_at("08:15:35", "START j a")
     ping_at("08:15:36", "FINISH j a 1")
-    expect listing("HISTORY j") == "2027-01-07T08:15:00Z unobserved"
+    expect listing("HISTORY j") == ["2027-01-07T08:15:00Z unobserved"]
     expect listing("EXTRAS j")
-      == "run=a start=2027-01-07T08:15:35Z finish=2027-01-07T08:15:36Z exit=1"
+      == ["run=a start=2027-01-07T08:15:35Z finish=2027-01-07T08:15:36Z exit=1"]
     expect job_line().contains(" trouble=- ")
   })
 }
@@ -966,9 +983,9 @@ const skip_0816 = "SKIP j 2027-01-07T08:16:00Z 2027-01-07T08:17:00Z"
 test "a lone finish on a skipped night is extra, and the miss before it stays" {
   with_server(at: "2027-01-07T08:14:30Z", () => {
     register("j", due: "08:15:00")
-    expect send("team", skip_0816) == "OK"
+    expect ask(skip_0816) == "OK"
     ping_at("08:16:02", "FINISH j x 0")
-    expect listing("EXTRAS j") == "run=x start=- finish=2027-01-07T08:16:02Z exit=0"
+    expect listing("EXTRAS j") == ["run=x start=- finish=2027-01-07T08:16:02Z exit=0"]
     expect job_line().contains(" trouble=overdue@2027-01-07T08:15:00Z ")
     wait_until("08:16:20")
     expect job_line().contains(" trouble=missed@2027-01-07T08:15:00Z ")
@@ -979,22 +996,21 @@ test "a lone finish is only extra if the skipped occurrence was expected to fini
   (time_of_day, stage, extra_runs) = each(("08:16:09", "ran", 0), ("08:16:11", "overdue", 1))
   with_server(at: "2027-01-07T08:14:30Z", () => {
     register("j", slow_minutely, due: "08:15:00")
-    expect send("team", skip_0816) == "OK"
+    expect ask(skip_0816) == "OK"
     ping_at(time_of_day, "FINISH j x 0")
-    expect listing("HISTORY j 1 2027-01-07T08:16:00Z").words().get(1) == stage
-    expect list("EXTRAS j").size == extra_runs
+    expect listing("HISTORY j 1 2027-01-07T08:16:00Z")[0].words().get(1) == stage
+    expect listing("EXTRAS j").size == extra_runs
   })
 }
 
 test "a skipped night's lone finish doesn't satisfy the next one" {
   with_server(at: "2027-01-07T08:14:30Z", () => {
     register("j", slow_minutely, due: "08:15:00")
-    expect send("team", "SKIP j 2027-01-07T08:15:00Z 2027-01-07T08:16:00Z") == "OK"
+    expect ask("SKIP j 2027-01-07T08:15:00Z 2027-01-07T08:16:00Z") == "OK"
     ping_at("08:15:55", "FINISH j x 0")
-    expect listing("EXTRAS j") == "run=x start=- finish=2027-01-07T08:15:55Z exit=0"
+    expect listing("EXTRAS j") == ["run=x start=- finish=2027-01-07T08:15:55Z exit=0"]
     wait_until("08:16:15")
-    expect listing("HISTORY j").lines()
-      == ["2027-01-07T08:16:00Z overdue", "2027-01-07T08:15:00Z skipped"]
+    expect listing("HISTORY j") == ["2027-01-07T08:16:00Z overdue", "2027-01-07T08:15:00Z skipped"]
   })
 }
 
@@ -1002,20 +1018,13 @@ test "a lone finish is extra if it's nearest to an occurrence that an older vers
   scenarios.run(main, autostart: false, settings: settings, () => {
     start_on_old_failure()
     ping_at("08:36:02", "FINISH paused x 0")
-    expect listing("HISTORY paused").lines()
+    expect listing("HISTORY paused")
       == ["2027-01-07T08:36:00Z skipped", "2027-01-07T08:35:00Z overdue"]
   })
 }
 
 fn send_without_waiting(client: Str, request: Str) {
   expect write_bytes(client, "{request}\n", 0s).bytes().is_empty()
-}
-
-fn await_reply(client: Str) -> Text {
-  write_bytes_until(client, "", 1m, it => it.bytes().ends_with("\n"))
-    .bytes()
-    .utf8_lossy()
-    .trim_end()
 }
 
 fn listed_skip() -> Text? {
@@ -1039,12 +1048,12 @@ test "a SKIP that's canceled or replaced while it's going doesn't come back" {
     wait(50ms)
     if hangs_up { close("first") }
     send_without_waiting("second", "SKIP j {second}")
-    expect await_reply("second") == "OK"
-    if not hangs_up { expect await_reply("first") == "OK" }
+    expect exchange("second", "", patience: 1m) == "OK"
+    if not hangs_up { expect exchange("first", "", patience: 1m) == "OK" }
 
     wait_until("08:15:10")
     expect (listed_skip() else "-") == field
-    expect listing("HISTORY j 2").lines()
+    expect listing("HISTORY j 2")
       == ["2027-01-07T08:15:00Z overdue", "2027-01-07T08:14:00Z skipped"]
   })
 }
@@ -1069,10 +1078,10 @@ test "SKIPs that overlap act as if each came after the one that began before it"
     }
 
     // As soon as the last has its answer, all of them are done, and nothing changes afterwards.
-    expect await_reply("team2") == "OK"
+    expect exchange("team2", "", patience: 1m) == "OK"
     for _ in 0..2 {
       expect listed_skip() == "{periods[2].0}/{periods[2].1}".replace(".000", "")
-      expect list("HISTORY sync 1000").count(it => it.ends_with(" skipped")) == reaches.max()
+      expect listing("HISTORY sync 1000").count(it => it.ends_with(" skipped")) == reaches.max()
       wait(5s)
     }
   })
@@ -1084,7 +1093,7 @@ test "a quick run with no start is credited to the miss before it" {
     register("j", slow_minutely, due: "08:15:00")
     ping_at("08:16:05", "FINISH j x 0")
     wait_until("08:16:15")
-    expect listing("HISTORY j").lines() == [
+    expect listing("HISTORY j") == [
       "2027-01-07T08:16:00Z overdue",
       "2027-01-07T08:15:00Z ran run=x start=- finish=2027-01-07T08:16:05Z exit=0",
     ]
@@ -1098,10 +1107,10 @@ test "setting the clock back doesn't make old news look fresh, or fresh news loo
     if not can_save { set_disk_fault(:full) }
     move_clock(-back)
     for delay in [55s, 10s] {
-      expect send("alerts", "JOBS").starts_with("OK 1 ")
+      expect ask("JOBS").starts_with("OK 1 ")
       wait(delay)
     }
 
-    expect send("alerts", "JOBS").starts_with(if can_save { "OK 1 " } else { "ERR stale" })
+    expect ask("JOBS").starts_with(if can_save { "OK 1 " } else { "ERR stale" })
   })
 }
