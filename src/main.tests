@@ -582,29 +582,43 @@ test "the list of jobs shows a miss that good runs follow" {
   })
 }
 
-// The data folder that the last version without `trouble` left after the runs in the test above,
-// less its padding.
-const old_history = embed "../test/old_history/"
+// Each is a data folder that an older version left, less its padding. Its number is that of the
+// version's newest layout in saved/.
+
+// Its job `sync` missed 14:20 on 2027-01-06, and ran on time at 14:21 and 14:22.
+const v2_before_trouble = embed "../test/old_data/v2_before_trouble/"
+
+// It was left at 16:19:06 on 2027-01-06, by a version with no exit codes either. Each of its jobs
+// was due at 16:19, and all of their pings came two seconds later.
+const v4_before_retries = embed "../test/old_data/v4_before_retries/"
+
+// It was left at 04:31:03 on 2027-01-07. Both of its jobs were due at 04:31.
+const v6_before_skip = embed "../test/old_data/v6_before_skip/"
+
+// It was left at 08:35:52 on 2027-01-07, by a version that never called `unobserved` trouble, and
+// had no index of skipped occurrences. The 08:35 runs of `broke` and `worked` were `unobserved`
+// after a restart, and then sent the codes 1 and 0. `paused` was silent at 08:35, and skipped at
+// 08:36.
+const v7_first_with_skip = embed "../test/old_data/v7_first_with_skip/"
+
+fn with_old_data(files: [(Str, [u8])], at: Str, scene: fn()) {
+  scenarios.run(main, autostart: false, settings: settings, () => {
+    for (name, contents) in files { write_file("data/{name}", contents) }
+    jump_to(at)
+    start([])
+    scene()
+  })
+}
 
 test "the list of jobs shows a miss that an older version saved" {
-  scenarios.run(main, autostart: false, settings: settings, () => {
-    for (name, contents) in old_history { write_file("data/{name}", contents) }
-    jump_to("2027-01-06T14:22:10Z")
-    start([])
+  with_old_data(v2_before_trouble, at: "2027-01-06T14:22:10Z", () => {
     wait(1s)
     expect job_line() == sync_line
   })
 }
 
-// The data folder that the last version without exit codes or retries left at 16:19:06, less its
-// padding. Each of its jobs was due at 16:19, and all of their pings came two seconds later.
-const old_runs = embed "../test/old_runs/"
-
 test "the runs that an older version saved are kept, and can finish" {
-  scenarios.run(main, autostart: false, settings: settings, () => {
-    for (name, contents) in old_runs { write_file("data/{name}", contents) }
-    jump_to("2027-01-06T16:19:10Z")
-    start([])
+  with_old_data(v4_before_retries, at: "2027-01-06T16:19:10Z", () => {
     wait_until("16:19:20")
     for name in ["going", "unsure"] { expect ping("FINISH {name} a") == "OK" }
     expect ping("FINISH lone a") == "OK again"
@@ -628,15 +642,8 @@ test "the runs that an older version saved are kept, and can finish" {
   })
 }
 
-// The data folder that the last version without SKIP left at 04:31:03, less its padding. Both of
-// its jobs were due at 04:31.
-const old_retries = embed "../test/old_retries/"
-
 test "the jobs that a version without SKIP saved read as they did, and can be skipped" {
-  scenarios.run(main, autostart: false, settings: settings, () => {
-    for (name, contents) in old_retries { write_file("data/{name}", contents) }
-    jump_to("2027-01-07T04:31:10Z")
-    start([])
+  with_old_data(v6_before_skip, at: "2027-01-07T04:31:10Z", () => {
     wait(1s)
     expect listing("JOBS") == [
       "retried next=2027-01-08T04:31:00Z latest=retrying verdict=- trouble=- grace=1s usual=30m0s retries=2/15m0s zone=UTC schedule=31 4 * * *",
@@ -944,20 +951,8 @@ test "an unobserved occurrence is trouble once its run reports a failure" {
   })
 }
 
-// The data folder that the last version without that rule left at 08:35:52, less its padding. Its
-// jobs `broke` and `worked` went as in the test above, 20 minutes later. `paused` was silent at
-// 08:35, and skipped at 08:36.
-const old_failure = embed "../test/old_failure/"
-
-fn start_on_old_failure() {
-  for (name, contents) in old_failure { write_file("data/{name}", contents) }
-  jump_to("2027-01-07T08:35:55Z")
-  start([])
-}
-
 test "an unobserved occurrence whose failure an older version saved is trouble" {
-  scenarios.run(main, autostart: false, settings: settings, () => {
-    start_on_old_failure()
+  with_old_data(v7_first_with_skip, at: "2027-01-07T08:35:55Z", () => {
     lines = listing("JOBS")
     expect lines[0].contains(" verdict=unobserved trouble=unobserved@2027-01-07T08:35:00Z ")
     expect lines[2].starts_with("worked ") and lines[2].contains(" verdict=unobserved trouble=- ")
@@ -1015,8 +1010,7 @@ test "a skipped night's lone finish doesn't satisfy the next one" {
 }
 
 test "a lone finish is extra if it's nearest to an occurrence that an older version skipped" {
-  scenarios.run(main, autostart: false, settings: settings, () => {
-    start_on_old_failure()
+  with_old_data(v7_first_with_skip, at: "2027-01-07T08:35:55Z", () => {
     ping_at("08:36:02", "FINISH paused x 0")
     expect listing("HISTORY paused")
       == ["2027-01-07T08:36:00Z skipped", "2027-01-07T08:35:00Z overdue"]
