@@ -1,103 +1,20 @@
-// These tests run the real main on a simulated network, disk and clock. Each begins on 2027-03-01,
-// just after 09:00 UTC, unless it gives another time. A time with no date is on the clock's day.
-import sockets { Datagrams, Received }
+// Tests of the server as a process, and of its connections. Those of what it's for are in scenes/,
+// by subject.
+import sockets { Datagrams }
 import tasks
 import time
 import server/scenarios {
   checkpoint, close, kill, main_host, move_clock, power_loss, send_sigterm, set_disk_fault, start,
-  udp_connect_to, wait, write_bytes, write_bytes_until, write_file,
+  udp_connect_to, wait, write_bytes, write_file,
 }
 import ./collector { Stamps }
+import ./scenes/helpers {
+  NoStamps, ask, exchange, job_line, jump_to, listing, nightly, now, ping, ping_at, register,
+  restart_at, send_stamped, settings, slow_minutely, wait_until, with_server,
+}
 
 with scenarios
-
-// A datagram is taken to have come as it's read, as if the whole machine froze in a pause, unless
-// it's sent by `send_stamped`.
-shared type NoStamps {}
-
-NoStamps is Stamps {
-  fn arrival_time(self, _envelope: Received) -> Moment? { none }
-}
-
 with Stamps = NoStamps {}
-
-const settings: [Str] = ["--listen", "127.0.0.1:8090", "--pings", "127.0.0.1:8091"]
-
-fn with_server(at: Str? = none, scene: fn()) {
-  scenarios.run(main, settings: settings, () => {
-    if at is some(beginning) {
-      move_clock(moment(beginning) - now() - 2s)
-      wait_until(beginning)  // A heartbeat brings the listings to the new date.
-    }
-
-    scene()
-  })
-}
-
-// Sends text, if there's any, and returns the reply as soon as it has come. That's empty if none
-// comes in time. The client's connection stays open.
-fn exchange(client: Str, text: Str, patience: Duration = 2s) -> Text {
-  reply = write_bytes_until(client, text, patience, it => it.bytes().ends_with("\n"))
-  reply.bytes().utf8_lossy().trim_end()
-}
-
-// Sends a command on a connection of its own, and returns the reply.
-fn ask(request: Str, from: Str = "team", patience: Duration = 2s) -> Text {
-  reply = exchange(from, "{request}\n", patience)
-  close(from)
-  reply
-}
-
-// Returns a listing's lines, less the one that counts them.
-fn listing(request: Str) -> List<Text> {
-  lines = ask(request).lines().map(line => Text(line))
-  expect lines[0].starts_with("OK {lines.size - 1} as_of=")
-  copy lines[1..]
-}
-
-// Returns the first job's line in JOBS.
-fn job_line() -> Text { listing("JOBS")[0] }
-
-// Sends a datagram, and returns the answer.
-fn ping(text: Str, from: Str = "host") -> Text {
-  udp_connect_to(from, 8091)
-  exchange(from, text)
-}
-
-// Sends a datagram without waiting, which the system stamps even if the collector is paused.
-fn send_stamped(text: Str) {
-  Stamps.arrival_time.answer_next(now())
-  udp_connect_to("host", 8091)
-  _ = write_bytes("host", text, 0s)
-}
-
-fn now() -> Moment { Moment.from_ms(checkpoint().at) }
-
-fn today() -> Text { Text("{now()}".cut('T').0) }
-
-// Reads a time such as "2027-01-07T08:15:00Z", or "08:15:00" for that time today.
-fn moment(text: Str) -> Moment {
-  time.parse(text) else time.parse("{today()}T{text}Z") else panic("{text} isn't a time")
-}
-
-fn wait_until(end: Str, plus: Duration = 0s) { wait(moment(end) + plus - now()) }
-
-// Sets the clock, with no time passing. To a collector that's up, a long jump is downtime.
-fn jump_to(end: Str) { move_clock(moment(end) - now()) }
-
-fn ping_at(sent: Str, text: Str) {
-  wait_until(sent)
-  expect ping(text) == "OK"
-}
-
-const minutely = "5s 10s UTC * * * * *"        // Its longest run is 25 seconds.
-const slow_minutely = "10s 40s UTC * * * * *"  // It's expected to finish late in each minute.
-const nightly = "10m 30m UTC 30 2 * * *"
-
-// Registers a job, which has to be next due at this time.
-fn register(name: Str, terms: Str = minutely, due: Str) {
-  expect ask("REGISTER {name} {terms}") == "OK next={today()}T{due}Z"
-}
 
 test "a registration says when the job is next due" {
   with_server(() => {
@@ -926,12 +843,6 @@ test "whatever holds the collector up, JOBS tells me the last minute's news or n
     reply = ask(requests, patience: 10m).lines()[0]
     if reply == "ERR stale" { expect age_before > 59s } else { expect age_of(reply) <= 62s }
   })
-}
-
-fn restart_at(time_of_day: Str) {
-  wait_until(time_of_day)
-  send_sigterm()
-  start([])
 }
 
 test "an unobserved occurrence is trouble once its run reports a failure" {
