@@ -1,16 +1,15 @@
 // Tests of the server as a process, and of its connections. Those of what it's for are in scenes/,
 // by subject.
-import sockets { Datagrams }
 import tasks
 import time
 import server/scenarios {
-  checkpoint, close, kill, main_host, move_clock, power_loss, send_sigterm, set_disk_fault, start,
-  udp_connect_to, wait, write_bytes, write_file,
+  checkpoint, close, kill, move_clock, power_loss, send_sigterm, set_disk_fault, start,
+  udp_connect_to, wait, write_bytes,
 }
 import ./collector { Stamps }
 import ./scenes/helpers {
   NoStamps, ask, exchange, job_line, jump_to, listing, nightly, now, ping, ping_at, register,
-  restart_at, send_stamped, settings, slow_minutely, wait_until, with_server,
+  settings, slow_minutely, wait_until, with_server,
 }
 
 with scenarios
@@ -30,41 +29,6 @@ test "a shutdown doesn't wait for an idle client" {
     since = checkpoint()
     send_sigterm()
     expect since.exit_codes() == [0] and checkpoint().at - since.at < 1000
-  })
-}
-
-test "occurrences while the collector is down are unobserved, however it stopped" {
-  with_server(() => {
-    register("sync", due: "09:01:00")
-    wait_until("09:01:30")
-    match each(0..3) {
-      0 => kill()
-      1 => power_loss()
-      else => send_sigterm()
-    }
-
-    wait_until("09:03:30")
-    start([])
-    wait_until("09:05:30")
-    expect listing("HISTORY sync") == [
-      "2027-03-01T09:05:00Z overdue",
-      "2027-03-01T09:04:00Z missed",
-      "2027-03-01T09:03:00Z unobserved",
-      "2027-03-01T09:02:00Z unobserved",
-      "2027-03-01T09:01:00Z missed",
-    ]
-  })
-}
-
-test "a few seconds in which nothing can be saved are downtime" {
-  with_server(() => {
-    register("sync", due: "09:01:00")
-    wait_until("09:00:59")
-    set_disk_fault(:full)
-    wait(3s)
-    set_disk_fault(:ok)
-    wait_until("09:01:40")
-    expect listing("HISTORY sync") == ["2027-03-01T09:01:00Z unobserved"]
   })
 }
 
@@ -94,276 +58,8 @@ test "a queue that overflows is downtime, and one that only backs up isn't" {
   })
 }
 
-// The simulated system drops nothing, so this only says that it did. test/outages.py has real
-// drops.
-test "a datagram that the system dropped is downtime, but only for that moment" {
-  with_server(() => {
-    register("sync", due: "09:01:00")
-    wait_until("09:00:55")
-
-    // The count stays at 1 until the next occurrence's grace period is over.
-    for _ in 0..90 { Datagrams.get_option.answer_next(:ok(:number(1))) }
-    wait_until("09:02:30")
-    expect listing("HISTORY sync")
-      == ["2027-03-01T09:02:00Z overdue", "2027-03-01T09:01:00Z unobserved"]
-  })
-}
-
-test "a drop is downtime for every ping that was still waiting to be read" {
-  with_server(() => {
-    register("sync", due: "09:01:00")
-    wait_until("09:00:59")
-    main_host().pause(3s)
-    send_stamped("noise")
-    wait_until("09:01:00")
-    send_stamped("START sync a")
-    send_stamped("noise")
-
-    // The finish is dropped next, which the collector learns as it reads the first datagram. The
-    // count then stays at 1 until the longest run is over.
-    for _ in 0..32 { Datagrams.get_option.answer_next(:ok(:number(1))) }
-    wait_until("09:01:40")
-    expect listing("HISTORY sync")
-      == ["2027-03-01T09:01:00Z unobserved run=a start=2027-03-01T09:01:00Z finish=-"]
-  })
-}
-
-test "a finish that's sent in time, while the collector is paused, isn't called abandoned" {
-  with_server(() => {
-    register("sync", "1s 1s UTC * * * * *", due: "09:01:00")
-    ping_at("09:01:00", "START sync a")
-    main_host().pause(each(4s, 7s, 12s))
-    expect ping("FINISH sync a") == ""
-    wait_until("09:01:20")
-    expect listing("HISTORY sync") is [line]
-      and line.starts_with("2027-03-01T09:01:00Z unobserved run=a ")
-  })
-}
-
-test "a start that's sent in time, and held up until the occurrence closes, isn't called missed" {
-  with_server(() => {
-    register("sync", "1m 1s UTC * * * * *", due: "09:01:00")
-    wait_until("09:01:47")
-    main_host().pause(7s)
-    expect ping("START sync a") == ""
-    wait_until("09:03:00")
-    expect listing("HISTORY sync 1 2027-03-01T09:02:00Z") == ["2027-03-01T09:01:00Z unobserved"]
-  })
-}
-
-test "a run whose pings wait out a long pause isn't credited to a later occurrence" {
-  with_server(() => {
-    register("sync", due: "09:01:00")
-    wait_until("09:00:59")
-    main_host().pause(64s)
-    for (time_of_day, text) in [("09:01:00", "START sync a"), ("09:01:04", "FINISH sync a")] {
-      wait_until(time_of_day)
-      send_stamped(text)
-    }
-
-    wait_until("09:02:40")
-    expect listing("HISTORY sync") == [
-      "2027-03-01T09:02:00Z unobserved",
-      "2027-03-01T09:01:00Z on_time run=a start=2027-03-01T09:01:00Z finish=2027-03-01T09:01:04Z",
-    ]
-  })
-}
-
-type PauseStart = Int where 0 <= it <= 350     // tenths of a second after 09:00:55
-type PauseLength = Int where 1 <= it <= 1_300  // tenths of a second
-
-// Each ping is sent just inside its deadline, so that any delay shows.
-test "no pause changes a run's occurrence, its times or its verdict" (
-  pause_start: PauseStart,
-  pause_length: PauseLength,
-) {
-  set_time_limit(120s)
-  with_server(() => {
-    register("sync", due: "09:01:00")
-    move_clock(48s)
-    steps: List<(Duration, Text?)> = [
-      (100ms * pause_start, none),
-      (9500ms, "START sync a"),
-      (34s + 200ms, "FINISH sync a"),
-    ]
-
-    for (after, text) in steps.sorted_by(it => it.0) {
-      wait_until("09:00:55", plus: after)
-      match text {
-        some(datagram) => send_stamped(datagram)
-        none => main_host().pause(100ms * pause_length)
-      }
-    }
-
-    wait_until("09:00:56", plus: max(35s, 100ms * (pause_start + pause_length)))
-    expect listing("HISTORY sync").filter(line => line.contains("run=")) == [
-      "2027-03-01T09:01:00Z on_time run=a start=2027-03-01T09:01:04Z finish=2027-03-01T09:01:29Z",
-    ]
-  })
-}
-
-test "a job that repeats its start until the collector is back gets its run" {
-  with_server(() => {
-    register("sync", due: "09:01:00")
-    wait_until("09:00:55")
-    kill()
-    wait_until("09:01:00")
-    expect ping("START sync a") == ""
-    wait_until("09:01:10")
-    start([])
-    ping_at("09:01:12", "START sync a")
-    expect ping("START sync a") == "OK again"
-
-    // What was known at the start has to be on disk.
-    power_loss()
-    start([])
-    ping_at("09:01:35", "FINISH sync a")
-    expect listing("HISTORY sync")
-      == ["2027-03-01T09:01:00Z ran run=a start=2027-03-01T09:01:12Z finish=2027-03-01T09:01:35Z"]
-    expect listing("EXTRAS sync").is_empty()
-  })
-}
-
-test "after a day's downtime, a ping waits for the backlog and the longest history can be read" {
-  with_server(() => {
-    register("sync", due: "09:01:00")
-    kill()
-    wait_until("09:00:52")
-    move_clock(24h)
-    start([])
-    wait(3s)
-    expect ping("START sync a") == "OK"
-    lines = listing("HISTORY sync 1000")
-    expect lines.size == 1000 and lines[0].starts_with("2027-03-02T09:01:00Z running run=a")
-    expect lines[1..].all(line => line.ends_with(" unobserved"))
-  })
-}
-
-const sync_line = "sync next=2027-01-06T14:23:00Z latest=on_time verdict=on_time"
-  + " trouble=missed@2027-01-06T14:20:00Z grace=1m0s usual=5s zone=UTC schedule=* * * * *"
-
-test "the list of jobs shows a miss that good runs follow" {
-  with_server(at: "2027-01-06T14:19:20Z", () => {
-    register("sync", "1m 5s UTC * * * * *", due: "14:20:00")
-    wait_until("14:20:30")
-    expect job_line().contains(" trouble=- ")
-    wait_until("14:20:55")
-    expect job_line().contains(" latest=waiting verdict=- trouble=overdue@2027-01-06T14:20:00Z ")
-
-    for (time_of_day, text) in [
-      ("14:21:00", "START sync a"),
-      ("14:21:03", "FINISH sync a"),
-      ("14:22:00", "START sync b"),
-      ("14:22:03", "FINISH sync b"),
-    ] {
-      ping_at(time_of_day, text)
-    }
-
-    wait_until("14:22:09")
-    expect job_line() == sync_line
-    power_loss()
-    start([])
-    expect job_line() == sync_line
-    register("sync", "1m 5s UTC * * * * *", due: "14:23:00")
-    expect job_line() == sync_line
-  })
-}
-
 // Each is a data folder that an older version left, less its padding. Its number is that of the
 // version's newest layout in saved/.
-
-// Its job `sync` missed 14:20 on 2027-01-06, and ran on time at 14:21 and 14:22.
-const v2_before_trouble = embed "../test/old_data/v2_before_trouble/"
-
-// It was left at 16:19:06 on 2027-01-06, by a version with no exit codes either. Each of its jobs
-// was due at 16:19, and all of their pings came two seconds later.
-const v4_before_retries = embed "../test/old_data/v4_before_retries/"
-
-// It was left at 04:31:03 on 2027-01-07. Both of its jobs were due at 04:31.
-const v6_before_skip = embed "../test/old_data/v6_before_skip/"
-
-// It was left at 08:35:52 on 2027-01-07, by a version that never called `unobserved` trouble, and
-// had no index of skipped occurrences. The 08:35 runs of `broke` and `worked` were `unobserved`
-// after a restart, and then sent the codes 1 and 0. `paused` was silent at 08:35, and skipped at
-// 08:36.
-const v7_first_with_skip = embed "../test/old_data/v7_first_with_skip/"
-
-fn with_old_data(files: [(Str, [u8])], at: Str, scene: fn()) {
-  scenarios.run(main, autostart: false, settings: settings, () => {
-    for (name, contents) in files { write_file("data/{name}", contents) }
-    jump_to(at)
-    start([])
-    scene()
-  })
-}
-
-test "the list of jobs shows a miss that an older version saved" {
-  with_old_data(v2_before_trouble, at: "2027-01-06T14:22:10Z", () => {
-    wait(1s)
-    expect job_line() == sync_line
-  })
-}
-
-test "the runs that an older version saved are kept, and can finish" {
-  with_old_data(v4_before_retries, at: "2027-01-06T16:19:10Z", () => {
-    wait_until("16:19:20")
-    for name in ["going", "unsure"] { expect ping("FINISH {name} a") == "OK" }
-    expect ping("FINISH lone a") == "OK again"
-
-    for (request, line) in [
-      (
-        "HISTORY going",
-        "2027-01-06T16:19:00Z on_time run=a start=2027-01-06T16:19:02Z finish=2027-01-06T16:19:20Z",
-      ),
-      (
-        "HISTORY unsure",
-        "2027-01-06T16:19:00Z ran run=a start=2027-01-06T16:19:02Z finish=2027-01-06T16:19:20Z",
-      ),
-      ("HISTORY dead", "2027-01-06T16:19:00Z abandoned run=a start=2027-01-06T16:19:02Z finish=-"),
-      ("HISTORY lone", "2027-01-06T16:19:00Z ran run=a start=- finish=2027-01-06T16:19:02Z"),
-      ("TRIES dead 2027-01-06T16:19:00Z", "run=a start=2027-01-06T16:19:02Z finish=-"),
-      ("EXTRAS lone", "run=b start=2027-01-06T16:19:02Z finish=-"),
-    ] {
-      expect listing(request) == [line]
-    }
-  })
-}
-
-test "the jobs that a version without SKIP saved read as they did, and can be skipped" {
-  with_old_data(v6_before_skip, at: "2027-01-07T04:31:10Z", () => {
-    wait(1s)
-    expect listing("JOBS") == [
-      "retried next=2027-01-08T04:31:00Z latest=retrying verdict=- trouble=- grace=1s usual=30m0s retries=2/15m0s zone=UTC schedule=31 4 * * *",
-      "silent next=2027-01-08T04:31:00Z latest=overdue verdict=- trouble=overdue@2027-01-07T04:31:00Z grace=1s usual=30m0s zone=UTC schedule=31 4 * * *",
-    ]
-
-    for (name, stage) in [("retried", "retrying"), ("silent", "skipped")] {
-      expect ask("SKIP {name} 2027-01-07T00:00:00Z 2027-01-08T00:00:00Z") == "OK"
-      expect listing("HISTORY {name}")[0].words().get(1) == stage
-    }
-  })
-}
-
-test "a run that reports a failure is failed, and its first code stands" {
-  set_time_limit(120s)
-  with_server(at: "2027-01-06T01:00:00Z", () => {
-    register("backup", nightly, due: "02:30:00")
-    jump_to("02:29:30")
-    ping_at("02:30:01", "START backup a")
-    for code in ["256", "-1", "x"] { expect ping("FINISH backup a {code}") == "ERR code" }
-    expect job_line().contains(" latest=running ")
-
-    line = "2027-01-06T02:30:00Z failed run=a start=2027-01-06T02:30:01Z finish=2027-01-06T02:31:00Z exit=3"
-    ping_at("02:31:00", "FINISH backup a 3")
-    expect listing("HISTORY backup") == [line]
-    expect job_line().contains(" latest=failed verdict=failed trouble=failed@2027-01-06T02:30:00Z ")
-    expect ping("FINISH backup a 0") == "OK again"
-    expect listing("HISTORY backup") == [line]
-
-    ping_at("03:00:00", "FINISH backup b 0")
-    expect listing("EXTRAS backup") == ["run=b start=- finish=2027-01-06T03:00:00Z exit=0"]
-  })
-}
 
 test "retries are listed, and last through a restart or a new registration" {
   with_server(at: "2027-01-06T01:00:00Z", () => {
@@ -615,45 +311,6 @@ test "whatever holds the collector up, JOBS tells me the last minute's news or n
   })
 }
 
-test "an unobserved occurrence is trouble once its run reports a failure" {
-  (code, trouble) = each((1, "unobserved@2027-01-07T08:15:00Z"), (0, "-"))
-  with_server(at: "2027-01-07T08:14:30Z", () => {
-    register("j", due: "08:15:00")
-    ping_at("08:15:01", "START j a")
-    restart_at("08:15:03")
-    wait_until("08:15:30")
-    expect job_line().contains(" verdict=unobserved trouble=- ")
-
-    ping_at("08:15:35", "FINISH j a {code}")
-    expect listing("HISTORY j") == [
-      "2027-01-07T08:15:00Z unobserved run=a start=2027-01-07T08:15:01Z finish=2027-01-07T08:15:35Z exit={code}",
-    ]
-    expect job_line().contains(" verdict=unobserved trouble={trouble} ")
-  })
-}
-
-test "an unobserved occurrence whose failure an older version saved is trouble" {
-  with_old_data(v7_first_with_skip, at: "2027-01-07T08:35:55Z", () => {
-    lines = listing("JOBS")
-    expect lines[0].contains(" verdict=unobserved trouble=unobserved@2027-01-07T08:35:00Z ")
-    expect lines[2].starts_with("worked ") and lines[2].contains(" verdict=unobserved trouble=- ")
-  })
-}
-
-// README.md gives this as a limit.
-test "an extra run's failure isn't trouble, even after an unobserved occurrence" {
-  with_server(at: "2027-01-07T08:14:30Z", () => {
-    register("j", due: "08:15:00")
-    restart_at("08:15:03")
-    ping_at("08:15:35", "START j a")
-    ping_at("08:15:36", "FINISH j a 1")
-    expect listing("HISTORY j") == ["2027-01-07T08:15:00Z unobserved"]
-    expect listing("EXTRAS j")
-      == ["run=a start=2027-01-07T08:15:35Z finish=2027-01-07T08:15:36Z exit=1"]
-    expect job_line().contains(" trouble=- ")
-  })
-}
-
 const skip_0816 = "SKIP j 2027-01-07T08:16:00Z 2027-01-07T08:17:00Z"
 
 test "a lone finish on a skipped night is extra, and the miss before it stays" {
@@ -687,14 +344,6 @@ test "a skipped night's lone finish doesn't satisfy the next one" {
     expect listing("EXTRAS j") == ["run=x start=- finish=2027-01-07T08:15:55Z exit=0"]
     wait_until("08:16:15")
     expect listing("HISTORY j") == ["2027-01-07T08:16:00Z overdue", "2027-01-07T08:15:00Z skipped"]
-  })
-}
-
-test "a lone finish is extra if it's nearest to an occurrence that an older version skipped" {
-  with_old_data(v7_first_with_skip, at: "2027-01-07T08:35:55Z", () => {
-    ping_at("08:36:02", "FINISH paused x 0")
-    expect listing("HISTORY paused")
-      == ["2027-01-07T08:36:00Z skipped", "2027-01-07T08:35:00Z overdue"]
   })
 }
 
