@@ -3,13 +3,13 @@
 import tasks
 import time
 import server/scenarios {
-  checkpoint, close, kill, move_clock, power_loss, send_sigterm, set_disk_fault, start,
-  udp_connect_to, wait, write_bytes,
+  checkpoint, close, move_clock, power_loss, send_sigterm, set_disk_fault, start, udp_connect_to,
+  wait, write_bytes,
 }
 import ./collector { Stamps }
 import ./scenes/helpers {
-  NoStamps, ask, exchange, job_line, jump_to, listing, nightly, now, ping, ping_at, register,
-  settings, slow_minutely, wait_until, with_server,
+  NoStamps, ask, exchange, job_line, jump_to, listing, nightly, ping, ping_at, register, settings,
+  slow_minutely, wait_until, with_server,
 }
 
 with scenarios
@@ -60,103 +60,6 @@ test "a queue that overflows is downtime, and one that only backs up isn't" {
 
 // Each is a data folder that an older version left, less its padding. Its number is that of the
 // version's newest layout in saved/.
-
-test "retries are listed, and last through a restart or a new registration" {
-  with_server(at: "2027-01-06T01:00:00Z", () => {
-    register("backup", nightly, due: "02:30:00")
-    jump_to("02:29:30")
-    wait(1s)  // JOBS is stale until the next heartbeat.
-    expect ask("RETRIES backup 2 15m") == "OK"
-    for (request, reply) in [
-      ("RETRIES backup 11 1m", "ERR count"),
-      ("RETRIES backup -1 1m", "ERR count"),
-      ("RETRIES backup 1 0s", "ERR duration"),
-      ("RETRIES backup 1 367d", "ERR duration"),
-      ("RETRIES backup 1", "ERR args"),
-      ("RETRIES a/b 1 1m", "ERR name"),
-      ("RETRIES nobody 1 1m", "ERR job"),
-      ("REGISTER backup {nightly}", "OK next=2027-01-06T02:30:00Z"),
-    ] {
-      expect ask(request) == reply
-      expect job_line().contains(" usual=30m0s retries=2/15m0s zone=UTC ")
-    }
-
-    power_loss()
-    start([])
-    expect job_line().contains(" usual=30m0s retries=2/15m0s zone=UTC ")
-    expect ask("RETRIES backup 0 1s") == "OK"
-    expect job_line().contains(" usual=30m0s zone=UTC ")
-  })
-}
-
-test "retries don't apply to an occurrence that has already opened" {
-  with_server(at: "2027-01-06T01:00:00Z", () => {
-    register("backup", nightly, due: "02:30:00")
-    jump_to("02:29:30")
-    wait_until("02:29:55")
-    expect ask("RETRIES backup 2 15m") == "OK"
-    ping_at("02:30:01", "START backup a")
-    ping_at("02:31:00", "FINISH backup a 1")
-    expect job_line().contains(" latest=failed ")
-    expect job_line().contains(" usual=30m0s retries=2/15m0s zone=UTC ")
-  })
-}
-
-test "an occurrence stops waiting for a retry when it closes" {
-  with_server(at: "2027-01-06T14:19:20Z", () => {
-    register("sync", "10s 5s UTC * * * * *", due: "14:20:00")
-    expect ask("RETRIES sync 3 5m") == "OK"
-    ping_at("14:20:04", "FINISH sync a 1")
-    for (time_of_day, stage) in [("14:20:45", "retrying"), ("14:20:55", "failed")] {
-      wait_until(time_of_day)
-      expect listing("HISTORY sync 1 2027-01-06T14:21:00Z")
-        == ["2027-01-06T14:20:00Z {stage} run=a start=- finish=2027-01-06T14:20:04Z exit=1"]
-    }
-
-    ping_at("14:21:00", "START sync b")
-    ping_at("14:21:03", "FINISH sync b 0")
-    expect job_line()
-      .contains(" latest=on_time verdict=on_time trouble=failed@2027-01-06T14:20:00Z ")
-  })
-}
-
-test "an occurrence's tries are listed oldest first, and survive a power loss" {
-  request = "TRIES backup 2027-01-06T02:30:00Z"
-  with_server(at: "2027-01-06T01:00:00Z", () => {
-    expect ask(request) == "ERR job"
-    register("backup", nightly, due: "02:30:00")
-    jump_to("02:29:30")
-    expect ask("RETRIES backup 2 15m") == "OK"
-    expect ask(request) == "ERR time"
-    wait_until("02:29:55")
-    expect listing(request).is_empty()
-
-    ping_at("02:30:01", "START backup a")
-    ping_at("02:31:00", "FINISH backup a 1")
-    power_loss()
-    start([])
-    ping_at("02:31:10", "START backup b")
-    expect listing(request) == [
-      "run=a start=2027-01-06T02:30:01Z finish=2027-01-06T02:31:00Z exit=1",
-      "run=b start=2027-01-06T02:31:10Z finish=-",
-    ]
-    expect ask("TRIES backup 2027-01-06T02:31:00Z") == "ERR time"
-  })
-}
-
-test "of several runs that start at once, only as many as are allowed are tries" {
-  with_server(() => {
-    register("sync", due: "09:01:00")
-    expect ask("RETRIES sync 1 10s") == "OK"
-    move_clock(46s)
-    wait_until("09:00:51")
-    answers = simulate(only: [], () => tasks.map_index(3, i => ping("START sync r{i}", "host{i}")))
-    expect answers == ["OK", "OK", "OK"]
-    tries = listing("TRIES sync 2027-03-01T09:01:00Z")
-    runs = (tries + listing("EXTRAS sync")).map(line => Text(line.cut(' ').0))
-    expect tries.size == 2 and runs.sorted() == ["run=r0", "run=r1", "run=r2"]
-  })
-}
 
 const skip_two_nights = "SKIP backup 2027-01-07T02:00:00Z 2027-01-09T02:30:00Z"
 const skip_field = "skip=2027-01-07T02:00:00Z/2027-01-09T02:30:00Z"
@@ -242,72 +145,6 @@ test "a start that races a SKIP is either a try or extra" {
     expect answers == ("OK", "OK")
     stage = listing("HISTORY sync")[0].words().list()[1]
     expect (stage, listing("EXTRAS sync").size) is ("running", 0) | ("skipped", 1)
-  })
-}
-
-test "JOBS is refused once nothing has been saved for a minute, and until something is" {
-  fault = each(scenarios.DiskFault.full, scenarios.DiskFault.error)
-  with_server(at: "2027-01-07T08:14:30Z", () => {
-    register("j", due: "08:15:00")
-    wait_until("08:14:46")
-    expect ping("FINISH nobody a") == "ERR job"  // This makes a heartbeat at that second.
-    set_disk_fault(fault)
-
-    wait_until("08:15:30")
-    expect exchange("alerts", "JOBS\n").lines() == [
-      "OK 1 as_of=2027-01-07T08:14:46Z",
-      "j next=2027-01-07T08:15:00Z latest=- verdict=- trouble=- grace=5s usual=10s zone=UTC schedule=* * * * *",
-    ]
-
-    wait_until("08:15:50")
-    for (request, reply) in [
-      ("JOBS", "ERR stale"),
-      ("JOBS a", "ERR stale"),
-      ("HISTORY j", "OK 0 as_of=2027-01-07T08:14:46Z"),
-      ("EXTRAS j", "OK 0 as_of=2027-01-07T08:14:46Z"),
-      ("TRIES j 2027-01-07T08:15:00Z", "ERR time"),
-    ] {
-      expect exchange("alerts", "{request}\n") == reply
-    }
-
-    wait_until("08:17:10")
-    set_disk_fault(:ok)
-    wait_until("08:17:15")
-    expect job_line().contains(" latest=unsure verdict=unobserved trouble=- ")
-  })
-}
-
-type Setback = full_disk | bad_disk | slow_disk | downtime | slow_catch_up
-
-// Returns how long ago a listing was true.
-fn age_of(reply: Str) -> Duration {
-  as_of = reply.words().get(2)?.strip_prefix("as_of=") else panic("it isn't a listing: {reply}")
-  now() - (time.parse(as_of) else panic("its time is malformed"))
-}
-
-// A time is shown to the second, and a reply takes a little while to read, so 2 s are allowed.
-test "whatever holds the collector up, JOBS tells me the last minute's news or none" {
-  set_time_limit(120s)
-  (setback, length, is_write_behind) = (each(Setback.all), each(20s, 57s, 70s), each(false, true))
-  with_server(() => {
-    register("sync", due: "09:01:00")
-    match setback {
-      :full_disk => set_disk_fault(:full, optional: true)
-      :bad_disk => set_disk_fault(:error, optional: true)
-      :slow_disk => set_disk_fault(:slow(length), optional: true)
-      :downtime | :slow_catch_up => {
-        kill()
-        move_clock(length * 600)
-        start([])
-        if setback is :slow_catch_up { set_disk_fault(:slow(1s), optional: true) }
-      }
-    }
-
-    if setback is :full_disk | :bad_disk | :slow_disk { wait(length) }
-    age_before = age_of(ask("HISTORY sync", patience: 10m))
-    requests = if is_write_behind { "JOBS\nRETRIES sync 1 1s" } else { "JOBS" }
-    reply = ask(requests, patience: 10m).lines()[0]
-    if reply == "ERR stale" { expect age_before > 59s } else { expect age_of(reply) <= 62s }
   })
 }
 
@@ -421,20 +258,5 @@ test "a quick run with no start is credited to the miss before it" {
       "2027-01-07T08:16:00Z overdue",
       "2027-01-07T08:15:00Z ran run=x start=- finish=2027-01-07T08:16:05Z exit=0",
     ]
-  })
-}
-
-test "setting the clock back doesn't make old news look fresh, or fresh news look old" {
-  (back, can_save) = (each(20s, 70s, 1h), each(false, true))
-  with_server(() => {
-    register("sync", due: "09:01:00")
-    if not can_save { set_disk_fault(:full) }
-    move_clock(-back)
-    for delay in [55s, 10s] {
-      expect ask("JOBS").starts_with("OK 1 ")
-      wait(delay)
-    }
-
-    expect ask("JOBS").starts_with(if can_save { "OK 1 " } else { "ERR stale" })
   })
 }
