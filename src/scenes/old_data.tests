@@ -1,4 +1,6 @@
-// Data that older versions saved still opens, and reads as it should.
+// Data that older versions saved still opens, and reads as it should. Each folder is as the
+// real server left it, less its padding. Its number is that of its version's newest layout in
+// saved/.
 import server/scenarios { start, wait, write_file }
 import ../collector { Stamps }
 import ../main
