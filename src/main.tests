@@ -4,7 +4,7 @@ import server/scenarios {
   checkpoint, send_sigterm, set_disk_fault, udp_connect_to, wait, write_bytes,
 }
 import ./collector { Stamps }
-import ./scenes/helpers { NoStamps, listing, register, settings, wait_until, with_server }
+import ./scenes/helpers { NoStamps, exchange, listing, register, settings, wait_until, with_server }
 
 with scenarios
 with Stamps = NoStamps {}
@@ -50,5 +50,20 @@ test "a queue that overflows is downtime, and one that only backs up isn't" {
     set_disk_fault(:ok)
     wait_until("09:01:40")
     expect listing("HISTORY sync") == [expected]
+  })
+}
+
+test "a minute of silence closes a connection, and a command keeps it open" {
+  with_server(at: "2027-01-07T08:14:30Z", () => {
+    register("j", due: "08:15:00")
+    wait_until("08:15:00")
+    for client in ["active", "silent"] { expect exchange(client, "JOBS zz\n").starts_with("OK 0 ") }
+    wait_until("08:15:55")
+    expect exchange("active", "JOBS zz\n").lines() is [line] and line.starts_with("OK 0 as_of=")
+
+    wait_until("08:16:05")
+    reply = write_bytes("silent", "", 100ms)
+    expect reply.is_closed() and reply.bytes().is_empty()
+    expect exchange("active", "JOBS zz\n").starts_with("OK 0 ")
   })
 }

@@ -2,7 +2,9 @@
 import tasks
 import server/scenarios { move_clock, power_loss, set_disk_fault, start }
 import ../collector { Stamps }
-import ./helpers { NoStamps, ask, listing, ping, ping_at, register, wait_until, with_server }
+import ./helpers {
+  NoStamps, ask, job_line, listing, ping, ping_at, register, wait_until, with_server,
+}
 
 with scenarios
 with Stamps = NoStamps {}
@@ -100,5 +102,20 @@ test "a retired job finishes its run, keeps its history, and can come back" {
       "2027-03-01T09:04:00Z overdue",
       "2027-03-01T09:01:00Z on_time run=a start=2027-03-01T09:01:00Z finish=2027-03-01T09:01:00Z",
     ]
+  })
+}
+
+test "a retired job can be given retries and a period to skip, and comes back with them" {
+  with_server(at: "2027-01-07T08:14:30Z", () => {
+    register("j", due: "08:15:00")
+    expect ask("RETIRE j") == "OK"
+    expect ask("RETRIES j 2 15m") == "OK"
+    expect ask("SKIP j 2027-01-07T08:15:00Z 2027-01-07T08:16:00Z") == "OK"
+    expect listing("JOBS").is_empty()
+
+    register("j", due: "08:15:00")
+    expect job_line().contains(" retries=2/15m0s skip=2027-01-07T08:15:00Z/2027-01-07T08:16:00Z ")
+    wait_until("08:15:10")
+    expect listing("HISTORY j") == ["2027-01-07T08:15:00Z skipped"]
   })
 }

@@ -56,3 +56,15 @@ test "a skipped night's lone finish doesn't satisfy the next one" {
     expect listing("HISTORY j") == ["2027-01-07T08:16:00Z overdue", "2027-01-07T08:15:00Z skipped"]
   })
 }
+
+test "of two vacancies with one expected finish, the first is nearer until then, and the second after" {
+  (sent, stages) = each(("08:16:08", "overdue ran"), ("08:16:12", "ran overdue"))
+  with_server(at: "2027-01-07T08:14:30Z", () => {
+    register("j", "5s 70s UTC * * * * *", due: "08:15:00")
+    wait_until("08:15:30")
+    register("j", due: "08:16:00")  // Both are now expected to finish at 08:16:10.
+    ping_at(sent, "FINISH j x 0")
+    wait_until("08:16:15")
+    expect listing("HISTORY j").map(line => Text(line.words().list()[1])).join(" ") == stages
+  })
+}

@@ -140,3 +140,21 @@ test "a job that repeats its unanswered pings is on time, whichever datagrams ar
     expect listing("EXTRAS sync").is_empty()
   })
 }
+
+test "a bad exit code is refused before an unknown job or a repeat, and leading zeros are fine" {
+  with_server(at: "2027-01-07T08:14:30Z", () => {
+    register("j", due: "08:15:00")
+    expect ask("RETIRE j") == "OK"
+    for (text, answer) in [
+      ("FINISH nobody a 256", "ERR code"),
+      ("FINISH nobody a 0", "ERR job"),
+      ("FINISH j a 007", "OK"),
+      ("FINISH j a 256", "ERR code"),
+      ("FINISH j a 0", "OK again"),
+    ] {
+      expect ping(text) == answer
+    }
+
+    expect listing("EXTRAS j") is [line] and line.ends_with(" exit=7")
+  })
+}

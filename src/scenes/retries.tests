@@ -106,3 +106,34 @@ test "of several runs that start at once, only as many as are allowed are tries"
     expect tries.size == 2 and runs.sorted() == ["run=r0", "run=r1", "run=r2"]
   })
 }
+
+test "a try that runs out of time, and then reports a failure, begins a new wait" {
+  with_server(at: "2027-01-07T08:14:30Z", () => {
+    register("j", "2s 1s UTC * * * * *", due: "08:15:00")
+    expect ask("RETRIES j 1 10s") == "OK"
+    ping_at("08:15:01", "START j a")
+    wait_until("08:15:10")
+    expect job_line().contains(" latest=retrying ")
+    ping_at("08:15:13", "FINISH j a 1")
+    wait_until("08:15:20")
+    expect job_line().contains(" latest=retrying ")
+    wait_until("08:15:26")
+    expect listing("HISTORY j") == [
+      "2027-01-07T08:15:00Z failed run=a start=2027-01-07T08:15:01Z finish=2027-01-07T08:15:13Z exit=1",
+    ]
+  })
+}
+
+test "a history shows the newest try, even if an older one finishes after it" {
+  newest = "run=b start=2027-01-07T08:15:03Z finish=2027-01-07T08:15:05Z exit=1 tries=2"
+  with_server(at: "2027-01-07T08:14:30Z", () => {
+    register("j", due: "08:15:00")
+    expect ask("RETRIES j 1 10s") == "OK"
+    ping_at("08:15:01", "START j a")
+    ping_at("08:15:03", "START j b")
+    ping_at("08:15:05", "FINISH j b 1")
+    expect listing("HISTORY j") == ["2027-01-07T08:15:00Z running {newest}"]
+    ping_at("08:15:07", "FINISH j a 2")
+    expect listing("HISTORY j") == ["2027-01-07T08:15:00Z failed {newest}"]
+  })
+}

@@ -160,3 +160,13 @@ test "SKIPs that overlap act as if each came after the one that began before it"
     }
   })
 }
+
+test "a fraction of a second counts in a period to skip, though it isn't listed" {
+  with_server(at: "2027-01-07T08:14:30Z", () => {
+    register("j", due: "08:15:00")
+    expect ask("SKIP j 2027-01-07T08:15:00.5Z 2027-01-07T08:16:00.5Z") == "OK"
+    expect listed_skip() == "2027-01-07T08:15:00Z/2027-01-07T08:16:00Z"
+    wait_until("08:15:55")
+    expect listing("HISTORY j") == ["2027-01-07T08:16:00Z skipped", "2027-01-07T08:15:00Z overdue"]
+  })
+}

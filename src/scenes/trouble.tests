@@ -90,3 +90,19 @@ test "an extra run's failure isn't trouble, even after an unobserved occurrence"
     expect job_line().contains(" trouble=- ")
   })
 }
+
+// README.md gives this as a limit.
+test "an occurrence that goes bad after a newer one doesn't replace it as the trouble" {
+  with_server(at: "2027-01-07T08:14:30Z", () => {
+    register("j", "5s 45s UTC * * * * *", due: "08:15:00")
+    ping_at("08:15:01", "START j a")
+    ping_at("08:16:00", "START j b")
+    ping_at("08:16:01", "FINISH j b 1")
+    wait_until("08:16:40")
+    expect listing("HISTORY j") == [
+      "2027-01-07T08:16:00Z failed run=b start=2027-01-07T08:16:00Z finish=2027-01-07T08:16:01Z exit=1",
+      "2027-01-07T08:15:00Z abandoned run=a start=2027-01-07T08:15:01Z finish=-",
+    ]
+    expect job_line().contains(" verdict=failed trouble=failed@2027-01-07T08:16:00Z ")
+  })
+}
