@@ -212,7 +212,7 @@ in which they began, is only tested.
   each skips exactly those of the job's occurrences that have no try or verdict.
 - No ping, heartbeat, REGISTER, RETIRE or RETRIES changes a period.
 
-**Proved of JOBS** (`answer` in src/talk.stet): a listing is only given if what's saved is at most
+**Proved of JOBS** (src/talk.stet): a listing is only given if what's saved is at most
 60 seconds behind the clock, which is read after the listing is made. That JOBS answers otherwise,
 that the listing is sent at once, and that setting the clock back hides nothing, is only tested.
 

@@ -100,7 +100,7 @@ pub fn Bench.stages(self, job: JobName = "job") -> Text {
 // Returns the field `trouble` of the job's line in JOBS, or none if it has no line or no such
 // field.
 pub fn Bench.trouble(self, job: JobName = "job") -> Text? {
-  listing = reports.answer(@state, :jobs(none))
+  listing = reports.all_jobs(@state, none)
   line = try listing.lines().first_where(it => it.starts_with("{job} "))
   Text(try line.words().filter_map(word => word.strip_prefix("trouble=")).first())
 }

@@ -30,14 +30,16 @@ fn Bench.restart_briefly(edit self, now: Duration) {
 }
 
 fn Bench.listing(self, query: reports.Query) -> Text {
-  reports.answer(@state, query).lines()[1..].join("\n")
+  reports.one_job(@state, "job", query).lines()[1..].join("\n")
 }
 
-fn Bench.history(self) -> Text { @listing(:history("job", 20, none)) }
+fn Bench.jobs(self) -> Text { reports.all_jobs(@state, none).lines()[1..].join("\n") }
 
-fn Bench.tries(self) -> Text { @listing(:tries("job", origin + at("02:30:00"))) }
+fn Bench.history(self) -> Text { @listing(:history(20, none)) }
 
-fn Bench.extras(self) -> Text { @listing(:extras("job", 20)) }
+fn Bench.tries(self) -> Text { @listing(:tries(origin + at("02:30:00"))) }
+
+fn Bench.extras(self) -> Text { @listing(:extras(20)) }
 
 test "a start that's sent again after an outage gets the occurrence" {
   (before, verdict) = each((after_outage(), "ran"), (registered_at(at("02:20:00")), "late"))
@@ -144,7 +146,7 @@ fn Bench.stages_at(edit self, time_of_day: Str) -> Text {
 test "a retry that succeeds makes its occurrence recovered" {
   var bench = with_retries()
   bench.finish(at("02:31:00"), "a", code: 1)
-  expect bench.listing(:jobs(none)).contains(" latest=retrying verdict=- trouble=- ")
+  expect bench.jobs().contains(" latest=retrying verdict=- trouble=- ")
   if each(false, true) { bench.restart_briefly(at("02:40:00")) }
   bench.start(at("02:45:00"), "b")
   bench.finish(at("03:10:00"), "b", code: 0)
@@ -260,8 +262,6 @@ fn on_thursday() -> Bench { registered_at(at("01:00:00", day: 7)) }
 // Calls off the 7th and the 8th. The period ends just as the job is due on the 9th.
 fn Bench.skip_two_nights(edit self) { @skip(at("02:00:00", day: 7), at("02:30:00", day: 9)) }
 
-fn Bench.jobs(self) -> Text { @listing(:jobs(none)) }
-
 test "skipped nights are no trouble, and the job is then watched again" {
   var bench = on_thursday()
   bench.skip_two_nights()
@@ -287,7 +287,7 @@ test "a run on a skipped night is extra" {
   bench.start(at("02:30:01", day: 7), "a")
   bench.finish(at("02:31:00", day: 7), "a", code: 1)
   expect bench.history() == "2027-01-07T02:30:00Z skipped"
-  expect bench.listing(:tries("job", origin + at("02:30:00", day: 7))) == ""
+  expect bench.listing(:tries(origin + at("02:30:00", day: 7))) == ""
   expect bench.extras() == "run=a start=2027-01-07T02:30:01Z finish=2027-01-07T02:31:00Z exit=1"
 
   bench.finish(at("03:00:00", day: 7), "b")

@@ -14,7 +14,8 @@ pub type Request =
   | retire(name: JobName)
   | retries(name: JobName, retries: Retries)
   | skip(name: JobName, period: Period)
-  | query(Query)
+  | jobs(after: JobName?)
+  | query(name: JobName, query: Query)
 
 // Returns none if it isn't a ping, and fails if only its exit code is wrong.
 pub fn parse_ping(datagram: [u8]) -> Ping? fails Rejection {
@@ -48,15 +49,15 @@ pub fn parse_request(line: [u8]) -> Request fails Rejection {
       period = parse_period(from, until)  // A bad time outranks a bad name.
       :skip(parse_name(name), period)
     }
-    ["JOBS"] => :query(:jobs(none))
-    ["JOBS", after] => :query(:jobs(parse_name(after)))
-    ["HISTORY", name] => :query(:history(parse_name(name), default_page_size, none))
-    ["HISTORY", name, count] => :query(:history(parse_name(name), parse_count(count), none))
+    ["JOBS"] => :jobs(none)
+    ["JOBS", after] => :jobs(parse_name(after))
+    ["HISTORY", name] => :query(parse_name(name), :history(default_page_size, none))
+    ["HISTORY", name, count] => :query(parse_name(name), :history(parse_count(count), none))
     ["HISTORY", name, count, before] =>
-      :query(:history(parse_name(name), parse_count(count), parse_time(before)))
-    ["EXTRAS", name] => :query(:extras(parse_name(name), default_page_size))
-    ["EXTRAS", name, count] => :query(:extras(parse_name(name), parse_count(count)))
-    ["TRIES", name, due] => :query(:tries(parse_name(name), parse_time(due)))
+      :query(parse_name(name), :history(parse_count(count), parse_time(before)))
+    ["EXTRAS", name] => :query(parse_name(name), :extras(default_page_size))
+    ["EXTRAS", name, count] => :query(parse_name(name), :extras(parse_count(count)))
+    ["TRIES", name, due] => :query(parse_name(name), :tries(parse_time(due)))
     ["REGISTER" | "RETIRE" | "RETRIES" | "SKIP" | "JOBS" | "HISTORY" | "EXTRAS" | "TRIES", ..] =>
       fail :args
     else => fail :command

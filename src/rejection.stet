@@ -11,5 +11,5 @@ pub type Rejection =
   | code      // The exit code is malformed or out of range.
   | job       // There's no such job.
   | full      // A quota is used up.
-  | busy      // The collector is catching up after downtime, so try again shortly.
+  | busy      // The collector is catching up, shutting down or out of connections, so try again.
   | stale     // What the collector has saved is over a minute old, so JOBS could hide trouble.

@@ -9,20 +9,33 @@ pub const max_page_size = 1_000
 
 pub type PageSize = Int where 1 <= it <= max_page_size
 
+// What can be asked about one job.
 pub type Query =
-  | jobs(after: JobName?)
-  | history(name: JobName, count: PageSize, before: Moment?)
-  | extras(name: JobName, count: PageSize)
-  | tries(name: JobName, due: Moment)
+  | history(count: PageSize, before: Moment?)
+  | extras(count: PageSize)
+  | tries(due: Moment)
 
-pub fn answer(state: State, query: Query) -> Text {
+pub fn all_jobs(state: State, after: JobName?) -> Text {
+  var walk = state.jobs.all_by(it => it.active)
+  if after is some(name) { walk = walk.after(name) }
+  listing(
+    state,
+    walk.limit(max_page_size).to_list().map(((name, job)) => job_line(state, name, job)),
+  )
+}
+
+pub fn one_job(state: State, name: JobName, query: Query) -> Text {
+  _ = state.job(name)  // An unknown job is refused.
   lines = match query {
-    :jobs(after) => jobs(state, after)
-    :history(name, count, before) => history(state, name, count, before)
-    :extras(name, count) => extras(state, name, count)
-    :tries(name, due) => tries(state, name, due)
+    :history(count, before) => history(state, name, count, before)
+    :extras(count) => extras(state, name, count)
+    :tries(due) => tries(state, name, due)
   }
 
+  listing(state, lines)
+}
+
+fn listing(state: State, lines: [Text]) -> Text {
   // The time tells a reader when the collector has fallen behind, as it does if it can't save.
   var reply = "OK {lines.size} as_of={show_time(state.recorded_until)}"
   for line in lines { reply.add("\n{line}") }
@@ -31,12 +44,6 @@ pub fn answer(state: State, query: Query) -> Text {
 
 // Times are shown in UTC, to the second.
 pub fn show_time(moment: Moment) -> Text { time.Timestamp.of(moment).format_fixed(0) }
-
-fn jobs(state: State, after: JobName?) -> List<Text> {
-  var walk = state.jobs.all_by(it => it.active)
-  if after is some(name) { walk = walk.after(name) }
-  walk.limit(max_page_size).to_list().map(((name, job)) => job_line(state, name, job))
-}
 
 fn job_line(state: State, name: JobName, job: Job) -> Text {
   latest = state.latest_occurrence(name)
@@ -67,7 +74,6 @@ fn show_trouble(occurrence: Occurrence) -> Text {
 }
 
 fn history(state: State, name: JobName, count: PageSize, before: Moment?) -> List<Text> {
-  if not state.jobs.has(name) { fail Rejection.job }
   var walk = state.occurrences.all().under(name)
   if before is some(due) { walk = walk.before((name, due)) }
   walk.reversed().limit(count).values().map(history_line)
@@ -81,13 +87,11 @@ fn history_line(occurrence: Occurrence) -> Text {
 }
 
 fn extras(state: State, name: JobName, count: PageSize) -> List<Text> {
-  if not state.jobs.has(name) { fail Rejection.job }
   runs = state.extra_runs.all_by(it => it.first_heard).under(name)
   runs.reversed().limit(count).values().map(show_run)
 }
 
 fn tries(state: State, name: JobName, due: Moment) -> List<Text> {
-  if not state.jobs.has(name) { fail Rejection.job }
   occurrence = state.occurrences.get((name, due)) else fail Rejection.time
   occurrence.tries.map(show_run)
 }

@@ -12,7 +12,7 @@ import ./names { JobName }
 import ./protocol { Request }
 import ./rejection { Rejection }
 import ./reports { Query }
-import ./schedule { Period }
+import ./schedule { Period, Retries, Schedule, Timing }
 import ./state { State, database, rows_per_change }
 
 const max_line_size = 1_024
@@ -27,87 +27,96 @@ pub fn handle_connection(edit connection: listener.Connection) {
   loop {
     connection.mark_idle()
     line = connection.read_line(max_line_size)
-    var is_perishable = false
-    reply = {
-      request = protocol.parse_request(line)
-      is_perishable = request is :query(:jobs(_))
-      respond(request)
-    } catch e {
-      match e {
-        // The client may be speaking another protocol, so its later lines mustn't run as commands.
-        Rejection(:command) => return connection.send("ERR command\n")
-        Rejection(reason) => "ERR {reason.name}"
-        error.Error(failure) => {
-          Log.line("the store failed: {failure}")
-          "ERR storage"
-        }
+    request = protocol.parse_request(line) catch reason {
+      connection.send("ERR {reason.name}\n")
+
+      // The client may be speaking another protocol, so its later lines mustn't run as commands.
+      if reason is :command { return }
+      continue
+    }
+
+    respond(edit connection, request)
+  }
+}
+
+fn respond(edit connection: listener.Connection, request: Request) {
+  match request {
+    :register(name, schedule, timing) =>
+      reply(edit connection, () => register(name, schedule, timing))
+    :retire(name) => reply(edit connection, () => retire(name))
+    :retries(name, retries) => reply(edit connection, () => set_retries(name, retries))
+    :skip(name, period) => reply(edit connection, () => skip(name, period))
+    :query(name, query) => reply(edit connection, () => look_up(name, query))
+    :jobs(after) => {
+      reply(edit connection, () => list_fresh_jobs(after))
+
+      // Otherwise it would go stale behind the next commands, which may wait long for the disk.
+      connection.flush()
+    }
+  }
+}
+
+// Runs a command, and sends its answer or why it failed.
+fn reply(
+  edit connection: listener.Connection,
+  command: fn() -> Text fails Rejection | error.Error,
+) {
+  text = command() catch e {
+    match e {
+      Rejection(reason) => "ERR {reason.name}"
+      error.Error(failure) => {
+        Log.line("the store failed: {failure}")
+        "ERR storage"
       }
     }
+  }
 
-    // `send` would hold it back for the commands behind it, which may wait long for the disk.
-    connection.send("{reply}\n")
-    if is_perishable { connection.flush() }
+  connection.send("{text}\n")
+}
+
+pub fn send_goodbye(socket: net.Conn, reason: listener.EndReason) {
+  match reason {
+    :full => _ = Net.write(socket, "ERR busy\n")
+    :too_long => _ = Net.write(socket, "ERR command\n")
+    :draining | :idle | :stopped(_) | :closed | :aborted => {}
   }
 }
 
-fn respond(request: Request) -> Text {
-  match request {
-    :register(name, schedule, timing) => {
-      next_due = database.change(
-        rules.no_caller(),
-        (state, tx) => jobs.register(edit state, name, schedule, timing, tx.now),
-      )
-      "OK next={reports.show_time(next_due)}"
-    }
-    :retire(name) => {
-      database.change(rules.no_caller(), (state, tx) => jobs.retire(edit state, name, tx.now))
-      "OK"
-    }
-    :retries(name, retries) => {
-      database.change(
-        rules.no_caller(),
-        (state, tx) => jobs.set_retries(edit state, name, retries, tx.now),
-      )
-      "OK"
-    }
-    :skip(name, period) => {
-      // A job's SKIPs run one at a time, in the order in which they came.
-      slots.run_when_free(name, () => 1, forever, () => skip(name, period)) else fail Rejection.busy
-      "OK"
-    }
-    :query(query) => answer(query)
-  }
+// ## Commands that write
+
+fn register(name: JobName, schedule: Schedule, timing: Timing) -> Text {
+  next_due = database.change(
+    rules.no_caller(),
+    (state, tx) => jobs.register(edit state, name, schedule, timing, tx.now),
+  )
+  "OK next={reports.show_time(next_due)}"
 }
 
-fn answer(query: Query) -> Text {
-  // **JOBS never tells of what the collector knew over a minute ago.**
-  claim if succeeds and query is :jobs(_) {
-    last saved_state.Database<State>.state(_) returned saved
-      and last Clock.now returned now
-      and now - saved.recorded_until <= 60s
-  }
-
-  snapshot = database.state()
-  (as_of, read_at) = (snapshot.recorded_until, Progress.get())
-
-  // Reading the disk may fail, or take long enough to make the listing stale.
-  check_fresh(query, as_of, read_at)
-  reply = store.read_state(snapshot, state => reports.answer(state, query))
-  check_fresh(query, as_of, read_at)
-  reply
+fn retire(name: JobName) -> Text {
+  database.change(rules.no_caller(), (state, tx) => jobs.retire(edit state, name, tx.now))
+  "OK"
 }
 
-// Alerts rest on JOBS. The other listings are history, and say how old they are.
-fn check_fresh(query: Query, as_of: Moment, read_at: MonotonicTime) {
-  if query is not :jobs(_) { return }
+fn set_retries(name: JobName, retries: Retries) -> Text {
+  database.change(
+    rules.no_caller(),
+    (state, tx) => jobs.set_retries(edit state, name, retries, tx.now),
+  )
+  "OK"
+}
 
-  // `as_of` shows downtime, and `read_at` shows the time that a clock which was set back hides.
-  age = max(Clock.now() - as_of, Clock.monotonic() - read_at)
-  if age > max_jobs_age { fail Rejection.stale }
+// A job's SKIPs run one at a time, in the order in which they came. The wait has no time limit, so
+// it only gives up, with `ERR busy`, if the server shuts down before this one's turn. Like any
+// change to a job, the first batch also gets `ERR busy` while the job is catching up after
+// downtime.
+fn skip(name: JobName, period: Period) -> Text {
+  slots.run_when_free(name, () => 1, forever, () => skip_in_batches(name, period))
+    else fail Rejection.busy
+  "OK"
 }
 
 // A period may cover more of the history than fits in one change. Only the first can refuse it.
-fn skip(name: JobName, period: Period) {
+fn skip_in_batches(name: JobName, period: Period) {
   var rest = database.change(
     rules.no_caller(),
     (state, tx) => jobs.skip(edit state, name, period, tx.now, rows_per_change),
@@ -120,10 +129,32 @@ fn skip(name: JobName, period: Period) {
   }
 }
 
-pub fn send_goodbye(socket: net.Conn, reason: listener.EndReason) {
-  match reason {
-    :full => _ = Net.write(socket, "ERR busy\n")
-    :too_long => _ = Net.write(socket, "ERR command\n")
-    :draining | :idle | :stopped(_) | :closed | :aborted => {}
+// ## Commands that read
+
+// These listings are history, and say how old they are, so any age will do.
+fn look_up(name: JobName, query: Query) -> Text {
+  store.read_state(database.state(), state => reports.one_job(state, name, query))
+}
+
+// Alerts rest on JOBS, so it's refused if it would be stale.
+fn list_fresh_jobs(after: JobName?) -> Text {
+  // **JOBS never tells of what the collector knew over a minute ago.**
+  claim if succeeds {
+    last saved_state.Database<State>.state(_) returned saved
+      and last Clock.now returned now
+      and now - saved.recorded_until <= 60s
   }
+
+  snapshot = database.state()
+  (as_of, read_at) = (snapshot.recorded_until, Progress.get())
+  check_fresh(as_of, read_at)  // Being stale outranks a disk that can't be read.
+  listing = store.read_state(snapshot, state => reports.all_jobs(state, after))
+  check_fresh(as_of, read_at)  // The reading may have taken long.
+  listing
+}
+
+fn check_fresh(as_of: Moment, read_at: MonotonicTime) {
+  // `as_of` shows downtime, and `read_at` shows the time that a clock which was set back hides.
+  age = max(Clock.now() - as_of, Clock.monotonic() - read_at)
+  if age > max_jobs_age { fail Rejection.stale }
 }

@@ -1,6 +1,8 @@
 // SKIP, alone and with other SKIPs or pings at the same time.
 import tasks
-import server/scenarios { close, move_clock, power_loss, set_disk_fault, start, wait, write_bytes }
+import server/scenarios {
+  close, move_clock, power_loss, send_sigterm, set_disk_fault, start, wait, write_bytes,
+}
 import ../collector { Stamps }
 import ./helpers {
   NoStamps, ask, exchange, job_line, jump_to, listing, moment, nightly, ping, register, wait_until,
@@ -168,5 +170,21 @@ test "a fraction of a second counts in a period to skip, though it isn't listed"
     expect listed_skip() == "2027-01-07T08:15:00Z/2027-01-07T08:16:00Z"
     wait_until("08:15:55")
     expect listing("HISTORY j") == ["2027-01-07T08:16:00Z skipped", "2027-01-07T08:15:00Z overdue"]
+  })
+}
+
+test "a SKIP that's still waiting for its turn at a shutdown gets ERR busy" {
+  with_server(() => {
+    register("sync", "1d 1s UTC * * * * *", due: "09:01:00")
+    jump_to("2027-03-03T16:00:00Z")
+    wait(3s)
+    set_disk_fault(:slow(400ms))
+    for client in ["first", "second"] {
+      send_without_waiting(client, "SKIP sync 2027-03-01T00:00:00Z 2027-03-05T00:00:00Z")
+    }
+
+    send_sigterm()
+    expect exchange("first", "") == "ERR storage"  // It's only partly done.
+    expect exchange("second", "") == "ERR busy"
   })
 }
