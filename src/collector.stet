@@ -23,7 +23,7 @@ type Message =
 
 data Arrival {
   event: Event,
-  read_at: MonotonicTime,
+  queued_at: MonotonicTime,
   message: Message = :heartbeat,
   envelope: Received? = none,
 }
@@ -44,17 +44,17 @@ SystemStamps is Stamps {
 
 default Stamps = SystemStamps {}
 
-// When the newest event that's saved was read, or else when the collector started. It's on the
-// steady clock, which can't be set back.
-pub type LastSave { read_at: MonotonicTime }
+// Holds a time on the steady clock, which can't be set back as the calendar clock can.
+pub type SteadyTime { time: MonotonicTime }
 
-pub fn LastSave.new() -> LastSave { LastSave { read_at: Clock.monotonic() } }
+pub fn SteadyTime.now() -> SteadyTime { SteadyTime { time: Clock.monotonic() } }
 
-pub fn LastSave.set(edit self, read_at: MonotonicTime) { @read_at = read_at }
+pub fn SteadyTime.set(edit self, time: MonotonicTime) { @time = time }
 
-pub fn LastSave.get(self) -> MonotonicTime { @read_at }
+pub fn SteadyTime.get(self) -> MonotonicTime { @time }
 
-pub shared port Progress = LastSave { set, get }
+// When the newest event that's saved was queued, or else when the collector started.
+pub shared port LastSave = SteadyTime { set, get }
 
 shared port Inbox = queue.Queue<Arrival> { handle }
 
@@ -81,7 +81,7 @@ fn receive_all(socket: net.Socket) {
   // A number is skipped, so that the time since the last run counts as downtime.
   var event = Event { number: database.state().next_event + 1, at: Clock.now() }
   var drops = count_drops(socket), dropping_until = Moment.epoch()
-  _ = queue.try_put(inbox, Arrival { event, read_at: Clock.monotonic() })
+  _ = queue.try_put(inbox, Arrival { event, queued_at: Clock.monotonic() })
   loop {
     var bytes = List<u8>()
     (at, envelope) = listen(socket, edit bytes)
@@ -98,7 +98,7 @@ fn receive_all(socket: net.Socket) {
 
     // If the queue is full, this event's number is never recorded, which makes it downtime.
     message = read_message(bytes)
-    _ = queue.try_put(inbox, Arrival { event, read_at: Clock.monotonic(), message, envelope })
+    _ = queue.try_put(inbox, Arrival { event, queued_at: Clock.monotonic(), message, envelope })
   }
 }
 
@@ -111,7 +111,7 @@ fn read_message(datagram: [u8]) -> Message {
 // paused. After a second of silence, returns a time by which every datagram has been read.
 fn listen(socket: net.Socket, edit bytes: List<u8>) -> (Moment, Received?) {
   // **A ping is never timed later than the clock at which it's read.**
-  claim last Clock.now returned read_at and result.0 <= read_at
+  claim last Clock.now returned clock and result.0 <= clock
 
   var received = receive(socket, edit bytes, heartbeat)
   silent_until = Clock.now()
@@ -165,7 +165,7 @@ fn save_batch(socket: net.Socket, batch: [Arrival]) {
   while done < batch.size {
     outcomes = database.change(rules.no_caller(), (state, _) => record(edit state, batch[done..]))
     for outcome in outcomes {
-      Progress.set(batch[done].read_at)
+      LastSave.set(batch[done].queued_at)
       if batch[done].envelope is some(envelope) and answer(outcome) is some(text) {
         _ = Datagrams.reply_from(socket, envelope.sender, envelope.sent_to, text)
       }

@@ -9,7 +9,7 @@ import tasks
 import server/listener
 import server/saved_state
 import server/saved_state_disk
-import ./collector { LastSave, Progress }
+import ./collector { LastSave, SteadyTime }
 import ./state { database }
 import ./talk
 
@@ -38,7 +38,7 @@ fn run_server(queue_size: Size) {
   system.private_file_modes()
   options = cli.read<Options>("witness")
   data: Path = options.data?.path() else "data"
-  with saved_state.Store = saved_state_disk.open_in(database, data), Progress = LastSave() {
+  with saved_state.Store = saved_state_disk.open_in(database, data), LastSave = SteadyTime.now() {
     database.upkeep().run(() => serve(options.listen, options.pings, queue_size))
   }
 }

@@ -6,7 +6,7 @@ import server/rules
 import server/saved_state
 import server/slots
 import server/store
-import ./collector { Progress }
+import ./collector { LastSave }
 import ./jobs
 import ./names { JobName }
 import ./protocol { Request }
@@ -146,15 +146,15 @@ fn list_fresh_jobs(after: JobName?) -> Text {
   }
 
   snapshot = database.state()
-  (as_of, read_at) = (snapshot.recorded_until, Progress.get())
-  check_fresh(as_of, read_at)  // Being stale outranks a disk that can't be read.
+  (as_of, last_save) = (snapshot.recorded_until, LastSave.get())
+  check_fresh(as_of, last_save)  // Being stale outranks a disk that can't be read.
   listing = store.read_state(snapshot, state => reports.all_jobs(state, after))
-  check_fresh(as_of, read_at)  // The reading may have taken long.
+  check_fresh(as_of, last_save)  // The reading may have taken long.
   listing
 }
 
-fn check_fresh(as_of: Moment, read_at: MonotonicTime) {
-  // `as_of` shows downtime, and `read_at` shows the time that a clock which was set back hides.
-  age = max(Clock.now() - as_of, Clock.monotonic() - read_at)
+fn check_fresh(as_of: Moment, last_save: MonotonicTime) {
+  // `as_of` shows downtime, and `last_save` shows the time that a clock which was set back hides.
+  age = max(Clock.now() - as_of, Clock.monotonic() - last_save)
   if age > max_jobs_age { fail Rejection.stale }
 }
