@@ -80,7 +80,7 @@ pub fn run(socket: net.Socket, queue_size: Size) {
 fn receive_all(socket: net.Socket) {
   // A number is skipped, so that the time since the last run counts as downtime.
   var event = Event { number: database.state().next_event + 1, at: Clock.now() }
-  var drops = count_drops(socket), dropping_until = Moment.epoch()
+  var drops = Drops { count: count_drops(socket) }
   _ = queue.try_put(inbox, Arrival { event, queued_at: Clock.monotonic() })
   loop {
     var bytes = List<u8>()
@@ -88,18 +88,32 @@ fn receive_all(socket: net.Socket) {
     if tasks.is_canceled() { return }
 
     // A datagram that the system had no room for may have been a ping, so that skips a number too.
-    // It may have come after any that are still to be read, so each of those skips one as well.
-    drops_now = count_drops(socket)
-    now = Clock.now()
-    dropping_until = if drops_now == drops { min(dropping_until, now) } else { now }
-    may_follow_drop = drops_now != drops or event.at <= dropping_until
-    drops = drops_now
+    may_follow_drop = drops.update(count_drops(socket), Clock.now(), last_event_at: event.at)
     event = Event { number: event.number + (if may_follow_drop { 2 } else { 1 }), at }
 
     // If the queue is full, this event's number is never recorded, which makes it downtime.
     message = read_message(bytes)
     _ = queue.try_put(inbox, Arrival { event, queued_at: Clock.monotonic(), message, envelope })
   }
+}
+
+// The system counts the datagrams that it drops, but doesn't say when. All that we know of a drop
+// is that it came before we noticed it, and perhaps after datagrams that are still waiting to be
+// read.
+type Drops { count: Int?, noticed_at: Moment = Moment.epoch() }
+
+// Takes the system's count as of now, and returns whether a drop may have come after the last
+// event. That's so until the events have caught up with the time at which the latest drop was
+// noticed.
+fn Drops.update(edit self, count: Int?, now: Moment, last_event_at: Moment) -> Bool {
+  if count != @count {
+    self = Drops { count, noticed_at: now }
+    return true
+  }
+
+  // If the clock was set back, that time is in the future, and all until then would be downtime.
+  @noticed_at = min(@noticed_at, now)
+  last_event_at <= @noticed_at
 }
 
 fn read_message(datagram: [u8]) -> Message {

@@ -5,7 +5,7 @@ import server/scenarios {
 }
 import ../collector { Stamps }
 import ./helpers {
-  NoStamps, listing, ping, ping_at, register, send_stamped, wait_until, with_server,
+  NoStamps, jump_to, listing, ping, ping_at, register, send_stamped, wait_until, with_server,
 }
 
 with scenarios
@@ -117,6 +117,18 @@ test "a drop is downtime for every ping that was still waiting to be read" {
     wait_until("09:01:40")
     expect listing("HISTORY sync")
       == ["2027-03-01T09:01:00Z unobserved run=a start=2027-03-01T09:01:00Z finish=-"]
+  })
+}
+
+test "a drop doesn't go on being downtime if the clock is then set back" {
+  with_server(() => {
+    // The count stays at 1 until the occurrence's grace period is over.
+    for _ in 0..32 { Datagrams.get_option.answer_next(:ok(:number(1))) }
+    wait(3s)
+    jump_to("08:00:40")
+    register("sync", due: "08:01:00")
+    wait_until("08:01:10")
+    expect listing("HISTORY sync") == ["2027-03-01T08:01:00Z overdue"]
   })
 }
 
