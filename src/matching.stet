@@ -1,6 +1,7 @@
 // Works out which occurrence a ping belongs to.
+import ./lone_finish
 import ./names { JobName, RunId }
-import ./occurrence { ExitCode, Occurrence, Run, early_allowance, is_failure }
+import ./occurrence { ExitCode, Occurrence, Run, is_failure }
 import ./rejection { Rejection }
 import ./state { LastPing, OccurrenceKey, RunKey, State }
 
@@ -127,105 +128,15 @@ fn match_new_run(state: State, ping: Ping, now: Moment, rival: Moment?) -> Occur
 
   match ping.kind {
     :start => {
-      var latest = try newest_opened(state, ping.job, now)
+      var latest = try state.latest_opened_by(ping.job, now)
       if latest.start(ping.run, now, state.downtime_count) { latest } else { none }
     }
     :finish(code) => {
-      var chosen = try likeliest_owner(candidates_for_finish(state, ping.job, now), now)
-      if has_nearer_skipped(state, ping.job, chosen, now) { return none }
+      var chosen = try lone_finish.owner(state, ping.job, now)
       chosen.finish_alone(ping.run, code, now, rival)
       chosen
     }
   }
-}
-
-// Returns the job's newest occurrence that had opened by `now`.
-fn newest_opened(state: State, name: JobName, now: Moment) -> Occurrence? {
-  claim if state.is_valid() and result is some(latest) {
-    state.occurrences.row((name, latest.due)) == latest and latest.due <= now + 10s
-  }
-
-  claim if state.is_valid() {
-    every due: Moment {
-      if due <= now + 10s and state.occurrences.row((name, due)) is not none {
-        result is some(latest) and due <= latest.due
-      }
-    }
-  }
-
-  opened = state.occurrences.all().under(name).through((name, now + early_allowance))
-  (key, latest) = try opened.reversed().limit(1).to_list().pop()
-  prove key.0 == name and key.1 <= now + 10s
-  prove every due: Moment {
-    if due <= now + 10s and state.occurrences.row((name, due)) is not none { due <= key.1 }
-  }
-
-  latest
-}
-
-// One that could take a retry isn't in the index of vacancies. It stops taking them when it closes,
-// with no change to its row, and would then hide the vacancies behind it.
-fn candidates_for_finish(state: State, name: JobName, now: Moment) -> List<Occurrence> {
-  claim if state.is_valid() {
-    every found in result { state.occurrences.row((name, found.due)) == found }
-  }
-
-  var candidates = nearest_vacancies(state, name, now)
-  if newest_opened(state, name, now) is some(latest) { candidates.push(latest) }
-  candidates
-}
-
-// Returns the vacant occurrences that were expected to finish just before and just after `now`.
-fn nearest_vacancies(state: State, name: JobName, now: Moment) -> List<Occurrence> {
-  claim if state.is_valid() {
-    every found in result { state.occurrences.row((name, found.due)) == found }
-  }
-
-  earlier = state.occurrences.all_by(it => it.vacant).under(name).through((name, now))
-  later = state.occurrences.all_by(it => it.vacant).under(name).after((name, now))
-  rows = earlier.reversed().limit(1).to_list() + later.limit(1).to_list()
-  if rows.any(((key, _)) => key.0 != name) { panic("they were found by their job") }
-  rows.map(((_, found)) => found)
-}
-
-// Chooses the occurrence for a finish whose start wasn't heard.
-fn likeliest_owner(candidates: [Occurrence], now: Moment) -> Occurrence? {
-  // The finish isn't wasted if any of them could use it, and it's only a retry of one that's open.
-  claim (result is not none) == candidates.any(it => it.can_take_lone_finish(now))
-  claim if result is some(chosen) {
-    candidates.has(chosen)
-      and (chosen.tries.is_empty() or chosen.is_open_to_try(now))
-      and chosen.due - 10s <= now
-  }
-
-  // No other was expected to finish nearer to this time.
-  claim if result is some(chosen) {
-    every other in candidates {
-      if other.can_take_lone_finish(now) {
-        (chosen.due + chosen.timing.usual - now).abs()
-          <= (other.due + other.timing.usual - now).abs()
-      }
-    }
-  }
-
-  candidates.filter(it => it.can_take_lone_finish(now)).min_by(it => rank(it, now))
-}
-
-// Returns whether a run that finished now more likely belongs to a skipped occurrence than to
-// `chosen`. Only a tie can take this past the first row.
-fn has_nearer_skipped(state: State, name: JobName, chosen: Occurrence, now: Moment) -> Bool {
-  gap = (chosen.expected_finish() - now).abs()
-  state.occurrences
-    .all_by(it => it.skipped)
-    .from((name, now - gap))
-    .through((name, now + gap))
-    .any(row => rank(row.value(), now) < rank(chosen, now))
-}
-
-// Orders occurrences by how near to `now` they were expected to finish. A tie goes to the earlier.
-fn rank(occurrence: Occurrence, now: Moment) -> (Duration, Moment, Moment) {
-  expected = occurrence.expected_finish()
-  ((expected - now).abs(), expected, occurrence.due)
 }
 
 // An extra run is remembered, so that its other ping can't satisfy a later occurrence.

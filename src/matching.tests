@@ -188,3 +188,11 @@ test "an occurrence that has closed takes no retry, and hides no vacancy from a 
   bench.finish(35m, "c")
   expect bench.stages() == "overlapping:b running:a"
 }
+
+test "after the clock is set back, a run goes to the occurrence that's open then, not the latest" {
+  var bench = long_job()
+  bench.listen_until(20m)
+  bench.set_clock(15m)
+  bench.start(15m, "a")
+  expect bench.stages() == "running:a waiting"
+}

@@ -2,7 +2,7 @@
 import server/saved_state
 import server/store
 import ./names { JobName, RunId }
-import ./occurrence { Occurrence, Outages, Run, Verdict }
+import ./occurrence { Occurrence, Outages, Run, Verdict, early_allowance }
 import ./rejection { Rejection }
 import ./schedule { Period, Retries, Schedule, Timing, no_retries }
 
@@ -223,6 +223,8 @@ pub fn State.update_job(edit self, name: JobName, make_edit: fn(edit Job)) {
   if not @jobs.update(name, make_edit) { panic("a job is never removed") }
 }
 
+// Returns the job's latest occurrence, whatever the clock says. Its schedule goes on from this one,
+// so that no time is opened twice.
 pub fn State.latest_occurrence(self, name: JobName) -> Occurrence? {
   claim if @is_valid() and result is some(latest) { @occurrences.row((name, latest.due)) == latest }
   claim if @is_valid() {
@@ -236,6 +238,31 @@ pub fn State.latest_occurrence(self, name: JobName) -> Occurrence? {
   prove key.0 == name
   prove every due: Moment {
     if @occurrences.row((name, due)) is not none { due <= key.1 }
+  }
+
+  latest
+}
+
+// Returns the latest whose opening time has come, which is the one that a ping may find open.
+// That's `latest_occurrence` too, unless the clock has been set back to before that one opened.
+pub fn State.latest_opened_by(self, name: JobName, now: Moment) -> Occurrence? {
+  claim if @is_valid() and result is some(latest) {
+    @occurrences.row((name, latest.due)) == latest and latest.due <= now + 10s
+  }
+
+  claim if @is_valid() {
+    every due: Moment {
+      if due <= now + 10s and @occurrences.row((name, due)) is not none {
+        result is some(latest) and due <= latest.due
+      }
+    }
+  }
+
+  opened = @occurrences.all().under(name).through((name, now + early_allowance))
+  (key, latest) = try opened.reversed().limit(1).to_list().pop()
+  prove key.0 == name and key.1 <= now + 10s
+  prove every due: Moment {
+    if due <= now + 10s and @occurrences.row((name, due)) is not none { due <= key.1 }
   }
 
   latest
