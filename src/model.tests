@@ -219,7 +219,8 @@ fn Model.owner(self, kind: PingKind) -> Slot? {
     :finish(_) => {
       nearest = try @slots.filter(it => @is_vacant(it) or @takes_retry(it)).min_by(it => {
         early_by = it.due + it.terms.usual - @now
-        (early_by.abs(), early_by, if early_by > 0 { it.due } else { -it.due })
+        is_later_nearer = early_by <= 0 and @is_vacant(it)
+        (early_by.abs(), early_by, if is_later_nearer { -it.due } else { it.due })
       })
 
       if @slots.any(it => it.is_skipped and @is_nearer(it, nearest)) { none } else { nearest }
@@ -413,6 +414,19 @@ test "a lone finish around a skipped occurrence agrees with the model" {
     :register(0, Terms { ..terms, usual: after }),
     :ping(each(9, 10, 29, 30, 31, 45, 46, 75), 0, :finish(0), 0),
     :ping_at_once(0, :finish(1), 1),
+  ]
+  expect_agreement(terms, terms, steps, quiet_steps: 0)
+}
+
+// The job is due at 60 and 120, and both are expected to finish at 130. The second has a try going.
+test "a lone finish for which a vacancy and a retry tie agrees with the model" {
+  terms = Terms { period: 1, grace: 5, usual: 70 }
+  steps: List<Step> = [
+    :retries(0, Retries { count: 2, wait: 60 }),
+    :listen(99),
+    :register(0, Terms { ..terms, usual: 10 }),
+    :ping(20, 0, :start, 0),
+    :ping(each(8, 10, 12), 0, :finish(0), 1),
   ]
   expect_agreement(terms, terms, steps, quiet_steps: 0)
 }
