@@ -12,6 +12,10 @@ import ./schedule { Retries, Timing, no_retries }
 
 part occurrence_v1
 
+// Claims, here and in other modules, spell out these two as `10s` and `2s`, the numbers that
+// README.md and NOTES.md promise. So a slip in a constant fails the proof, where it would otherwise
+// change the claims along with the code.
+
 // A job's clock may be a little ahead of ours, so its start may come this much before it's due.
 pub const early_allowance = 10s
 
@@ -24,7 +28,7 @@ pub type Verdict =
   | late         // It started after its grace period, and succeeded.
   | ran          // It succeeded, but we can't know whether it started on time or late.
   | overlapping  // It succeeded, and another run of the job was heard while it was going.
-  | abandoned    // It started, and hadn't finished by the end of its longest run.
+  | abandoned    // It started, and no try finished in its longest run or the wait for a retry.
   | missed       // No run was heard, though we were listening when it should have started.
   | unobserved   // We were down when the ping that would have decided it could have come.
   | failed       // A try reported a failure, and none succeeded.
@@ -159,6 +163,11 @@ pub spec fn Occurrence.keeps_history(self, earlier: Occurrence) -> Bool {
     and (if earlier.has_counted_failure() { @has_counted_failure() })
 }
 
+// Whether it keeps the history of `earlier`, and hasn't been closed early since.
+pub spec fn Occurrence.continues(self, earlier: Occurrence) -> Bool {
+  @keeps_history(earlier) and @closes == earlier.closes
+}
+
 // Returns whether each run that was a try of `earlier` is the same try here.
 pub fn Occurrence.has_tries_of(self, earlier: Occurrence) -> Bool {
   earlier.tries.size <= @tries.size
@@ -175,11 +184,6 @@ spec fn Occurrence.is_safe_from_late_start(self) -> Bool {
 pub spec fn Occurrence.has_counted_failure(self) -> Bool {
   @tries.any(run => run.has_failed())
     and @stage is :running | :retrying | :judged(:failed | :recovered | :overlapping)
-}
-
-// The same, and it wasn't closed early.
-pub spec fn Occurrence.continues(self, earlier: Occurrence) -> Bool {
-  @keeps_history(earlier) and @closes == earlier.closes
 }
 
 pub spec fn Occurrence.is_skipped(self) -> Bool { @stage is :judged(:skipped) }
@@ -226,8 +230,9 @@ pub fn Occurrence.expected_finish(self) -> Moment { @due + @timing.usual }
 
 fn Occurrence.grace_end(self) -> Moment { min(@due + @timing.grace, @closes) }
 
+// It's only asked while no try has finished, so each of them was first heard by its start.
 fn Occurrence.first_start(self) -> Moment {
-  @tries.first()?.started else panic("a try that hasn't finished has started")
+  @tries.first()?.started else panic("there's a first try, and its start was heard")
 }
 
 // Returns when a try finished, or else when it runs out of time.
@@ -453,6 +458,9 @@ pub fn Occurrence.finish(edit self, position: Size, code: ExitCode?, now: Moment
     }
   }
 
+  // The type's claims have to hold whenever a method is called, and a finished try breaks them
+  // until the stage is changed to match. So the stage is worked out first, and the tries are stored
+  // last.
   var tries = @tries
   tries[position] = Run { ..tries[position], finished: now, code }
   if @verdict() is none and is_failure(code) {
@@ -521,6 +529,7 @@ pub fn Occurrence.finish_alone(edit self, id: RunId, code: ExitCode?, now: Momen
     }
   }
 
+  // As in `finish`, the tries are stored last, so that the type's claims hold for the calls below.
   tries = @tries + [Run { id, finished: now, code }]
   if is_failure(code) {
     @stage = @stage_after_failure(tries, now)

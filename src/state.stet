@@ -137,6 +137,15 @@ pub spec fn State.keeps_history(self, earlier: State) -> Bool {
   }
 }
 
+// Whether it keeps the history of `earlier`, and no occurrence has been closed early since.
+pub spec fn State.continues(self, earlier: State) -> Bool {
+  every key: OccurrenceKey {
+    if earlier.occurrences.row(key) is some(was) {
+      @occurrences.row(key) is some(now) and now.continues(was)
+    }
+  }
+}
+
 // **An occurrence closes early only because its job's next one opens, and never before that.** So
 // it was its job's latest in `earlier`, and its next has since opened, by `closes`.
 spec fn State.has_opened_successor(
@@ -151,15 +160,6 @@ spec fn State.has_opened_successor(
     and any next: Moment {
       next > key.1 and @occurrences.row((key.0, next)) is not none and next - 10s <= closes
     }
-}
-
-// The same, and none was closed early.
-pub spec fn State.continues(self, earlier: State) -> Bool {
-  every key: OccurrenceKey {
-    if earlier.occurrences.row(key) is some(was) {
-      @occurrences.row(key) is some(now) and now.continues(was)
-    }
-  }
 }
 
 // **An occurrence only becomes `skipped` if its own job's period to skip covers its due time.**
