@@ -203,7 +203,7 @@ calls that don't panic.
 **Proved of a registration that's accepted** (src/jobs.stet): it answers with the job's next due
 time, skipped or not, and keeps the job's retries. Which ones are accepted is only tested.
 
-**Proved of a well-formed SKIP** (src/jobs.stet). It works through its period in batches. Reading
+**Proved of a well-formed SKIP** (src/skipping.stet). It works through its period in batches. Reading
 its times, that the batches cover the whole period, and that a job's SKIPs take turns in the order
 in which they began, is only tested.
 - It's only refused if the job is unknown, or is still catching up after downtime, and then it

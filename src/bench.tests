@@ -5,6 +5,7 @@ import ./names { JobName, RunId }
 import ./occurrence { ExitCode }
 import ./reports
 import ./schedule { Length, Period, Retries, RetryCount, Schedule, Timing }
+import ./skipping
 import ./state { State }
 import ./timeline { Event }
 
@@ -32,12 +33,12 @@ pub fn Bench.set_retries(edit self, count: RetryCount, wait: Length, job: JobNam
   jobs.set_retries(edit @state, job, Retries { count, wait }, origin + @now)
 }
 
-// The limit is tiny, so that tests also cover a SKIP that takes several changes.
+// The limit is tiny, so that tests also cover a SKIP that takes several batches.
 pub fn Bench.skip(edit self, from: Duration, until: Duration, job: JobName = "job") {
   period = Period { from: origin + from, until: origin + until }
-  var rest = jobs.skip(edit @state, job, period, origin + @now, limit: 2)
+  var rest = skipping.begin(edit @state, job, period, origin + @now, limit: 2)
   while rest is some(due) {
-    rest = jobs.skip_from(edit @state, job, period, due, limit: 2)
+    rest = skipping.skip_batch(edit @state, job, period, due, limit: 2)
   }
 }
 

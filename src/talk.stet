@@ -13,6 +13,7 @@ import ./protocol { Request }
 import ./rejection { Rejection }
 import ./reports { Query }
 import ./schedule { Period, Retries, Schedule, Timing }
+import ./skipping
 import ./state { State, database, rows_per_change }
 
 const max_line_size = 1_024
@@ -115,16 +116,16 @@ fn skip(name: JobName, period: Period) -> Text {
   "OK"
 }
 
-// A period may cover more of the history than fits in one change. Only the first can refuse it.
+// Each batch is saved before the next begins. Only the first can be refused.
 fn skip_in_batches(name: JobName, period: Period) {
   var rest = database.change(
     rules.no_caller(),
-    (state, tx) => jobs.skip(edit state, name, period, tx.now, rows_per_change),
+    (state, tx) => skipping.begin(edit state, name, period, tx.now, rows_per_change),
   )
   while rest is some(from) {
     rest = database.change(
       rules.no_caller(),
-      (state, _) => jobs.skip_from(edit state, name, period, from, rows_per_change),
+      (state, _) => skipping.skip_batch(edit state, name, period, from, rows_per_change),
     )
   }
 }

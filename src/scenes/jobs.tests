@@ -16,7 +16,7 @@ test "a registration says when the job is next due" {
   })
 }
 
-test "registering again, just before the job is due, doesn't say that it will skip that time" {
+test "registering again, just before the job is due, still gives that time as its next" {
   with_server(() => {
     register("sync", due: "09:01:00")
     wait_until("09:00:55")

@@ -85,7 +85,7 @@ test "a start that races a SKIP is either a try or extra" {
   })
 }
 
-test "SKIPs that come at once, and each take several changes, both call off all that they cover" {
+test "SKIPs that come at once, and each take several batches, both call off all that they cover" {
   set_time_limit(120s)
   with_server(() => {
     register("sync", "1d 1s UTC * * * * *", due: "09:01:00")
@@ -115,7 +115,7 @@ test "a SKIP that's canceled or replaced while it's going doesn't come back" {
   hangs_up = each(false, true)
   set_time_limit(120s)
   with_server(at: "2027-01-06T08:14:30Z", () => {
-    // A day's history takes a SKIP several changes. The collector is up from 08:13:40.
+    // A day's history takes a SKIP several batches. The collector is up from 08:13:40.
     register("j", due: "08:15:00")
     jump_to("2027-01-07T08:13:40Z")
     wait_until("08:14:30")
@@ -135,7 +135,7 @@ test "a SKIP that's canceled or replaced while it's going doesn't come back" {
 }
 
 // The job has 420 occurrences with no verdict, the newest at 16:00, so a SKIP that goes back over
-// 0, 300 or 410 of them takes one, two or three changes.
+// 0, 300 or 410 of them takes one, two or three batches.
 test "SKIPs that overlap act as if each came after the one that began before it" {
   set_time_limit(120s)
   reaches = [each(300, 410), each(0, 300, 410), each(0, 300)]
