@@ -6,74 +6,49 @@ It takes up to two minutes.
     PROGRAM=path/to/witness PORT=7000 slow/retries.py
 """
 import concurrent.futures
-import os
-import socket
-import subprocess
-import tempfile
+import pathlib
+import sys
 import time
+
+sys.path.insert(0, str(pathlib.Path(__file__).resolve().parent.parent / "test"))
+from witness import Server
 
 JOBS = [f"{number:064}" for number in range(1000)]
 RUNS = [f"{number:064}" for number in range(11)]
-ADDRESS = ("127.0.0.1", int(os.environ["PORT"]))
 DUE = (time.time() + 20) // 60 * 60 + 60
 
 
-def start(data):
-    address = "%s:%d" % ADDRESS
-    command = [os.environ["PROGRAM"], "--listen", address, "--pings", address, "--data", data]
-    server = subprocess.Popen(command, stdout=subprocess.PIPE)
-    assert server.stdout.readline().startswith(b"listening"), "the server didn't start"
-    return server
-
-
-def ask(request):
-    """Returns the words of each line of a listing, and no lines for any other OK."""
-    with socket.create_connection(ADDRESS, timeout=60).makefile("rw") as connection:
-        connection.write(request + "\n")
-        connection.flush()
-        status, *rest = connection.readline().split()
-        assert status == "OK"
-        count = int(rest[0]) if len(rest) == 2 else 0
-        return [connection.readline().split() for _ in range(count)]
-
-
-def ping(text):
-    with socket.socket(socket.AF_INET, socket.SOCK_DGRAM) as sender:
-        sender.settimeout(30)
-        sender.sendto(text.encode(), ADDRESS)
-        assert sender.recv(100) == b"OK\n"
-
-
 def register(job):
-    ask(f"REGISTER {job} 366d 366d UTC {time.gmtime(DUE).tm_min} * * * *")
-    ask(f"RETRIES {job} 10 366d")
+    terms = f"366d 366d UTC {time.gmtime(DUE).tm_min} * * * *"
+    with server.connect() as client:
+        assert client.ask(f"REGISTER {job} {terms}").startswith("OK next=")
+        assert client.ask(f"RETRIES {job} 10 366d") == "OK"
 
 
 def fail_ten_times(job):
     for run in RUNS[:-1]:
-        ping(f"START {job} {run}")
-        ping(f"FINISH {job} {run} 255")
+        assert server.ping(f"START {job} {run}") == "OK"
+        assert server.ping(f"FINISH {job} {run} 255") == "OK"
 
 
 def recover(job):
-    ping(f"FINISH {job} {RUNS[-1]} 0")
-    [(due, verdict, *_, code, count)] = ask(f"HISTORY {job}")
-    assert (verdict, code, count) == ("recovered", "exit=0", "tries=11")
-    assert [line[0] for line in ask(f"TRIES {job} {due}")] == [f"run={run}" for run in RUNS]
+    assert server.ping(f"FINISH {job} {RUNS[-1]} 0") == "OK"
+    with server.connect() as client:
+        [line] = client.listing(f"HISTORY {job}")
+        due, verdict, *_, code, count = line.split()
+        assert (verdict, code, count) == ("recovered", "exit=0", "tries=11")
+        tries = client.listing(f"TRIES {job} {due}")
+        assert [line.split()[0] for line in tries] == [f"run={run}" for run in RUNS]
 
 
-with tempfile.TemporaryDirectory() as data, concurrent.futures.ThreadPoolExecutor(50) as pool:
-    server = start(data)
-    try:
-        list(pool.map(register, JOBS))
-        time.sleep(DUE - time.time())
-        list(pool.map(fail_ten_times, JOBS))
-        server.kill()
-        server.wait()
-        server = start(data)
-        assert [line[2] for line in ask("JOBS")] == ["latest=retrying"] * len(JOBS)
-        list(pool.map(recover, JOBS))
-        print(f"all had recovered {time.time() - DUE:.1f} s after they were due")
-    finally:
-        server.terminate()
-        server.wait()
+with Server() as server, concurrent.futures.ThreadPoolExecutor(50) as pool:
+    list(pool.map(register, JOBS))
+    time.sleep(DUE - time.time())
+    list(pool.map(fail_ten_times, JOBS))
+    server.kill()
+    server.start()
+    with server.connect() as client:
+        stages = [line.split()[2] for line in client.listing("JOBS")]
+    assert stages == ["latest=retrying"] * len(JOBS)
+    list(pool.map(recover, JOBS))
+    print(f"all had recovered {time.time() - DUE:.1f} s after they were due")
