@@ -1,31 +1,53 @@
 # Scheduled Job Witness
 
-A server that notices when a scheduled job didn't run. You register each job's schedule over TCP,
-the job sends a UDP ping when it starts and when it finishes, and each time that it was due (an
-*occurrence*) gets one verdict.
+Nightly jobs tend to fail by quietly never running, and this server notices when one does. You
+register each job's schedule over TCP, and the job sends a UDP *ping* when it starts and when it
+finishes. The server, or *collector*, gives one verdict to each time that the job was due, which is
+called an *occurrence*. Your alerts then ask it whether any job is in trouble.
 
 ## Running it
+Build the server and start it. It keeps its history in the folder `data`.
 
     stet build
     tmp/main --listen 127.0.0.1:7000 --pings 127.0.0.1:7001 --data data
 
-Then, in bash, register a job that's due at 02:30 in Berlin, may start 10 minutes late, and usually
-takes 30:
+Then paste this into bash in another terminal. It takes up to two and a half minutes, in which a job
+runs once and then fails to run.
 
-    exec 3<> /dev/tcp/127.0.0.1/7000
-    echo 'REGISTER backup 10m 30m Europe/Berlin 30 2 * * *' >&3; head -1 <&3
+    # This sends a command, and prints the reply.
+    ask() (
+      exec 3<> /dev/tcp/127.0.0.1/7000
+      echo "$1" >&3
+      read -r reply <&3 && echo "$reply"
+      if [[ $reply =~ ^OK\ ([0-9]+) ]]; then head -n "${BASH_REMATCH[1]}" <&3; fi
+    )
 
-Have the job ping around its work, with an id that it has never used before, and send its exit code:
+    # The job is due each minute, may start 5 seconds late, and usually takes 10.
+    ask 'REGISTER demo 5s 10s UTC * * * * *'
+    sleep $((60 - $(date +%s) % 60))
 
+    # It pings around its work, with an id that it has never used before, and sends its exit code.
     run=$(date +%s)-$$
-    echo "START backup $run" > /dev/udp/127.0.0.1/7001
-    sleep 1 && code=0 || code=$?  # the job's work, which may fail even under set -e
-    echo "FINISH backup $run $code" > /dev/udp/127.0.0.1/7001
+    echo "START demo $run" > /dev/udp/127.0.0.1/7001
+    sleep 1 && code=0 || code=$?  # This is the work, which may fail even under set -e.
+    echo "FINISH demo $run $code" > /dev/udp/127.0.0.1/7001
 
-And ask how things stand. Unless it's about 02:30, that run is an extra one:
+    # The next minute, it doesn't run.
+    sleep 70
+    ask 'HISTORY demo'
+    ask 'JOBS'
 
-    echo 'JOBS' >&3; head -2 <&3
-    echo 'EXTRAS backup' >&3; head -2 <&3
+It prints this, with your own times and run id:
+
+    OK next=2027-01-07T09:50:00Z
+    OK 2 as_of=2027-01-07T09:51:11Z
+    2027-01-07T09:51:00Z overdue
+    2027-01-07T09:50:00Z on_time run=1799315400-22509 start=2027-01-07T09:50:00Z finish=2027-01-07T09:50:01Z exit=0
+    OK 1 as_of=2027-01-07T09:51:11Z
+    demo next=2027-01-07T09:52:00Z latest=overdue verdict=on_time trouble=overdue@2027-01-07T09:51:00Z grace=5s usual=10s zone=UTC schedule=* * * * *
+
+A real job is registered in the same way. `REGISTER backup 10m 30m Europe/Berlin 30 2 * * *` is for
+one that's due at 02:30 in Berlin, may start 10 minutes late, and usually takes 30.
 
 There's no sign-in, so keep both addresses on a network that you trust. They're separate so that the
 one for commands can be kept private.
@@ -68,10 +90,10 @@ when the collector can't save, or is catching up after downtime. The connection 
 answers again once the collector has caught up. HISTORY, TRIES and EXTRAS answer throughout.
 
 A start goes to the occurrence that's open, if that has no verdict and a try left. A finish goes to
-the run with its id. If there's none, it goes to an occurrence that could take a start, or that has
-no run or verdict yet, choosing the one whose due time plus usual length is nearest, or the earlier
-in a tie. The job's `skipped` occurrences count in that choice too, and if one of them is nearest,
-the finish goes to none. Any other run is *extra*, and satisfies nothing.
+the run with its id. If there's none, it's a *lone* finish. That goes to an occurrence that could
+take a start, or that has no run or verdict yet, choosing the one whose due time plus usual length
+is nearest, or the earlier in a tie. The job's `skipped` occurrences count in that choice too, and
+if one of them is nearest, the finish goes to none. Any other run is *extra*, and satisfies nothing.
 
 ### Retries
 Each run that an occurrence takes is a *try*. It gets one, unless RETRIES allows more, and it takes
@@ -172,104 +194,76 @@ have happened, and it's safe to repeat.
   one for 08:16 fails at once. When 08:15 then becomes `abandoned`, only HISTORY shows it.
 
 ## What's proved, and what's tested
-The proofs take the store's tables, the clock and the system's stamps at their word, and cover the
-calls that don't panic.
+`stet prove --thorough` checks the proofs, and `stet test --thorough --scripts` runs the tests.
 
-**Proved of every change that's saved** (src/state.stet), starting from an empty store:
-- No occurrence is removed. Each keeps its due time, grace period, usual length and retries, and its
-  verdict and its tries once it has them.
-- One with a failure before its verdict can only become `failed`, or `recovered` or `overlapping` by
-  another try's success.
-- One that has been `unsure` is never `on_time`, or `late` with a start.
-- One closes earlier than planned only when its job's next one opens, and never before that.
-- One only becomes `skipped` if its own job's period to skip covers its due time.
-- A job is never due again at a time that it already has an occurrence for.
+### Proved
+These hold for every input, in the calls that don't panic. The proofs start from an empty store, and
+take its tables, the clock and the system's time stamps at their word. Those in
+src/occurrence.stet are about one occurrence, given the time and the recorded outages.
 
-**Proved as time passes** (`advance` in src/timeline.stet). The collector numbers each ping, and a
-*heartbeat* of its own in each second of silence.
-- Each time that a job's schedule gives opens exactly one occurrence, by the first heartbeat or ping
-  that's recorded from 10 seconds before it's due. No other time opens one. Changing or retiring a
-  job loses none that has passed. That the schedule gives the right times is only tested.
-- An occurrence opens with the retries that its job has then. It's `skipped` as it opens exactly if
-  it's due in its job's period to skip, whatever the outages, and time alone never skips it later.
-- A missing number, or a gap of over 10 seconds, is recorded as downtime. A gap of over 2 seconds is
-  recorded as a pause. Nothing else is either. That a restart, or a ping that's lost here, leaves a
-  number missing is only tested.
-- Time alone gives no occurrence a run. It makes none `overdue`, `missed` or `abandoned` if the
-  recorded outages excuse it, as rule 4 in NOTES.md says.
-- Each occurrence that's found to be past a deadline is moved on. Finding them all is only tested,
-  and so is that one does close early when a new schedule's first one opens.
+**Each due time has one occurrence, whose verdict is final** (src/state.stet, src/timeline.stet,
+src/jobs.stet).
+- No occurrence is removed, no verdict changes, and no try leaves its occurrence.
+- Each time that a job's schedule gives opens exactly one occurrence, and no other time opens one.
+  Changing or retiring the job loses none that has passed.
+- An occurrence only closes early because its job's next one opens.
 
-**Proved of a registration that's accepted** (src/jobs.stet): it answers with the job's next due
-time, skipped or not, and keeps the job's retries. Which ones are accepted is only tested.
+**A good verdict takes a success** (src/occurrence.stet, src/matching.stet).
+- An occurrence is only `on_time`, `late`, `ran`, `overlapping` or `recovered` if one of its own
+  tries succeeded. It never has more tries than it was allowed.
+- After a failure that comes before the verdict, it can only end as `failed`, unless another try
+  succeeds. A failure that no try made good counts as trouble once there's a verdict.
+- A ping changes one occurrence at most, which is its own job's. A run that has been filed as extra
+  never satisfies one.
 
-**Proved of a well-formed SKIP** (src/skipping.stet). It works through its period in batches. Reading
-its times, that the batches cover the whole period, and that a job's SKIPs take turns in the order
-in which they began, is only tested.
-- It's only refused if the job is unknown, or is still catching up after downtime, and then it
-  changes nothing.
-- Its first batch sets the job's period, and no later one changes any. In its part of the period,
-  each skips exactly those of the job's occurrences that have no try or verdict.
-- No ping, heartbeat, REGISTER, RETIRE or RETRIES changes a period.
+**Silence is only blamed after a deadline, and not for an outage** (src/occurrence.stet,
+src/timeline.stet).
+- An occurrence that has a try is never `missed`.
+- It isn't `overdue` before its grace period ends, or `missed` until one longest run after it
+  closes. Each try gets its whole longest run, and each retry its whole wait, unless the occurrence
+  closes during that wait.
+- It doesn't become `overdue`, `missed` or `abandoned` if a recorded outage excuses it, as rule 4 in
+  NOTES.md says. Nothing else makes it `unobserved`.
+- One that has been `unsure` is never called `late` for a start that's heard afterwards.
 
-**Proved of JOBS** (src/talk.stet): a listing is only given if what's saved is at most
-60 seconds behind the clock, which is read after the listing is made. That JOBS answers otherwise,
-that the listing is sent at once, and that setting the clock back hides nothing, is only tested.
+**Matching throws no ping away** (src/matching.stet). This is about a well-formed ping that the
+collector has come to save.
+- It's kept in an occurrence or as an extra run, unless it's a repeat, its job is unknown, or its
+  job's count of extra runs is full.
+- A new run's start goes to the job's newest occurrence, if that's open and can take a try.
+- A success that reaches an occurrence with no verdict gives it a good one at once.
 
-**Proved of a ping's time** (`listen` in src/collector.stet): it's never later than the clock at
-which the ping is read, whatever the system stamped on it.
+**SKIP calls off only what you asked** (src/state.stet, src/skipping.stet, src/timeline.stet).
+- An occurrence only becomes `skipped` if it has no try, and is due in its own job's period.
+- One that opens later is skipped exactly if it's due in that period, so the job is watched again
+  afterwards. No ping, REGISTER, RETIRE, RETRIES or later batch of a SKIP changes the period.
 
-**Proved of a well-formed ping** (`record` in src/matching.stet). Reading its code, and refusing a
-bad one, is only tested.
-- It changes one occurrence at most, of its own job, and adds only itself. If it's refused or called
-  a repeat, it changes nothing. Otherwise it's kept, in an occurrence or as an extra run.
-- It's only refused for an unknown job or too many extra runs. Counting those is only tested.
-- It's only called a repeat if its run is known, and a finish only if that run has already finished.
-- A new run's start goes to the job's newest occurrence, if that's open, with no verdict and a try
-  left.
-- A success that goes to an occurrence with no verdict makes it `on_time`, `late`, `ran`,
-  `overlapping` or `recovered`. A failure leaves it `running` if another try is going, or else
-  `retrying` if it's open with a try left, and otherwise makes it `failed`.
-- Of the occurrences that are considered for a finish without a start, the nearest that can take it
-  is chosen. **That a finish reaches the right occurrence, and isn't filed as extra, is only
-  tested,** whether or not its start was heard. So is that it's extra if a skipped one is nearest.
-- An extra run never satisfies an occurrence. But a second run whose start was lost isn't known to
-  be extra, and may satisfy an earlier occurrence, as the limits above say.
+**JOBS keeps up with the clock, or is refused** (src/talk.stet). It only gives a listing if what's
+saved is at most 60 seconds behind the clock.
 
-**Proved of one occurrence** (src/occurrence.stet), given the time, the recorded outages and whether
-runs overlapped. That it's given the right ones is only tested, beyond what's said above.
-- It's never `missed` or `skipped` if it has a try, and only `on_time`, `late`, `ran`, `overlapping`
-  or `recovered` if one of its own tries succeeded. It never has more tries than it was allowed.
-- Each try gets its whole longest run, and each retry its whole wait unless the occurrence closes.
-  If no success comes by then, it's `failed` exactly when a try has reported a failure.
-- It isn't `overdue` before its grace period ends or it closes, or `missed` until one longest run
-  after it closes. It has a verdict once its last deadline has passed.
-- Silence makes it `unobserved` only if an outage excuses it.
-- If a try has reported a failure, however late, and none has succeeded, it counts as trouble once
-  it has a verdict. That JOBS then finds it is only tested.
-- A success before the verdict, with no overlap, is `recovered` if there are several tries.
-  Otherwise:
-  - If its start was heard while the occurrence was `unsure`, it's `ran`.
-  - With any other start, it's `on_time` if that was in time, and `late` if not.
-  - With no start, it's `late` if even the longest run would have begun late, and `ran` if not.
+`stet prove --list-claims` lists the finer points too, such as which verdict a success gives.
 
-**Checked as it runs, and not proved:**
-- No run belongs to two occurrences. A unique index on disk refuses any such save.
-- The occurrences that a ping finds by an index are its own job's.
-- A schedule's next time is later than its last.
-- A SKIP's period is still the job's when each later batch begins.
+### Checked as it runs
+No run is a try of two occurrences, since a unique index on disk refuses any such save. The program
+also panics if an index gives it another job's occurrence, if a schedule's next time isn't later
+than its last, or if a SKIP's period is replaced between its batches.
 
-**Only tested:**
-- Every due time and stage of two jobs that are paused, restarted, retried, skipped, changed and
-  retired, against a slow model. That covers the lookups above, and spotting overlaps.
-- That `trouble` names the right occurrence, against the same model, and in a history that an older
-  version saved. It's found by an index on disk.
-- Schedules when the clocks change, and the protocol, including which try HISTORY shows and when
-  JOBS shows `skip=`.
-- That jobs and runs which an older version saved are read as they were.
-- That a restart, a failed save, a full queue or a dropped datagram counts as downtime.
-- That pausing the collector doesn't change a ping's time. test/outages.py pauses the real server,
-  and has the real system drop a ping.
-- That what's acknowledged survives a crash, a power loss or a bad disk.
-- slow/overload.py, which is run by hand, has 100,000 jobs ping at once, and checks that none is
-  blamed for the pings that are lost. slow/retries.py gives 1,000 jobs 11 tries each.
+### Only tested
+Tests check these promises, but no proof does.
+- **A finish reaches the right occurrence,** whether or not its start was heard, and runs that
+  overlap are spotted.
+- **Every occurrence gets its verdict, and `trouble` names the right one.** Both are found by an
+  index on disk, which a proof can't see into.
+- Each occurrence is judged by the right time and outages.
+- A schedule gives the right times, including when the clocks change.
+- A restart, a failed save, a full queue or a dropped datagram is recorded as downtime, and pausing
+  the collector doesn't change a ping's time.
+- A SKIP's batches cover its whole period, and a job's SKIPs take turns in order.
+- JOBS answers when it's fresh, is sent at once, and isn't fooled by a clock that's set back.
+- What's acknowledged survives a crash, a power loss or a bad disk, and data that older versions
+  saved still opens.
+- Commands and pings are read, and replies are written, as this page says.
+
+src/model.tests compares each occurrence's stage with a slow model. The tests in src/scenes/ run the
+whole server on a simulated network, disk and clock, and the scripts in test/ run the real one. The
+two in slow/ are run by hand: one has 100,000 jobs ping at once, and one gives 1,000 jobs 11 tries.
